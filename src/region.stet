@@ -1,0 +1,179 @@
+// The small areas that districts are built from, and how they meet.
+import json { Json }
+import unicode
+
+pub type Name = Text where not it.is_blank(), "can't be blank"
+pub type Population = Int where it >= 0
+pub type Length = Int where it >= 0
+
+// The region as the commission supplies it.
+pub data Listing {
+  areas: List<ListedArea>,
+  borders: List<ListedBorder>,
+  ferries: List<ListedFerry> = [],
+}
+
+pub data ListedArea { id: Name, population: Population, communities: List<Name> = [] }
+
+// A length of 0 says that the two areas touch only at a corner.
+pub data ListedBorder { from: Text, to: Text, length: Length }
+pub data ListedFerry { from: Text, to: Text }
+
+pub Listing is Json
+
+pub type RegionError =
+  | repeated_area(Text)
+  | unknown_area(Text)
+  | linked_to_itself(Text)
+  | repeated_border(Text, Text)
+  | no_people
+  | too_many_people
+  | borders_too_long
+
+RegionError is Shown {
+  fn text(self) -> Text {
+    match self {
+      :repeated_area(id) => "area {id} is listed twice"
+      :unknown_area(id) => "a border or a ferry names {id}, which isn't an area"
+      :linked_to_itself(id) => "a border or a ferry links {id} to itself"
+      :repeated_border(from, to) => "the border between {from} and {to} is listed twice"
+      :no_people => "nobody lives in the region"
+      :too_many_people => "the total population doesn't fit in 64 bits"
+      :borders_too_long => "the total length of the borders doesn't fit in 64 bits"
+    }
+  }
+}
+
+// Areas and communities are numbered by their positions in the region's lists.
+pub data Area { id: Text, population: Population, communities: List<Size> }
+pub data Community { name: Text, area_count: Size = 0, population: Population = 0 }
+
+// A corner has no length, so it can't be stored as a border.
+pub data Border { neighbor: Size, length: Length } where length > 0
+
+pub type Region {
+  pub readonly areas: List<Area>,
+  pub readonly communities: List<Community>,
+  pub readonly population: Population,
+  // These two have an entry for each area, and list each link from both of its ends.
+  pub readonly borders: List<List<Border>>,
+  pub readonly ferries: List<List<Size>>,
+  area_numbers: Map<Text, Size>,
+  community_numbers: Map<Text, Size>,
+}
+
+pub fn Region.new(listing: Listing) -> Region {
+  area_numbers = number_areas(listing.areas)
+  population = total_population(listing.areas)
+  var areas = List<Area>(), directory = Directory {}
+  for listed in listing.areas {
+    communities = directory.enroll(listed)
+    areas.push(Area { id: listed.id, population: listed.population, communities })
+  }
+
+  Region {
+    areas,
+    communities: directory.communities,
+    population,
+    borders: link_borders(listing.borders, area_numbers, areas.size),
+    ferries: link_ferries(listing.ferries, area_numbers, areas.size),
+    area_numbers,
+    community_numbers: directory.numbers,
+  }
+}
+
+// Unknown fields are refused, since a misspelled "ferries" would silently change every assessment.
+pub fn Region.read(source: [u8]) -> Region { Region.new(json.decode_strict<Listing>(source)) }
+
+pub fn Region.find_area(self, id: Str) -> Size? { @area_numbers.get(id) }
+
+pub fn Region.find_community(self, name: Str) -> Size? {
+  @community_numbers.get(unicode.name_key(name))
+}
+
+fn number_areas(areas: [ListedArea]) -> Map<Text, Size> {
+  var numbers = Map<Text, Size>()
+  for number, area in areas {
+    if numbers.has(area.id) { fail RegionError.repeated_area(area.id) }
+    numbers[area.id] = number
+  }
+
+  numbers
+}
+
+// Once the total fits, so does the population of any district or community.
+fn total_population(areas: [ListedArea]) -> Population {
+  var total: Population = 0
+  for area in areas {
+    total = total.checked_add(area.population) else fail RegionError.too_many_people
+  }
+
+  if total == 0 { fail RegionError.no_people }
+  total
+}
+
+// The communities that have been named so far. Names are compared by `unicode.name_key`, so that a
+// stray capital can't make two communities of one and hide its division.
+type Directory { communities: List<Community> = [], numbers: Map<Text, Size> = Map() }
+
+// Counts the area in each of its communities, and returns their numbers.
+fn Directory.enroll(edit self, area: ListedArea) -> List<Size> {
+  var joined = Set<Size>()
+  for name in area.communities {
+    number = @numbers.get_or_insert(unicode.name_key(name), @communities.size)
+    if number == @communities.size { @communities.push(Community { name: unicode.trim(name) }) }
+    if joined.add(number) {
+      @communities[number].area_count += 1
+      @communities[number].population += area.population
+    }
+  }
+
+  joined.keys()
+}
+
+fn find_ends(from: Str, to: Str, numbers: Map<Text, Size>) -> (Size, Size) {
+  a = numbers.get(from) else fail RegionError.unknown_area(from)
+  b = numbers.get(to) else fail RegionError.unknown_area(to)
+  if a == b { fail RegionError.linked_to_itself(from) }
+  (a, b)
+}
+
+fn link_borders(
+  listed: [ListedBorder],
+  numbers: Map<Text, Size>,
+  area_count: Size,
+) -> List<List<Border>> {
+  var borders = List.filled(area_count, List<Border>()), seen = Set<(Size, Size)>(), total = 0
+  for border in listed {
+    (a, b) = find_ends(border.from, border.to, numbers)
+
+    // A repeat might be the same border or a second stretch of it, and a guess would skew scores.
+    if not seen.add((min(a, b), max(a, b))) {
+      fail RegionError.repeated_border(border.from, border.to)
+    }
+
+    // Once the total fits, so do the borders of any district.
+    total = total.checked_add(border.length) else fail RegionError.borders_too_long
+    if border.length > 0 {
+      borders[a].push(Border { neighbor: b, length: border.length })
+      borders[b].push(Border { neighbor: a, length: border.length })
+    }
+  }
+
+  borders
+}
+
+fn link_ferries(
+  listed: [ListedFerry],
+  numbers: Map<Text, Size>,
+  area_count: Size,
+) -> List<List<Size>> {
+  var ferries = List.filled(area_count, List<Size>())
+  for ferry in listed {
+    (a, b) = find_ends(ferry.from, ferry.to, numbers)
+    ferries[a].push(b)
+    ferries[b].push(a)
+  }
+
+  ferries
+}
