@@ -61,12 +61,30 @@ pub type Region {
   area_numbers: Map<Text, Size>,
   community_numbers: Map<Text, Size>,
 }
+  claim every number, area in @areas { @area_numbers.get(area.id) == number }
+  claim every id, number in @area_numbers { number < @areas.size and @areas[number].id == id }
 
 pub fn Region.new(listing: Listing) -> Region {
+  // The region has the listed areas, with their populations.
+  claim if succeeds {
+    result.areas.size == listing.areas.size and every number, area in result.areas {
+      area.id == listing.areas[number].id and area.population == listing.areas[number].population
+    }
+  }
+
+  claim if succeeds {
+    result.population == listing.areas.sum(area => area.population)
+  }
+
   area_numbers = number_areas(listing.areas)
   population = total_population(listing.areas)
   var areas = List<Area>(), directory = Directory {}
-  for listed in listing.areas {
+  for number, listed in listing.areas {
+    invariant areas.size == number
+    invariant every at, area in areas {
+      area.id == listing.areas[at].id and area.population == listing.areas[at].population
+    }
+
     communities = directory.enroll(listed)
     areas.push(Area { id: listed.id, population: listed.population, communities })
   }
@@ -85,13 +103,26 @@ pub fn Region.new(listing: Listing) -> Region {
 // Unknown fields are refused, since a misspelled "ferries" would silently change every assessment.
 pub fn Region.read(source: [u8]) -> Region { Region.new(json.decode_strict<Listing>(source)) }
 
-pub fn Region.find_area(self, id: Str) -> Size? { @area_numbers.get(id) }
+pub fn Region.find_area(self, id: Str) -> Size? {
+  claim if result is some(number) { number < @areas.size }
+  claim every number, area in @areas { (result == number) == (area.id == id) }
+
+  @area_numbers.get(id)
+}
 
 pub fn Region.find_community(self, name: Str) -> Size? {
   @community_numbers.get(unicode.name_key(name))
 }
 
 fn number_areas(areas: [ListedArea]) -> Map<Text, Size> {
+  claim if succeeds {
+    every number, area in areas { result.get(area.id) == number }
+  }
+
+  claim if succeeds {
+    every id, number in result { number < areas.size and areas[number].id == id }
+  }
+
   var numbers = Map<Text, Size>()
   for number, area in areas {
     if numbers.has(area.id) { fail RegionError.repeated_area(area.id) }

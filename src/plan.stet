@@ -1,0 +1,161 @@
+// Turns the districts that someone drew into a valid plan, or says all that's wrong with them.
+import json { Json }
+import ./region { Name, Population, Region }
+
+pub data DrawnDistrict { name: Name, areas: List<Text> }
+
+pub DrawnDistrict is Json
+
+pub type Defect =
+  | wrong_district_count(drawn: Size, required: Int)
+  | repeated_district(name: Text)
+  | empty_district(name: Text)
+  | unknown_area(district: Text, id: Text)
+  | unplaced_area(id: Text)
+  | repeated_area(id: Text, districts: List<Text>)
+
+Defect is Shown {
+  fn text(self) -> Text {
+    match self {
+      :wrong_district_count(drawn, required) =>
+        "The plan has {drawn.with_noun("district", "districts")}, and needs {required}."
+      :repeated_district(name) => "More than one district is called {name}."
+      :empty_district(name) => "District {name} has no areas."
+      :unknown_area(district, id) => "District {district} lists {id}, which isn't an area."
+      :unplaced_area(id) => "Area {id} is in no district."
+      :repeated_area(id, districts) =>
+        "Area {id} is listed more than once: in {districts.join(" and in ")}."
+    }
+  }
+}
+
+pub data InvalidPlan { defects: List<Defect> }
+
+// Districts are numbered in the order that they were given.
+pub type Plan { pub readonly names: List<Text>, pub readonly district_of: List<Size> }
+  claim every district in @district_of { district < @names.size }
+
+// Whether `home` lists the area once, and no other district lists it.
+pub spec fn is_only_in(districts: [DrawnDistrict], id: Str, home: Int) -> Bool {
+  0 <= home < districts.size and every number, district in districts {
+    district.areas.count_of(id) == if number == home { 1 } else { 0 }
+  }
+}
+
+pub fn Plan.build(region: Region, districts: [DrawnDistrict], required: Int) -> Plan {
+  // A valid plan places every area in exactly one district.
+  claim if succeeds {
+    result.names.size == districts.size == required and result.district_of.size == region.areas.size
+  }
+
+  claim if succeeds {
+    every number, area in region.areas {
+      is_only_in(districts, area.id, result.district_of[number])
+    }
+  }
+
+  homes = find_homes(region, districts)
+  defects = district_defects(region, districts, required) + area_defects(region, districts, homes)
+  if not defects.is_empty() { fail InvalidPlan { defects } }
+  Plan { names: districts.map(district => district.name), district_of: homes.map(home => home[0]) }
+}
+
+// For each area, the number of the district behind each mention of it.
+fn find_homes(region: Region, districts: [DrawnDistrict]) -> List<List<Size>> {
+  claim result.size == region.areas.size
+  claim every home in result {
+    every number in home { number < districts.size }
+  }
+
+  claim every area, home in result {
+    every number, district in districts {
+      home.count_of(number) == district.areas.count_of(region.areas[area].id)
+    }
+  }
+
+  var homes = List.filled(region.areas.size, List<Size>())
+  for number, district in districts {
+    invariant homes.size == region.areas.size
+    invariant every home in homes {
+      every earlier in home { earlier < number }
+    }
+
+    invariant every area, home in homes {
+      every earlier in 0..number {
+        home.count_of(earlier) == districts[earlier].areas.count_of(region.areas[area].id)
+      }
+    }
+
+    for at, id in district.areas {
+      invariant homes.size == region.areas.size
+      invariant every home in homes {
+        every earlier in home { earlier <= number }
+      }
+
+      invariant every area, home in homes {
+        every earlier in 0..number {
+          home.count_of(earlier) == districts[earlier].areas.count_of(region.areas[area].id)
+        }
+      }
+
+      invariant every area, home in homes {
+        home.count_of(number) == district.areas[..at].count_of(region.areas[area].id)
+      }
+
+      if region.find_area(id) is some(area) { homes[area].push(number) }
+    }
+  }
+
+  homes
+}
+
+fn district_defects(region: Region, districts: [DrawnDistrict], required: Int) -> List<Defect> {
+  var defects = List<Defect>(), names = Set<Text>()
+  if districts.size != required {
+    defects.push(:wrong_district_count(districts.size, required))
+  }
+
+  for district in districts {
+    if not names.add(district.name) { defects.push(:repeated_district(district.name)) }
+    if district.areas.is_empty() { defects.push(:empty_district(district.name)) }
+    for id in district.areas.filter(id => region.find_area(id) is none).sorted() {
+      defects.push(:unknown_area(district.name, id))
+    }
+  }
+
+  defects
+}
+
+fn area_defects(region: Region, districts: [DrawnDistrict], homes: [List<Size>]) -> List<Defect> {
+  claim result.is_empty() == homes.all(home => home.size == 1)
+
+  var defects = List<Defect>()
+  for number, home in homes {
+    id = region.areas[number].id
+    if home.is_empty() { defects.push(:unplaced_area(id)) }
+    if home.size > 1 {
+      defects.push(:repeated_area(id, home.map(at => districts[at].name)))
+    }
+  }
+
+  defects
+}
+
+// The number of people who live in a district.
+pub spec fn Plan.residents(self, region: Region, district: Int) -> Int {
+  range_list(0, region.areas.size)
+    .sum(area => if @district_of.get(area) == district { region.areas[area].population } else { 0 })
+}
+
+pub fn Plan.populations(self, region: Region) -> List<Population> {
+  require @district_of.size == region.areas.size
+
+  // The districts' populations sum to the exact total, and each is that of its own areas.
+  claim result.sum() == region.areas.sum(area => area.population)
+  claim result.size == @names.size
+  claim every district, population in result { population == @residents(region, district) }
+
+  var populations = List<Population>.filled(@names.size, 0)
+  for number, area in region.areas { populations[@district_of[number]] += area.population }
+  populations
+}

@@ -1,0 +1,61 @@
+// Small regions and plans for the tests, drawn as pictures.
+import ./plan { DrawnDistrict, Plan }
+import ./region { ListedArea, ListedBorder, ListedFerry, Listing, Population, Region }
+
+// Names a square as a spreadsheet does, so "b1" is the second in the top row.
+pub fn square(row: Int, column: Int) -> Text { "{Char(u8('a' + column))}{row + 1}" }
+
+// Square areas with sides of 10. Diagonal neighbors are listed too, as touching at a corner. Rows
+// are separated by slashes, and each holds populations, or ~ for sea, as in "5 5/~ 7".
+pub fn grid(picture: Str) -> Listing {
+  rows = picture.split('/').map(row => row.words().list())
+  var listing = Listing { areas: [], borders: [] }
+  for row, cells in rows {
+    for column, cell in cells {
+      if cell == "~" { continue }
+      id = square(row, column)
+      population = Population.of(cell.to_int() else -1) else panic("a cell holds a population")
+      listing.areas.push(ListedArea { id, population })
+      for (down, across, length) in [(0, 1, 10), (1, 0, 10), (1, 1, 0), (1, -1, 0)] {
+        other = rows.get(row + down)?.get(column + across) else continue
+        if other == "~" { continue }
+        to = square(row + down, column + across)
+        listing.borders.push(ListedBorder { from: id, to, length })
+      }
+    }
+  }
+
+  listing
+}
+
+pub fn with_ferry(take listing: Listing, from: Str, to: Str) -> Listing {
+  listing.ferries.push(ListedFerry { from, to })
+  listing
+}
+
+pub fn with_community(take listing: Listing, name: Str, ids: Str) -> Listing {
+  for edit area in listing.areas {
+    if ids.words().has(area.id) { area.communities.push(name) }
+  }
+
+  listing
+}
+
+// Each square holds its district's letter, or ~ for none, as in "AB/~B".
+pub fn drawn(picture: Str) -> List<DrawnDistrict> {
+  var districts = Map<Text, List<Text>>()
+  for row, letters in picture.split('/').list() {
+    for column, letter in letters.char_list() {
+      if letter != '~' {
+        districts.get_or_insert("{letter}", []).push(square(row, column))
+      }
+    }
+  }
+
+  districts.map((name, areas) => DrawnDistrict { name, areas }).sorted_by(each => each.name)
+}
+
+pub fn plan_of(region: Region, picture: Str) -> Plan {
+  districts = drawn(picture)
+  Plan.build(region, districts, districts.size) catch _ { panic("the picture is a valid plan") }
+}
