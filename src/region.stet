@@ -64,6 +64,28 @@ pub type Region {
   claim every number, area in @areas { @area_numbers.get(area.id) == number }
   claim every id, number in @area_numbers { number < @areas.size and @areas[number].id == id }
 
+// Whether the listing gives the two areas more than a corner in common.
+pub spec fn share_a_border(listed: [ListedBorder], a: Str, b: Str) -> Bool {
+  any border in listed {
+    border.length > 0
+      and (border.from == a and border.to == b or border.from == b and border.to == a)
+  }
+}
+
+// Whether each border is one that the listing gives a length.
+pub spec fn are_listed(borders: [List<Border>], listing: Listing) -> Bool {
+  borders.size == listing.areas.size and every area, around in borders {
+    every border in around {
+      border.neighbor < listing.areas.size
+        and share_a_border(
+          listing.borders,
+          listing.areas[area].id,
+          listing.areas[border.neighbor].id,
+        )
+    }
+  }
+}
+
 pub fn Region.new(listing: Listing) -> Region {
   // The region has the listed areas, with their populations.
   claim if succeeds {
@@ -75,6 +97,9 @@ pub fn Region.new(listing: Listing) -> Region {
   claim if succeeds {
     result.population == listing.areas.sum(area => area.population)
   }
+
+  // A corner never becomes a border.
+  claim if succeeds { are_listed(result.borders, listing) }
 
   area_numbers = number_areas(listing.areas)
   population = total_population(listing.areas)
@@ -93,8 +118,8 @@ pub fn Region.new(listing: Listing) -> Region {
     areas,
     communities: directory.communities,
     population,
-    borders: link_borders(listing.borders, area_numbers, areas.size),
-    ferries: link_ferries(listing.ferries, area_numbers, areas.size),
+    borders: link_borders(listing, area_numbers),
+    ferries: link_ferries(listing, area_numbers),
     area_numbers,
     community_numbers: directory.numbers,
   }
@@ -169,13 +194,18 @@ fn find_ends(from: Str, to: Str, numbers: Map<Text, Size>) -> (Size, Size) {
   (a, b)
 }
 
-fn link_borders(
-  listed: [ListedBorder],
-  numbers: Map<Text, Size>,
-  area_count: Size,
-) -> List<List<Border>> {
-  var borders = List.filled(area_count, List<Border>()), seen = Set<(Size, Size)>(), total = 0
-  for border in listed {
+fn link_borders(listing: Listing, numbers: Map<Text, Size>) -> List<List<Border>> {
+  proved require every id, number in numbers {
+    number < listing.areas.size and listing.areas[number].id == id
+  }
+
+  claim if succeeds { are_listed(result, listing) }
+
+  var borders = List.filled(listing.areas.size, List<Border>())
+  var seen = Set<(Size, Size)>(), total = 0
+  for border in listing.borders {
+    invariant are_listed(borders, listing)
+
     (a, b) = find_ends(border.from, border.to, numbers)
 
     // A repeat might be the same border or a second stretch of it, and a guess would skew scores.
@@ -194,13 +224,9 @@ fn link_borders(
   borders
 }
 
-fn link_ferries(
-  listed: [ListedFerry],
-  numbers: Map<Text, Size>,
-  area_count: Size,
-) -> List<List<Size>> {
-  var ferries = List.filled(area_count, List<Size>())
-  for ferry in listed {
+fn link_ferries(listing: Listing, numbers: Map<Text, Size>) -> List<List<Size>> {
+  var ferries = List.filled(listing.areas.size, List<Size>())
+  for ferry in listing.ferries {
     (a, b) = find_ends(ferry.from, ferry.to, numbers)
     ferries[a].push(b)
     ferries[b].push(a)
