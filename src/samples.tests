@@ -1,6 +1,7 @@
 // Small regions and plans for the tests, drawn as pictures.
 import ./plan { DrawnDistrict, Plan }
 import ./region { ListedArea, ListedBorder, ListedFerry, Listing, Population, Region }
+import ./survey { DistrictFacts, Shape }
 
 // Names a square as a spreadsheet does, so "b1" is the second in the top row.
 pub fn square(row: Int, column: Int) -> Text { "{Char(u8('a' + column))}{row + 1}" }
@@ -58,4 +59,16 @@ pub fn drawn(picture: Str) -> List<DrawnDistrict> {
 pub fn plan_of(region: Region, picture: Str) -> Plan {
   districts = drawn(picture)
   Plan.build(region, districts, districts.size) catch _ { panic("the picture is a valid plan") }
+}
+
+// An unremarkable district, for a test to vary.
+pub fn district_facts() -> DistrictFacts {
+  DistrictFacts {
+    area_count: 4,
+    population: 1000,
+    shape: Shape { inner: 40, outer: 40 },
+    pieces_by_land: 1,
+    pieces_with_ferries: 1,
+    is_one_community: false,
+  }
 }
