@@ -3,7 +3,7 @@ import json { Json }
 import ./region { Population }
 import ./survey { Facts, Shape }
 
-type Hundredths = Decimal(2)
+pub type Hundredths = Decimal(2)
 pub type Percent = Hundredths where 0 <= it <= 100
 pub type DistrictCount = Int where it >= 1
 

@@ -1,6 +1,8 @@
 // Small regions and plans for the tests, drawn as pictures.
+import ./criteria { CommunitiesTest, CompactTest, ConnectedTest, Percent, PopulationTest }
 import ./plan { DrawnDistrict, Plan }
 import ./region { ListedArea, ListedBorder, ListedFerry, Listing, Population, Region }
+import ./rulebook { Allowance, Criterion, Ground }
 import ./survey { DistrictFacts, Shape }
 
 // Names a square as a spreadsheet does, so "b1" is the second in the top row.
@@ -71,4 +73,34 @@ pub fn district_facts() -> DistrictFacts {
     pieces_with_ferries: 1,
     is_one_community: false,
   }
+}
+
+// These criteria are mandatory, and allow no exceptions.
+pub fn equal_population(max_deviation: Percent) -> Criterion {
+  Criterion { name: "Equal", mandatory: true, test: :population(PopulationTest { max_deviation }) }
+}
+
+pub fn connected(ferries_connect: Bool = false) -> Criterion {
+  Criterion {
+    name: "Connected",
+    mandatory: true,
+    test: :connected(ConnectedTest { ferries_connect }),
+  }
+}
+
+pub fn compact(min_score: Percent) -> Criterion {
+  Criterion { name: "Compact", mandatory: true, test: :compact(CompactTest { min_score }) }
+}
+
+pub fn undivided() -> Criterion {
+  Criterion { name: "Undivided", mandatory: true, test: :communities(CommunitiesTest {}) }
+}
+
+pub fn advisory(criterion: Criterion) -> Criterion {
+  Criterion { ..criterion, name: "Ideally {criterion.name}", mandatory: false }
+}
+
+pub fn allowing(take criterion: Criterion, ground: Ground, limit: Percent? = none) -> Criterion {
+  criterion.exceptions.push(Allowance { ground, limit })
+  criterion
 }

@@ -1,0 +1,64 @@
+import ./samples { advisory, allowing, compact, connected, equal_population, grid, undivided }
+
+fn region() -> Region { Region.new(grid("100 100 100 100")) }
+
+fn rulebook(criteria: List<Criterion>, districts: DistrictCount = 2) -> Rulebook {
+  Rulebook.new(Charter { districts, criteria }, region())
+}
+
+test "criteria are read from JSON in the order of their rank" {
+  rules = Rulebook.read(
+    """
+      \{"districts": 2, "criteria": [
+        \{"name": "Equal", "mandatory": true, "test": \{"type": "population", "max_deviation": 2.5},
+         "exceptions": [\{"ground": "island", "limit": 25}]},
+        \{"name": "Ideally Undivided", "mandatory": false, "test": \{"type": "communities"}}]}
+      """,
+    region(),
+  )
+
+  expect rules.criteria == [allowing(equal_population(2.5), :island, 25), advisory(undivided())]
+  expect rules.quota == Quota { people: 400, districts: 2 }
+  expect rules.find_criterion("ideally undivided") == 1 and rules.find_criterion("Fair") is none
+}
+
+test "a criterion has to say whether it's mandatory, and has no unknown fields" {
+  criterion = each(
+    `{"name": "A", "test": {"type": "communities"}}`,
+    `{"name": "A", "mandatory": true, "test": {"type": "communities", "max_district": 2}}`,
+    `{"name": "A", "mandatory": true, "test": {"type": "compact", "min_score": 100.01}}`,
+    `{"name": "A", "mandatory": true, "test": {"type": "compact", "min_score": 33.333}}`,
+  )
+
+  expect Rulebook.read(
+    `{"districts": 2, "criteria": [` + criterion + "]}",
+    region(),
+  ) fails json.Error { .. }
+}
+
+test "a district's capacity comes from the tightest mandatory limit" {
+  tighter = Criterion { ..equal_population(5), name: "Tighter" }
+  expect rulebook([equal_population(10), tighter, advisory(equal_population(1))]).capacity == 210
+  expect rulebook([advisory(equal_population(1))]).capacity is none
+}
+
+test "criteria that can't be applied are refused" {
+  expect rulebook([], 5) fails :too_few_areas(5, 4)
+  expect rulebook([compact(10), compact(20)]) fails :repeated_criterion("Compact")
+  expect rulebook([allowing(allowing(connected(), :ferry), :ferry)]) fails :repeated_ground(
+    "Connected",
+    :ferry,
+  )
+  expect rulebook([allowing(connected(), :island)]) fails :unsuitable_ground("Connected", :island)
+  expect rulebook([allowing(undivided(), :too_large)]) fails :no_population_limit("Undivided")
+}
+
+test "an exception's limit has to be looser than its test's" {
+  criterion = each(
+    allowing(equal_population(5), :island, 5),
+    allowing(compact(40), :whole_community, 50),
+    allowing(connected(), :ferry, 10),
+  )
+
+  expect rulebook([criterion]) fails :unusable_limit(_, _)
+}
