@@ -1,0 +1,52 @@
+import ./region { Listing }
+import ./rulebook { Criterion }
+import ./samples {
+  advisory, compact, connected, drawn, equal_population, grid, undivided, with_community,
+}
+
+fn assess(listing: Listing, criteria: List<Criterion>, picture: Str) -> Assessment {
+  districts = drawn(picture)
+  commission = Commission.new(Region.new(listing), Charter { districts: districts.size, criteria })
+  commission.assess(Proposal { name: "Test", districts })
+}
+
+fn reasons_of(findings: [Finding]) -> List<Text> { findings.map(finding => finding.reason) }
+
+test "an invalid plan gets its defects and no measures" {
+  expect assess(grid("1 1 1"), [connected()], "A~B")
+    == Assessment { plan: "Test", verdict: :invalid, defects: ["Area b1 is in no district."] }
+}
+
+test "a plan with only weaknesses complies" {
+  criteria: List<Criterion> = [equal_population(10), advisory(equal_population(2.5))]
+  assessment = assess(grid("500 550/450 500"), criteria, "AA/BB")
+  expect assessment.verdict == :complies and assessment.violations.is_empty()
+  expect reasons_of(assessment.weaknesses) == [
+    "District A has 1,050 people, 5% above the ideal. The limit of 2.5% means at most 1,025.",
+    "District B has 950 people, 5% below the ideal. The limit of 2.5% means at least 975.",
+  ]
+  expect assessment.districts[1] == Measures {
+    name: "B",
+    areas: 2,
+    population: 950,
+    deviation: -5,
+    compactness: 33.33,
+    pieces_by_land: 1,
+    pieces_with_ferries: 1,
+  }
+}
+
+test "violations come in order of rank, each with its reason" {
+  listing = with_community(grid("1 1 1/1 1 1"), "Ash", "a1 b1")
+  assessment = assess(listing, [undivided(), connected(), compact(20)], "ABB/BAA")
+  expect assessment.verdict == :violates
+  expect assessment.violations.map(each => "{each.rank} {each.criterion} {each.subject}")
+    == ["1 Undivided Ash", "2 Connected A", "2 Connected B", "3 Compact A", "3 Compact B"]
+
+  reasons_given = reasons_of(assessment.violations)
+  expect reasons_given[0] == "Community Ash is in 2 districts, and should be in at most 1: A and B."
+  expect reasons_given[1] == "District A is in 2 pieces that no border joins: those with a1 and b2."
+  expect reasons_given[3]
+    == "District A scores 16.66% for compactness, and needs 20%. "
+      + "Its inner borders measure 10, and those with other districts 50."
+}
