@@ -15,6 +15,9 @@ pub type Ground = ferry | island | whole_community | too_large
 
 pub Charter is Json
 
+// Unknown fields are refused, since a misspelled "limit" would silently lift the limit.
+pub fn Charter.read(source: [u8]) -> Charter { json.decode_strict<Charter>(source) }
+
 // Which tests each ground can excuse.
 table suits(ground: Ground, test: Test) -> Bool {
   :ferry           | :connected(_)                 => true
@@ -89,11 +92,6 @@ pub fn Rulebook.new(charter: Charter, region: Region) -> Rulebook {
   }
 
   Rulebook { criteria: charter.criteria, quota, capacity }
-}
-
-// Unknown fields are refused, since a misspelled "limit" would silently lift the limit.
-pub fn Rulebook.read(source: [u8], region: Region) -> Rulebook {
-  Rulebook.new(json.decode_strict<Charter>(source), region)
 }
 
 pub fn Rulebook.find_criterion(self, name: Str) -> Size? {

@@ -7,16 +7,14 @@ fn rulebook(criteria: List<Criterion>, districts: DistrictCount = 2) -> Rulebook
 }
 
 test "criteria are read from JSON in the order of their rank" {
-  rules = Rulebook.read(
-    """
-      \{"districts": 2, "criteria": [
-        \{"name": "Equal", "mandatory": true, "test": \{"type": "population", "max_deviation": 2.5},
-         "exceptions": [\{"ground": "island", "limit": 25}]},
-        \{"name": "Ideally Undivided", "mandatory": false, "test": \{"type": "communities"}}]}
-      """,
-    region(),
-  )
+  charter = Charter.read("""
+    \{"districts": 2, "criteria": [
+      \{"name": "Equal", "mandatory": true, "test": \{"type": "population", "max_deviation": 2.5},
+       "exceptions": [\{"ground": "island", "limit": 25}]},
+      \{"name": "Ideally Undivided", "mandatory": false, "test": \{"type": "communities"}}]}
+    """)
 
+  rules = Rulebook.new(charter, region())
   expect rules.criteria == [allowing(equal_population(2.5), :island, 25), advisory(undivided())]
   expect rules.quota == Quota { people: 400, districts: 2 }
   expect rules.find_criterion("ideally undivided") == 1 and rules.find_criterion("Fair") is none
@@ -30,10 +28,7 @@ test "a criterion has to say whether it's mandatory, and has no unknown fields" 
     `{"name": "A", "mandatory": true, "test": {"type": "compact", "min_score": 33.333}}`,
   )
 
-  expect Rulebook.read(
-    `{"districts": 2, "criteria": [` + criterion + "]}",
-    region(),
-  ) fails json.Error { .. }
+  expect Charter.read(`{"districts": 2, "criteria": [` + criterion + "]}") fails json.Error { .. }
 }
 
 test "a district's capacity comes from the tightest mandatory limit" {

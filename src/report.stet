@@ -1,0 +1,58 @@
+// Lays an assessment out for people to read.
+import printf
+import unicode
+import ./commission { Assessment, Finding, Measures }
+
+pub fn render(assessment: Assessment) -> Text {
+  var out = ""
+  add_line(edit out, "{assessment.plan}: {summary(assessment)}")
+  for defect in assessment.defects { add_line(edit out, "  {defect}") }
+  if not assessment.districts.is_empty() { out.add("\n{measures_table(assessment.districts)}") }
+  add_findings(edit out, "Violations", assessment.violations)
+  add_findings(edit out, "Weaknesses", assessment.weaknesses)
+  add_findings(edit out, "Excused", assessment.excused)
+  out
+}
+
+// Names come from the public, who mustn't be able to forge a line or send the terminal commands.
+fn add_line(edit out: Text, line: Str) { out.add("{printf.replace_control_chars(line)}\n") }
+
+fn summary(assessment: Assessment) -> Text {
+  violations = assessment.violations.size.with_noun("violation", "violations")
+  weaknesses = assessment.weaknesses.size.with_noun("weakness", "weaknesses")
+  match assessment.verdict {
+    :invalid => "isn't a valid plan"
+    :violates => "doesn't comply ({violations}, {weaknesses})"
+    :complies => "complies ({weaknesses})"
+  }
+}
+
+fn measures_table(districts: [Measures]) -> Text {
+  var rows: List<List<Text>> = [
+    ["District", "Areas", "People", "Deviation", "Compactness", "Pieces"],
+  ]
+  for district in districts {
+    var pieces = "{district.pieces_by_land}"
+    if district.pieces_with_ferries != district.pieces_by_land {
+      pieces.add(" ({district.pieces_with_ferries} with ferries)")
+    }
+
+    rows.push([
+      district.name,
+      district.areas.with_commas(),
+      district.population.with_commas(),
+      "{if district.deviation > 0 { "+" } else { "" }}{district.deviation}%",
+      "{district.compactness}%",
+      pieces,
+    ])
+  }
+
+  unicode.format_table(rows, [:left, :right, :right, :right, :right])
+}
+
+fn add_findings(edit out: Text, heading: Str, findings: [Finding]) {
+  if not findings.is_empty() { out.add("\n{heading}\n") }
+  for finding in findings {
+    add_line(edit out, "  [{finding.rank}] {finding.criterion}: {finding.reason}")
+  }
+}
