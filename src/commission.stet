@@ -1,13 +1,18 @@
 // The library's entry point. Make one Commission, and have it assess each proposal.
 import json { Json }
 import ./criteria { Hundredths }
+import ./exceptions { Ruling, StatedException, interpret, rule_on }
 import ./plan { DrawnDistrict, InvalidPlan, Plan }
 import ./reasons
 import ./region { Length, Name, Population, Region }
 import ./review { Requirement, Review }
 import ./rulebook { Charter, Rulebook }
 
-pub data Proposal { name: Name, districts: List<DrawnDistrict> }
+pub data Proposal {
+  name: Name,
+  districts: List<DrawnDistrict>,
+  exceptions: List<StatedException> = [],
+}
 
 pub Proposal is Json
 
@@ -25,6 +30,7 @@ pub data Assessment {
   violations: List<Finding> = [],
   weaknesses: List<Finding> = [],
   excused: List<Finding> = [],
+  rulings: List<Ruling> = [],  // one for each stated exception
 }
 
 pub data Measures {
@@ -57,7 +63,9 @@ pub fn Commission.assess(self, proposal: Proposal) -> Assessment {
     return Assessment { plan: proposal.name, verdict: :invalid, defects }
   }
 
-  review = Review.new(@region, @rules, plan, Set())
+  readings = proposal.exceptions.map(stated => interpret(@region, @rules, plan, stated))
+  pleas = readings.filter_map(reading => if reading is :understood(plea) { plea } else { none })
+  review = Review.new(@region, @rules, plan, Set.of(pleas))
   var violations = List<Finding>(), weaknesses = List<Finding>(), excused = List<Finding>()
   for requirement in review.requirements() {
     match review.standing(requirement) {
@@ -75,6 +83,10 @@ pub fn Commission.assess(self, proposal: Proposal) -> Assessment {
     violations,
     weaknesses,
     excused,
+    rulings: List.filled_by(
+      readings.size,
+      at => rule_on(review, proposal.exceptions[at], readings[at]),
+    ),
   }
 }
 

@@ -1,13 +1,7 @@
-import ./region { Listing }
 import ./rulebook { Criterion }
 import ./samples {
-  advisory, compact, connected, drawn, equal_population, grid, undivided, with_community,
-}
-
-fn assess(listing: Listing, criteria: List<Criterion>, picture: Str) -> Assessment {
-  districts = drawn(picture)
-  commission = Commission.new(Region.new(listing), Charter { districts: districts.size, criteria })
-  commission.assess(Proposal { name: "Test", districts })
+  advisory, allowing, assess, compact, connected, drawn, equal_population, grid, undivided,
+  with_community,
 }
 
 fn reasons_of(findings: [Finding]) -> List<Text> { findings.map(finding => finding.reason) }

@@ -65,9 +65,9 @@ pub fn explain_miss(review: Review, requirement: Requirement) -> Text {
   "{title(review, requirement.subject)} {how}."
 }
 
-fn percent(value: Hundredths) -> Text { "{value.text().without_trailing_zeros()}%" }
+pub fn percent(value: Hundredths) -> Text { "{value.text().without_trailing_zeros()}%" }
 
-fn people(count: Population) -> Text { count.with_noun("person", "people") }
+pub fn people(count: Population) -> Text { count.with_noun("person", "people") }
 
 // Writes "a, b and c", and cuts a long list short.
 fn series(names: [Text]) -> Text {

@@ -2,6 +2,8 @@
 import printf
 import unicode
 import ./commission { Assessment, Finding, Measures }
+import ./exceptions { Ruling }
+import ./rulings { Judgment }
 
 pub fn render(assessment: Assessment) -> Text {
   var out = ""
@@ -11,6 +13,7 @@ pub fn render(assessment: Assessment) -> Text {
   add_findings(edit out, "Violations", assessment.violations)
   add_findings(edit out, "Weaknesses", assessment.weaknesses)
   add_findings(edit out, "Excused", assessment.excused)
+  add_rulings(edit out, assessment.rulings)
   out
 }
 
@@ -55,4 +58,19 @@ fn add_findings(edit out: Text, heading: Str, findings: [Finding]) {
   for finding in findings {
     add_line(edit out, "  [{finding.rank}] {finding.criterion}: {finding.reason}")
   }
+}
+
+fn add_rulings(edit out: Text, rulings: [Ruling]) {
+  if not rulings.is_empty() { out.add("\nStated exceptions\n") }
+  for ruling in rulings {
+    stated = ruling.exception
+    heading = "{stated.criterion}, {stated.subject}, {stated.ground}"
+    add_line(edit out, "  {heading}: {outcome(ruling.judgment)}. {ruling.reason}")
+  }
+}
+
+table outcome(judgment: Judgment) -> Str {
+  :supported  => "supported"
+  :not_needed => "not needed"
+  :not_allowed or :contradicted or :beyond_limit or :unknown_name => "not supported"
 }

@@ -9,6 +9,7 @@ pub type Judgment =
   | not_allowed   // The commission doesn't accept this ground for this criterion.
   | contradicted  // The ground isn't true of the subject.
   | beyond_limit  // The ground is true, but the subject misses even the exception's looser limit.
+  | unknown_name  // There is no such criterion, district or community.
 
 // Whether a ground is true of a subject. `capacity` is the most people that a district may have.
 pub fn holds(ground: Ground, facts: Facts, capacity: i128?) -> Bool {

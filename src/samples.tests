@@ -1,8 +1,10 @@
 // Small regions and plans for the tests, drawn as pictures.
+import ./commission { Assessment, Commission, Proposal }
 import ./criteria { CommunitiesTest, CompactTest, ConnectedTest, Percent, PopulationTest }
+import ./exceptions { StatedException }
 import ./plan { DrawnDistrict, Plan }
 import ./region { ListedArea, ListedBorder, ListedFerry, Listing, Population, Region }
-import ./rulebook { Allowance, Criterion, Ground }
+import ./rulebook { Allowance, Charter, Criterion, Ground }
 import ./survey { DistrictFacts, Shape }
 
 // Names a square as a spreadsheet does, so "b1" is the second in the top row.
@@ -103,4 +105,21 @@ pub fn advisory(criterion: Criterion) -> Criterion {
 pub fn allowing(take criterion: Criterion, ground: Ground, limit: Percent? = none) -> Criterion {
   criterion.exceptions.push(Allowance { ground, limit })
   criterion
+}
+
+// Each exception is a criterion, a subject and a ground, as in "Connected A ferry".
+pub fn assess(
+  listing: Listing,
+  criteria: List<Criterion>,
+  picture: Str,
+  stated: [Str] = [],
+) -> Assessment {
+  districts = drawn(picture)
+  exceptions = stated.map(line => {
+    [criterion, subject, ground] = line.words().list() else panic("an exception has three words")
+    StatedException { criterion, subject, ground }
+  })
+
+  commission = Commission.new(Region.new(listing), Charter { districts: districts.size, criteria })
+  commission.assess(Proposal { name: "Test", districts, exceptions })
 }
