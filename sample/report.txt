@@ -7,7 +7,9 @@ West          4   4,050     +1.25%       40.38%  1
 
 Violations
   [1] Equal population: District East has 3,550 people, 11.25% below the ideal. The limit of 5% means at least 3,800.
+      Move b2 (400 people) from North to East. Also cures Equal population (North).
   [1] Equal population: District North has 4,400 people, 10% above the ideal. The limit of 5% means at most 4,200.
+      Move b2 (400 people) from North to East. Also cures Equal population (East).
 
 Weaknesses
   [3] Whole communities: Community Harbor is in 2 districts, and should be in at most 1: East and West.

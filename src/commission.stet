@@ -2,11 +2,13 @@
 import json { Json }
 import ./criteria { Hundredths }
 import ./exceptions { Ruling, StatedException, interpret, rule_on }
+import ./forecast { Forecast }
 import ./plan { DrawnDistrict, InvalidPlan, Plan }
 import ./reasons
 import ./region { Length, Name, Population, Region }
 import ./review { Requirement, Review }
 import ./rulebook { Charter, Rulebook }
+import ./transfers { Remedy, find_remedies }
 
 pub data Proposal {
   name: Name,
@@ -27,7 +29,7 @@ pub data Assessment {
   verdict: Verdict,
   defects: List<Text> = [],
   districts: List<Measures> = [],
-  violations: List<Finding> = [],
+  violations: List<Violation> = [],
   weaknesses: List<Finding> = [],
   excused: List<Finding> = [],
   rulings: List<Ruling> = [],  // one for each stated exception
@@ -45,6 +47,20 @@ pub data Measures {
 
 // A criterion that a district or a community misses. Ranks count from 1 here.
 pub data Finding { rank: Int, criterion: Text, subject: Text, reason: Text }
+
+// The transfers are alternatives, best first.
+pub data Violation { finding: Finding, transfers: List<Suggestion> }
+
+pub data Suggestion {
+  area: Text,
+  population: Population,
+  from: Text,
+  to: Text,
+  also_cures: List<Mention>,
+  weakens: List<Mention>,  // the weaknesses that it would add
+}
+
+pub data Mention { criterion: Text, subject: Text }
 
 pub Assessment is Json
 
@@ -66,21 +82,21 @@ pub fn Commission.assess(self, proposal: Proposal) -> Assessment {
   readings = proposal.exceptions.map(stated => interpret(@region, @rules, plan, stated))
   pleas = readings.filter_map(reading => if reading is :understood(plea) { plea } else { none })
   review = Review.new(@region, @rules, plan, Set.of(pleas))
-  var violations = List<Finding>(), weaknesses = List<Finding>(), excused = List<Finding>()
+  var violated = List<Requirement>(), weaknesses = List<Finding>(), excused = List<Finding>()
   for requirement in review.requirements() {
     match review.standing(requirement) {
       :meets => {}
       :excused(_) => excused.push(finding(review, requirement))
       :weakness(_) => weaknesses.push(finding(review, requirement))
-      :violation(_) => violations.push(finding(review, requirement))
+      :violation(_) => violated.push(requirement)
     }
   }
 
   Assessment {
     plan: proposal.name,
-    verdict: if violations.is_empty() { :complies } else { :violates },
+    verdict: if violated.is_empty() { :complies } else { :violates },
     districts: List.filled_by(districts.size, district => measures(review, district)),
-    violations,
+    violations: with_transfers(review, violated),
     weaknesses,
     excused,
     rulings: List.filled_by(
@@ -109,5 +125,40 @@ fn finding(review: Review, requirement: Requirement) -> Finding {
     criterion: review.rules.criteria[requirement.rank].name,
     subject: review.name_of(requirement.subject),
     reason: reasons.explain_miss(review, requirement),
+  }
+}
+
+fn with_transfers(review: Review, violated: [Requirement]) -> List<Violation> {
+  if violated.is_empty() { return [] }
+
+  var suggestions = Map<Requirement, List<Suggestion>>()
+  for remedy in find_remedies(review, Forecast.new(review.region, review.plan, review.survey)) {
+    for cured in remedy.cures {
+      suggestions.get_or_insert(cured, []).push(suggestion(review, remedy, cured))
+    }
+  }
+
+  violated.map(requirement => Violation {
+    finding: finding(review, requirement),
+    transfers: suggestions.swap_remove(requirement) else [],
+  })
+}
+
+fn suggestion(review: Review, remedy: Remedy, cured: Requirement) -> Suggestion {
+  transfer = remedy.transfer
+  Suggestion {
+    area: review.region.areas[transfer.area].id,
+    population: review.region.areas[transfer.area].population,
+    from: review.plan.names[review.plan.district_of[transfer.area]],
+    to: review.plan.names[transfer.to],
+    also_cures: remedy.cures.filter(other => other != cured).map(other => mention(review, other)),
+    weakens: remedy.weakens.map(weakened => mention(review, weakened)),
+  }
+}
+
+fn mention(review: Review, requirement: Requirement) -> Mention {
+  Mention {
+    criterion: review.rules.criteria[requirement.rank].name,
+    subject: review.name_of(requirement.subject),
   }
 }

@@ -34,10 +34,12 @@ test "violations come in order of rank, each with its reason" {
   listing = with_community(grid("1 1 1/1 1 1"), "Ash", "a1 b1")
   assessment = assess(listing, [undivided(), connected(), compact(20)], "ABB/BAA")
   expect assessment.verdict == :violates
-  expect assessment.violations.map(each => "{each.rank} {each.criterion} {each.subject}")
+
+  findings = assessment.violations.map(violation => violation.finding)
+  expect findings.map(each => "{each.rank} {each.criterion} {each.subject}")
     == ["1 Undivided Ash", "2 Connected A", "2 Connected B", "3 Compact A", "3 Compact B"]
 
-  reasons_given = reasons_of(assessment.violations)
+  reasons_given = reasons_of(findings)
   expect reasons_given[0] == "Community Ash is in 2 districts, and should be in at most 1: A and B."
   expect reasons_given[1] == "District A is in 2 pieces that no border joins: those with a1 and b2."
   expect reasons_given[3]

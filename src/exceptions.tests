@@ -62,9 +62,9 @@ test "each exception gets a judgment and its reason" {
 }
 
 test "only a supported exception excuses a violation" {
-  expect coast([]).violations.map(finding => finding.subject) == ["A", "B", "C", "B", "Bay"]
+  expect coast([]).violations.map(each => each.finding.subject) == ["A", "B", "C", "B", "Bay"]
 
   assessment = coast(["Equal A island", "Equal A whole_community", "Equal C island"])
-  expect assessment.violations.map(finding => finding.subject) == ["B", "C", "B", "Bay"]
+  expect assessment.violations.map(each => each.finding.subject) == ["B", "C", "B", "Bay"]
   expect assessment.excused.map(finding => finding.subject) == ["A"]
 }

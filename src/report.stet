@@ -1,16 +1,19 @@
 // Lays an assessment out for people to read.
 import printf
 import unicode
-import ./commission { Assessment, Finding, Measures }
+import ./commission { Assessment, Finding, Measures, Mention, Suggestion, Violation }
 import ./exceptions { Ruling }
 import ./rulings { Judgment }
+
+// A long border can offer hundreds of transfers. The assessment has them all.
+const transfers_shown = 3
 
 pub fn render(assessment: Assessment) -> Text {
   var out = ""
   add_line(edit out, "{assessment.plan}: {summary(assessment)}")
   for defect in assessment.defects { add_line(edit out, "  {defect}") }
   if not assessment.districts.is_empty() { out.add("\n{measures_table(assessment.districts)}") }
-  add_findings(edit out, "Violations", assessment.violations)
+  add_violations(edit out, assessment.violations)
   add_findings(edit out, "Weaknesses", assessment.weaknesses)
   add_findings(edit out, "Excused", assessment.excused)
   add_rulings(edit out, assessment.rulings)
@@ -55,9 +58,44 @@ fn measures_table(districts: [Measures]) -> Text {
 
 fn add_findings(edit out: Text, heading: Str, findings: [Finding]) {
   if not findings.is_empty() { out.add("\n{heading}\n") }
-  for finding in findings {
-    add_line(edit out, "  [{finding.rank}] {finding.criterion}: {finding.reason}")
+  for finding in findings { add_finding(edit out, finding) }
+}
+
+fn add_finding(edit out: Text, finding: Finding) {
+  add_line(edit out, "  [{finding.rank}] {finding.criterion}: {finding.reason}")
+}
+
+fn add_violations(edit out: Text, violations: [Violation]) {
+  if not violations.is_empty() { out.add("\nViolations\n") }
+  for violation in violations {
+    add_finding(edit out, violation.finding)
+    transfers = violation.transfers
+    if transfers.is_empty() {
+      out.add("      No single transfer cures this without creating or worsening a violation.\n")
+    }
+
+    for at, transfer in transfers.first_items(transfers_shown) {
+      add_line(edit out, "      {if at == 0 { "Move" } else { "Or move" }} {describe(transfer)}")
+    }
+
+    if transfers.size > transfers_shown {
+      out.add(
+        "      Or one of {(transfers.size - transfers_shown).with_commas()} more, which --json lists.\n"
+      )
+    }
   }
+}
+
+fn describe(transfer: Suggestion) -> Text {
+  people = transfer.population.with_noun("person", "people")
+  var text = "{transfer.area} ({people}) from {transfer.from} to {transfer.to}."
+  if not transfer.also_cures.is_empty() { text.add(" Also cures {mentions(transfer.also_cures)}.") }
+  if not transfer.weakens.is_empty() { text.add(" Weakens {mentions(transfer.weakens)}.") }
+  text
+}
+
+fn mentions(items: [Mention]) -> Text {
+  items.map(item => "{item.criterion} ({item.subject})").join(", ")
 }
 
 fn add_rulings(edit out: Text, rulings: [Ruling]) {

@@ -1,0 +1,56 @@
+import ./commission { Assessment, Mention }
+import ./samples {
+  advisory, allowing, assess, compact, connected, equal_population, grid, undivided, with_community,
+  with_ferry,
+}
+
+// The transfers that are offered for the first violation, each as an area and where it goes.
+fn moves(assessment: Assessment) -> List<Text> {
+  assessment.violations[0].transfers.map(transfer => "{transfer.area} {transfer.to}")
+}
+
+test "a transfer cures both districts that it balances" {
+  assessment = assess(grid("10 10 10 10"), [equal_population(5)], "AAAB")
+  expect moves(assessment) == ["c1 B"]
+  expect assessment.violations[0].transfers[0].also_cures
+    == [Mention { criterion: "Equal", subject: "B" }]
+}
+
+test "a transfer may not cut the giver in two, even if a corner still touches" {
+  listing = grid("10 10 10/10 10 10")
+  expect moves(assess(listing, [equal_population(5)], "AAA/ABB")) == ["b1 B", "c1 B", "a2 B"]
+  expect moves(assess(listing, [equal_population(5), connected()], "AAA/ABB")) == ["c1 B", "a2 B"]
+}
+
+test "a transfer that divides a community is refused if that's mandatory, or else comes last" {
+  listing = with_community(grid("10 10 10/10 10 10"), "Ash", "b1 c1")
+  expect moves(assess(listing, [equal_population(5), undivided()], "AAA/ABB")) == ["a2 B"]
+
+  assessment = assess(listing, [equal_population(5), advisory(undivided())], "AAA/ABB")
+  expect moves(assessment) == ["a2 B", "b1 B", "c1 B"]
+  expect assessment.violations[0].transfers[1].weakens
+    == [Mention { criterion: "Ideally Undivided", subject: "Ash" }]
+}
+
+test "a transfer may not take away the port that an exception rests on" {
+  listing = with_ferry(grid("10 10 ~ 10/10 10/10 ~"), "b1", "d1")
+  equal = equal_population(5)
+  expect moves(assess(listing, [equal], "AA~A/AB/B")) == ["b1 B", "a2 B"]
+  expect moves(assess(listing, [equal, allowing(connected(), :ferry)], "AA~A/AB/B", [
+    "Connected A ferry",
+  ])) == ["a2 B"]
+}
+
+test "a transfer may ease another violation, but not deepen or reverse it" {
+  // Giving d1 to B is the only way to connect A.
+  (populations, is_offered) =
+    each(("70 10 10 10", true), ("10 40 40 10", false), ("30 10 10 50", false))
+
+  assessment = assess(grid(populations), [connected(), equal_population(5)], "ABBA")
+  expect moves(assessment).has("d1 B") == is_offered
+}
+
+test "of transfers that do as well, the one that moves fewer people comes first" {
+  expect moves(assess(grid("40 12 20/10 11 20"), [equal_population(10)], "AAB/AAB"))
+    == ["b2 B", "b1 B"]
+}
