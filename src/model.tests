@@ -1,0 +1,191 @@
+// A slow and obvious assessor, written from the rules in README.md. It shares only the input types
+// with the library, and works everything out again for each transfer.
+import ./criteria { Test }
+import ./exceptions { StatedException }
+import ./region { Listing }
+import ./rulebook { Charter, Criterion }
+
+// `home` gives the name of each area's district.
+pub data Model {
+  listing: Listing,
+  charter: Charter,
+  home: Map<Text, Text>,
+  stated: List<StatedException>,
+}
+
+// How far a subject is from passing, as a fraction that is larger when it's worse.
+data Miss { way: Text, size: Int, per: Int = 1 }
+
+// `key` is the criterion and the subject.
+pub data Outcome { key: Text, miss: Miss }
+
+fn Model.districts(self) -> List<Text> { Set.of(@home.values()).keys().sorted() }
+
+fn Model.communities(self) -> List<Text> {
+  Set.of(@listing.areas.flat_map(area => area.communities.map(name => "{name}"))).keys()
+}
+
+fn Model.areas_in(self, district: Str) -> List<Text> {
+  @listing.areas.filter(area => @home[area.id] == district).map(area => "{area.id}")
+}
+
+fn Model.areas_of(self, community: Str) -> List<Text> {
+  @listing.areas
+    .filter(area => area.communities.any(name => name == community))
+    .map(area => "{area.id}")
+}
+
+fn Model.people(self, ids: [Text]) -> Int {
+  @listing.areas.filter(area => ids.has(area.id)).sum(area => area.population)
+}
+
+fn Model.links(self, with_ferries: Bool) -> List<(Text, Text)> {
+  var links = @listing.borders.filter(each => each.length > 0).map(each => (each.from, each.to))
+  if with_ferries { links += @listing.ferries.map(each => (each.from, each.to)) }
+  links + links.map(((a, b)) => (b, a))
+}
+
+fn Model.pieces(self, district: Str, with_ferries: Bool) -> Int {
+  ids = @areas_in(district)
+  links = @links(with_ferries).filter(((a, b)) => ids.has(a) and ids.has(b))
+  var label = Map.of(ids, id => (id, id))
+  for _ in ids {
+    for (a, b) in links {
+      if label[b] < label[a] { label[a] = label[b] }
+    }
+  }
+
+  Set.of(label.values()).size
+}
+
+// The length of the borders that have this many of their two sides in the district.
+fn Model.border_length(self, district: Str, sides: Int) -> Int {
+  @listing.borders
+    .filter(each => [@home[each.from], @home[each.to]].count(name => name == district) == sides)
+    .sum(each => each.length)
+}
+
+// In ten-thousandths of a person for each district.
+fn Model.excess(self, population: Int) -> Int {
+  (population * @charter.districts - @people(@home.keys())) * 10_000
+}
+
+// `limit` replaces the test's own percentage, in hundredths.
+fn Model.miss(self, test: Test, subject: Str, limit: Int? = none) -> Miss? {
+  match test {
+    :population(rule) => {
+      excess = @excess(@people(@areas_in(subject)))
+      if excess.abs() <= (limit else rule.max_deviation.units) * @people(@home.keys()) {
+        return none
+      }
+
+      Miss { way: if excess > 0 { "over" } else { "under" }, size: excess.abs() }
+    }
+    :connected(rule) => {
+      size = @pieces(subject, rule.ferries_connect)
+      if size == 1 { none } else { Miss { way: "pieces", size } }
+    }
+    :compact(rule) => {
+      (inner, outer) = (@border_length(subject, 2), @border_length(subject, 1))
+      if @areas_in(subject).size == 1 { return none }
+      if inner * 10_000 >= (limit else rule.min_score.units) * (inner + outer) { return none }
+      Miss { way: "shape", size: outer, per: inner + outer }
+    }
+    :communities(rule) => {
+      size = @spread(subject)
+      if size <= rule.max_districts { none } else { Miss { way: "divided", size } }
+    }
+  }
+}
+
+fn Model.spread(self, community: Str) -> Int {
+  Set.of(@areas_of(community).map(id => @home[id])).size
+}
+
+// Whether the community's people could be shared among this many districts with none too full.
+fn Model.would_fit(self, community: Str, districts: Int) -> Bool {
+  fullest = @people(@areas_of(community)).ceil_div(districts)
+  @charter.criteria.all(criterion => {
+    :population(rule) = criterion.test else return true
+    not criterion.mandatory or @excess(fullest) <= rule.max_deviation.units * @people(@home.keys())
+  })
+}
+
+pub fn Model.supports(self, stated: StatedException) -> Bool {
+  subject = stated.subject
+  criterion = @charter.criteria.first_where(each => each.name == stated.criterion) else return false
+  allowance =
+    criterion.exceptions.first_where(each => each.ground.name == stated.ground) else return false
+  if not @subjects(criterion).has(subject) or @miss(criterion.test, subject) is none {
+    return false
+  }
+
+  if allowance.limit is some(limit) and @miss(criterion.test, subject, limit.units) is not none {
+    return false
+  }
+
+  match allowance.ground {
+    :ferry => @pieces(subject, with_ferries: true) == 1
+    :island => @border_length(subject, 1) == 0
+    :whole_community => @communities().any(name => @areas_of(name) == @areas_in(subject))
+    :too_large => not @would_fit(subject, @spread(subject) - 1)
+  }
+}
+
+fn Model.subjects(self, criterion: Criterion) -> List<Text> {
+  if criterion.test is :communities(_) { @communities() } else { @districts() }
+}
+
+// `grade` is violation, weakness or excused.
+pub fn Model.outcomes(self, grade: Str) -> List<Outcome> {
+  var outcomes = List<Outcome>()
+  for criterion in @charter.criteria {
+    for subject in @subjects(criterion) {
+      miss = @miss(criterion.test, subject) else continue
+      is_excused = @stated.any(
+        each => each.criterion == criterion.name and each.subject == subject and @supports(each)
+      )
+      found = if is_excused {
+        "excused"
+      } else if criterion.mandatory {
+        "violation"
+      } else {
+        "weakness"
+      }
+
+      if found == grade {
+        outcomes.push(Outcome { key: "{criterion.name} {subject}", miss })
+      }
+    }
+  }
+
+  outcomes
+}
+
+// A line for each violation and each transfer that cures it, with the weaknesses that it adds.
+pub fn Model.cures(self) -> List<Text> {
+  before = @outcomes("violation")
+  weak = @outcomes("weakness").map(each => each.key)
+  var cures = List<Text>()
+  for (id, to) in Set.of(@links(with_ferries: true).map(((a, b)) => (a, @home[b]))) {
+    if to == @home[id] or @areas_in(@home[id]).size == 1 { continue }
+    var moved = copy self
+    moved.home[id] = to
+    after = moved.outcomes("violation")
+    if not after.all(now => before.any(was => is_no_worse(now, was))) { continue }
+    weakens = moved.outcomes("weakness").map(each => each.key).filter(key => not weak.has(key))
+    for was in before {
+      if not after.any(now => now.key == was.key) {
+        cures.push("{was.key}: {id} {@home[id]} {to} {weakens.sorted()}")
+      }
+    }
+  }
+
+  cures.sorted()
+}
+
+fn is_no_worse(now: Outcome, was: Outcome) -> Bool {
+  now.key == was.key
+    and now.miss.way == was.miss.way
+    and now.miss.size * was.miss.per <= was.miss.size * now.miss.per
+}

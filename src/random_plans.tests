@@ -1,0 +1,172 @@
+// Compares the library with the model, on small regions that are made up at random.
+import random { Rng }
+import ./commission { Assessment, Commission, Finding, Proposal }
+import ./criteria { CommunitiesTest, Percent }
+import ./exceptions { StatedException }
+import ./model { Model }
+import ./plan { DrawnDistrict }
+import ./region { Listing, Region }
+import ./rulebook { Charter, Criterion }
+import ./samples {
+  advisory, allowing, compact, connected, equal_population, grid, undivided, with_community,
+  with_ferry,
+}
+
+fn pick<T: Copy>(edit rng: Rng, items: [T]) -> T { items[rng.below(items.size)] }
+
+// The top left has two areas side by side, so there is always something to draw.
+fn random_listing(edit rng: Rng) -> Listing {
+  var picture = "10 10 "
+  for cell in 2..12 {
+    picture.add(if cell % 4 == 0 { "/" } else { " " })
+    picture.add(pick(edit rng, ["0", "5", "10", "10", "10", "20", "~", "~"]))
+  }
+
+  var listing = grid(picture)
+  for edit border in listing.borders { border.length *= pick(edit rng, [0, 1, 1, 1, 1, 1, 2, 3]) }
+  ids = listing.areas.map(area => "{area.id}")
+  for _ in 0..rng.below(4) {
+    ends = rng.sample(ids, 2)
+    listing = with_ferry(listing, ends[0], ends[1])
+  }
+
+  for name in ["Ash", "Bay"] {
+    run = ids[pick(edit rng, [0, rng.below(ids.size)])..].first_items(rng.between(1, 6))
+    listing = with_community(listing, name, run.join(" "))
+  }
+
+  listing
+}
+
+fn random_criteria(edit rng: Rng) -> List<Criterion> {
+  equal = equal_population(pick<Percent>(edit rng, [0, 10, 20, 33.33]))
+  max_districts = pick(edit rng, [1, 1, 2])
+  usual: List<Criterion> = [
+    allowing(allowing(equal, :island, 60), :whole_community),
+    allowing(connected(ferries_connect: rng.chance(0.3)), :ferry),
+    allowing(compact(pick<Percent>(edit rng, [25, 40, 50])), :whole_community, 20),
+    allowing(
+      Criterion { ..undivided(), test: :communities(CommunitiesTest { max_districts }) },
+      :too_large,
+    ),
+  ]
+
+  // The ground too_large needs a mandatory limit on population.
+  var criteria: List<Criterion> = [Criterion { ..equal_population(80), name: "Cap" }]
+  for criterion in usual {
+    criteria.push(Criterion { ..criterion, mandatory: rng.chance(0.6) })
+  }
+
+  rng.shuffle(edit criteria)
+  criteria
+}
+
+// Districts are runs of areas, with a few strays.
+fn random_model(seed: Int) -> Model {
+  var rng = random.new(seed)
+  listing = random_listing(edit rng)
+  names: List<Text> = copy ["A", "B", "C"][..rng.between(2, 3)].map(name => "{name}")
+  var home = Map<Text, Text>()
+  for at, area in listing.areas {
+    run = at * names.size / listing.areas.size
+    home[area.id] = names[if rng.chance(0.15) { rng.below(names.size) } else { run }]
+  }
+
+  criteria = random_criteria(edit rng)
+  var stated = List<StatedException>()
+  for criterion in criteria {
+    for subject in ["A", "B", "C", "Ash", "Bay"] {
+      for ground in ["ferry", "island", "whole_community", "too_large"] {
+        if rng.chance(0.5) {
+          stated.push(StatedException { criterion: criterion.name, subject, ground })
+        }
+      }
+    }
+  }
+
+  Model {
+    listing,
+    charter: Charter { districts: Set.of(home.values()).size, criteria },
+    home,
+    stated,
+  }
+}
+
+fn proposal_of(model: Model) -> Proposal {
+  groups = model.home.keys().group_by(id => model.home[id])
+  districts = groups.map((name, areas) => DrawnDistrict { name, areas })
+  Proposal { name: "Test", districts, exceptions: model.stated }
+}
+
+fn commission_of(model: Model) -> Commission {
+  Commission.new(Region.new(model.listing), model.charter)
+}
+
+fn keys(findings: [Finding]) -> List<Text> {
+  findings.map(each => "{each.criterion} {each.subject}")
+}
+
+fn cures(assessment: Assessment) -> List<Text> {
+  var lines = List<Text>()
+  for violation in assessment.violations {
+    for move in violation.transfers {
+      weakens = move.weakens.map(each => "{each.criterion} {each.subject}").sorted()
+      lines.push("{keys([violation.finding])[0]}: {move.area} {move.from} {move.to} {weakens}")
+    }
+  }
+
+  lines.sorted()
+}
+
+fn expect_agreement(model: Model) -> Assessment {
+  assessment = commission_of(model).assess(proposal_of(model))
+  violations = model.outcomes("violation").map(each => each.key)
+  expect assessment.verdict == if violations.is_empty() { :complies } else { :violates }
+  expect keys(assessment.violations.map(each => each.finding)) == violations
+  expect keys(assessment.weaknesses) == model.outcomes("weakness").map(each => each.key)
+  expect keys(assessment.excused) == model.outcomes("excused").map(each => each.key)
+  expect assessment.rulings.map(ruling => ruling.judgment is :supported)
+    == model.stated.map(stated => model.supports(stated))
+  expect cures(assessment) == model.cures()
+  expect assessment.districts.sum(each => each.population)
+    == model.listing.areas.sum(area => area.population)
+  assessment
+}
+
+test "findings, rulings and transfers are the model's" (seed: Int) {
+  _ = expect_agreement(random_model(seed))
+}
+
+test "the random plans reach a cure for each criterion, and support for each ground" {
+  set_time_limit(120s)
+  var cured = Set<Text>(), supported = Set<Text>()
+  for seed in 0..600 {
+    assessment = expect_agreement(random_model(seed))
+    for violation in assessment.violations {
+      if not violation.transfers.is_empty() { cured.add(violation.finding.criterion) }
+    }
+
+    for ruling in assessment.rulings {
+      if ruling.judgment is :supported { supported.add(ruling.exception.ground) }
+    }
+  }
+
+  expect cured.keys().sorted() == ["Cap", "Compact", "Connected", "Equal", "Undivided"]
+  expect supported.keys().sorted() == ["ferry", "island", "too_large", "whole_community"]
+}
+
+test "a plan's name and the order of its lists don't change its assessment" (
+  seed: Int,
+  is_damaged: Bool,
+) {
+  model = random_model(seed)
+  commission = commission_of(model)
+  var proposal = proposal_of(model), rng = random.new(seed)
+  if is_damaged { proposal.districts[0].areas += ["a1", "y", "b1", "x"] }
+  original = commission.assess(proposal)
+
+  proposal.name = "Other"
+  rng.shuffle(edit proposal.districts)
+  for edit district in proposal.districts { rng.shuffle(edit district.areas) }
+  expect commission.assess(proposal) == Assessment { ..original, plan: "Other" }
+}
