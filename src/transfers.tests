@@ -54,3 +54,9 @@ test "of transfers that do as well, the one that moves fewer people comes first"
   expect moves(assess(grid("40 12 20/10 11 20"), [equal_population(10)], "AAB/AAB"))
     == ["b2 B", "b1 B"]
 }
+
+test "a transfer that cures more comes first, even if it moves more people" {
+  listing = with_community(grid("40 12 20/10 11 20"), "Ash", "b1 c1")
+  assessment = assess(listing, [equal_population(10), undivided()], "AAB/AAB")
+  expect moves(assessment) == ["b1 B", "b2 B"]
+}
