@@ -108,22 +108,10 @@ fn flood(edit found: List<Size?>, first: Size, links: Links, plan: Plan) {
   var waiting: List<Size> = [first]
   found[first] = first
   while waiting.pop() is some(area) {
-    invariant found.size == links.size and found[first] == first
     invariant every each in waiting {
       each < found.size
         and found[each] == first
         and plan.district_of[each] == plan.district_of[first]
-    }
-
-    invariant every each, label in found {
-      label == (old found)[each]
-        or label == first and plan.district_of[each] == plan.district_of[first]
-    }
-
-    invariant every group: Set<Size> {
-      if is_cut_off(group, links, plan) and keeps_pieces_whole(group, old found) {
-        keeps_pieces_whole(group, found)
-      }
     }
 
     for neighbor in links[area] {

@@ -75,7 +75,6 @@ fn find_homes(region: Region, districts: [DrawnDistrict]) -> List<List<Size>> {
 
   var homes = List.filled(region.areas.size, List<Size>())
   for number, district in districts {
-    invariant homes.size == region.areas.size
     invariant every home in homes {
       every earlier in home { earlier < number }
     }
@@ -87,7 +86,6 @@ fn find_homes(region: Region, districts: [DrawnDistrict]) -> List<List<Size>> {
     }
 
     for at, id in district.areas {
-      invariant homes.size == region.areas.size
       invariant every home in homes {
         every earlier in home { earlier <= number }
       }

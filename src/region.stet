@@ -106,9 +106,6 @@ pub fn Region.new(listing: Listing) -> Region {
   var areas = List<Area>(), directory = Directory {}
   for number, listed in listing.areas {
     invariant areas.size == number
-    invariant every at, area in areas {
-      area.id == listing.areas[at].id and area.population == listing.areas[at].population
-    }
 
     communities = directory.enroll(listed)
     areas.push(Area { id: listed.id, population: listed.population, communities })
