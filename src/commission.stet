@@ -72,6 +72,12 @@ pub fn Commission.new(take region: Region, charter: Charter) -> Commission {
 }
 
 pub fn Commission.assess(self, proposal: Proposal) -> Assessment {
+  // The populations that are reported sum to the exact total.
+  claim if result.verdict is not :invalid {
+    result.districts.sum(district => district.population)
+      == @region.areas.sum(area => area.population)
+  }
+
   // Sorting keeps the order that the author chose out of the assessment.
   districts = proposal.districts.sorted_by(district => district.name[..])
   plan = Plan.build(@region, districts, @rules.quota.districts) catch InvalidPlan(invalid) {

@@ -46,3 +46,15 @@ test "violations come in order of rank, each with its reason" {
     == "District A scores 16.66% for compactness, and needs 20%. "
       + "Its inner borders measure 10, and those with other districts 50."
 }
+
+test "the largest totals that a region may have don't overflow" {
+  quarter = Int.max_value() / 4
+  var listing = grid("{quarter} {quarter} {quarter} {quarter + 3}")
+  for edit border in listing.borders { border.length = Int.max_value() / 3 }
+  assessment = assess(listing, [equal_population(0.01), compact(100)], "AAAB")
+  expect assessment.districts.sum(district => district.population) == Int.max_value()
+  expect assessment.districts.map(district => district.deviation) == [50, -50]
+  expect assessment.districts.map(district => district.compactness) == [66.66, 100]
+  expect assessment.violations.map(violation => violation.transfers.size) == [0, 0, 0]
+  expect assess(listing, [equal_population(0.01)], "AAAB").violations[0].transfers[0].area == "c1"
+}
