@@ -22,3 +22,25 @@
    commission allows and the facts support. A missed advisory criterion never is.
 6. Plans are assessed alike: neither a plan's name, nor the order in which it lists its districts
    and areas, nor the plans assessed beside it change what is found.
+
+## Other rules
+- Area ids and district names must match exactly. Community and criterion names ignore capitals and
+  surrounding spaces.
+- An area may be in several communities. An area where nobody lives still has to be placed, and can
+  still divide a community.
+- Ferries add nothing to compactness, and coasts and the region's edge take nothing from it. A
+  district of one area, or with no borders at all, scores 100%.
+- Percentages run from 0 to 100, with at most two decimal places. A figure exactly at a limit passes.
+  Deviations are shown rounded away from zero and scores rounded down, so a miss never looks like a
+  pass.
+- An exception counts only if the plan states it, and only for the criterion that it names. One that
+  isn't supported or isn't needed costs the plan nothing more.
+- Swapping too few people for too many, or the reverse, counts as a new violation.
+- Bringing a district within a stated exception counts as a cure.
+- A file with an unknown field is refused, so that a misspelling can't change an assessment.
+- A region is refused if it repeats an area or a border (in either direction), links an area to
+  itself or to one that isn't listed, has no people, or has totals that don't fit in 64 bits.
+- Criteria are refused if they ask for more districts than there are areas, repeat a name or a
+  ground, or allow an exception that could never apply.
+- A plan that can't be read is reported, and the others are still assessed.
+- Districts are listed by name, and control characters in names are replaced in the text report.
