@@ -41,6 +41,7 @@
 - A region is refused if it repeats an area or a border (in either direction), links an area to
   itself or to one that isn't listed, has no people, or has totals that don't fit in 64 bits.
 - Criteria are refused if they ask for more districts than there are areas, repeat a name or a
-  ground, or allow an exception that could never apply.
+  ground, allow a ground that doesn't suit its test, give an exception a limit that isn't looser,
+  or allow `too_large` with no mandatory population criterion.
 - A plan that can't be read is reported, and the others are still assessed.
 - Districts are listed by name, and control characters in names are replaced in the text report.
