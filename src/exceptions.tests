@@ -68,3 +68,19 @@ test "only a supported exception excuses a violation" {
   expect assessment.violations.map(each => each.finding.subject) == ["B", "C", "B", "Bay"]
   expect assessment.excused.map(finding => finding.subject) == ["A"]
 }
+
+test "an exception excuses nothing if a name in it is only like the right one" {
+  (stated, judgment) = each(
+    ("Equ A whole_community", Judgment.unknown_name),
+    ("qual A whole_community", Judgment.unknown_name),
+    ("Equality A whole_community", Judgment.unknown_name),
+    ("Equal a whole_community", Judgment.unknown_name),
+    ("Equal AB whole_community", Judgment.unknown_name),
+    ("Undivided Ba too_large", Judgment.unknown_name),
+    ("Equal A whole", Judgment.not_allowed),
+  )
+
+  assessment = coast([stated])
+  expect assessment.rulings.map(ruling => ruling.judgment) == [judgment]
+  expect assessment.excused.is_empty() and assessment.violations == coast([]).violations
+}

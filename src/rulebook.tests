@@ -57,3 +57,10 @@ test "an exception's limit has to be looser than its test's" {
 
   expect rulebook([criterion]) fails :unusable_limit(_, _)
 }
+
+test "a criterion is found by its whole name, even if an earlier one's begins with that" {
+  rules =
+    rulebook([Criterion { ..equal_population(10), name: "Equal at most" }, equal_population(5)])
+  expect rules.find_criterion(" EQUAL ") == 1 and rules.find_criterion("Equal at most") == 0
+  expect rules.find_criterion(each("", " ", "Equal at", "most")) is none
+}

@@ -60,3 +60,28 @@ test "a transfer that cures more comes first, even if it moves more people" {
   assessment = assess(listing, [equal_population(10), undivided()], "AAB/AAB")
   expect moves(assessment) == ["b1 B", "b2 B"]
 }
+
+test "a transfer that cures a criterion of higher rank comes first" {
+  // Both balance the districts. Moving b1 also unites Ash, and moving b2 also connects B.
+  listing = with_community(grid("40 12 20/10 11 20/~ 0"), "Ash", "b1 c1")
+  (equal, plan) = (equal_population(10), "AAB/AAB/~B")
+  expect moves(assess(listing, [equal, undivided(), connected()], plan)) == ["b1 B", "b2 B"]
+  expect moves(assess(listing, [equal, connected(), undivided()], plan)) == ["b2 B", "b1 B"]
+}
+
+test "a transfer that weakens a criterion of higher rank comes last, even if it weakens fewer" {
+  // Moving b1 divides both Ash and Bay, and moving b2 cuts A in two.
+  var listing = grid("40 12 20/10 11 20/~ 0")
+  listing = with_community(with_community(listing, "Ash", "a1 b1"), "Bay", "a2 b1")
+  (equal, whole, joined) = (equal_population(10), advisory(undivided()), advisory(connected()))
+  expect moves(assess(listing, [equal, whole, joined], "AAB/AAB/~A")) == ["b2 B", "b1 B"]
+  expect moves(assess(listing, [equal, joined, whole], "AAB/AAB/~A")) == ["b1 B", "b2 B"]
+}
+
+test "a cure counts for more than a weakness, whatever their ranks" {
+  // Moving b2 connects B, and divides Ash.
+  listing = with_community(grid("40 11 20/10 12 20/~ 0"), "Ash", "a2 b2")
+  assessment =
+    assess(listing, [advisory(undivided()), equal_population(10), connected()], "AAB/AAB/~B")
+  expect moves(assessment) == ["b2 B", "b1 B"]
+}
