@@ -58,9 +58,7 @@ fn main() -> u8 {
       separator + report.render(assessment)
     }
 
-    io.with_stdout(add => add(output)) catch e {
-      return complain(3, "the output is incomplete: {e}")
-    }
+    io.write_stdout(output) catch e { return complain(3, "the output is incomplete: {e}") }
 
     separator = "\n"
   }

@@ -1,5 +1,5 @@
 // These tests run the real main on a simulated machine.
-import server/scenarios { CommandResult, run_command, write_file }
+import server/scenarios { CommandResult, run_command, start_command, write_file }
 
 const sample_region: Str = embed "../sample/region.json"
 const sample_criteria: Str = embed "../sample/criteria.json"
@@ -67,6 +67,16 @@ test "a fault in the commission's own files stops the run" with scenarios {
     expect run_command("twice criteria plan")
       == CommandResult { exit_code: 2, stderr: "districts: twice: area a1 is listed twice\n" }
     expect run_command("region criteria").exit_code == 2
+  })
+}
+
+test "the exit code is 3 if the output is lost, whatever the verdict" with scenarios {
+  arguments = each("region lenient plan", "region criteria plan", "--json region lenient plan")
+  with_tool(() => {
+    tool = start_command(arguments)
+    tool.close_output()
+    expect tool.wait_for_exit(10s) == 3
+    expect tool.stderr().starts_with("districts: the output is incomplete: ")
   })
 }
 
