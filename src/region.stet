@@ -63,6 +63,17 @@ pub type Region {
 }
   claim every number, area in @areas { @area_numbers.get(area.id) == number }
   claim every id, number in @area_numbers { number < @areas.size and @areas[number].id == id }
+  claim @borders.size == @areas.size and @ferries.size == @areas.size
+  claim every area, around in @borders {
+    every border in around {
+      border.neighbor < @borders.size
+        and border.neighbor != area
+        and meets(@borders[border.neighbor], area)
+    }
+  }
+  claim every area, ports in @ferries {
+    every other in ports { other < @ferries.size and @ferries[other].has(area) }
+  }
 
 // Whether the listing gives the two areas more than a corner in common.
 pub spec fn share_a_border(listed: [ListedBorder], a: Str, b: Str) -> Bool {
@@ -72,16 +83,40 @@ pub spec fn share_a_border(listed: [ListedBorder], a: Str, b: Str) -> Bool {
   }
 }
 
-// Whether each border is one that the listing gives a length.
-pub spec fn are_listed(borders: [List<Border>], listing: Listing) -> Bool {
-  borders.size == listing.areas.size and every area, around in borders {
-    every border in around {
-      border.neighbor < listing.areas.size
-        and share_a_border(
-          listing.borders,
-          listing.areas[area].id,
-          listing.areas[border.neighbor].id,
-        )
+pub spec fn share_a_ferry(listed: [ListedFerry], a: Str, b: Str) -> Bool {
+  any ferry in listed {
+    ferry.from == a and ferry.to == b or ferry.from == b and ferry.to == a
+  }
+}
+
+// Whether one of an area's borders is with this neighbor.
+pub spec fn meets(borders: [Border], neighbor: Int) -> Bool {
+  any border in borders { border.neighbor == neighbor }
+}
+
+// Whether these are all the borders that the listing gives a length, and no others.
+pub spec fn are_listed(
+  borders: [List<Border>],
+  areas: [ListedArea],
+  listed: [ListedBorder],
+) -> Bool {
+  borders.size == areas.size and every a, around in borders {
+    (every border in around { border.neighbor < areas.size and border.neighbor != a })
+      and every b in 0..areas.size {
+        meets(around, b) == share_a_border(listed, areas[a].id, areas[b].id)
+      }
+  }
+}
+
+// Whether these are all the listing's ferries, and no others.
+pub spec fn are_scheduled(
+  ferries: [List<Size>],
+  areas: [ListedArea],
+  listed: [ListedFerry],
+) -> Bool {
+  ferries.size == areas.size and every a, ports in ferries {
+    (every b in ports { b < areas.size }) and every b in 0..areas.size {
+      ports.has(b) == share_a_ferry(listed, areas[a].id, areas[b].id)
     }
   }
 }
@@ -98,8 +133,11 @@ pub fn Region.new(listing: Listing) -> Region {
     result.population == listing.areas.sum(area => area.population)
   }
 
-  // A corner never becomes a border.
-  claim if succeeds { are_listed(result.borders, listing) }
+  // A corner never becomes a border or a ferry, and no link is lost.
+  claim if succeeds { are_listed(result.borders, listing.areas, listing.borders) }
+  claim if succeeds {
+    are_scheduled(result.ferries, listing.areas, listing.ferries)
+  }
 
   area_numbers = number_areas(listing.areas)
   population = total_population(listing.areas)
@@ -196,12 +234,14 @@ fn link_borders(listing: Listing, numbers: Map<Text, Size>) -> List<List<Border>
     number < listing.areas.size and listing.areas[number].id == id
   }
 
-  claim if succeeds { are_listed(result, listing) }
+  proved require every number, area in listing.areas { numbers.get(area.id) == number }
+
+  claim if succeeds { are_listed(result, listing.areas, listing.borders) }
 
   var borders = List.filled(listing.areas.size, List<Border>())
   var seen = Set<(Size, Size)>(), total = 0
-  for border in listing.borders {
-    invariant are_listed(borders, listing)
+  for at, border in listing.borders {
+    invariant are_listed(borders, listing.areas, listing.borders[..at])
 
     (a, b) = find_ends(border.from, border.to, numbers)
 
@@ -222,8 +262,18 @@ fn link_borders(listing: Listing, numbers: Map<Text, Size>) -> List<List<Border>
 }
 
 fn link_ferries(listing: Listing, numbers: Map<Text, Size>) -> List<List<Size>> {
+  proved require every id, number in numbers {
+    number < listing.areas.size and listing.areas[number].id == id
+  }
+
+  proved require every number, area in listing.areas { numbers.get(area.id) == number }
+
+  claim if succeeds { are_scheduled(result, listing.areas, listing.ferries) }
+
   var ferries = List.filled(listing.areas.size, List<Size>())
-  for ferry in listing.ferries {
+  for at, ferry in listing.ferries {
+    invariant are_scheduled(ferries, listing.areas, listing.ferries[..at])
+
     (a, b) = find_ends(ferry.from, ferry.to, numbers)
     ferries[a].push(b)
     ferries[b].push(a)
