@@ -1,25 +1,80 @@
 // Finds the connected pieces of each district.
 import ./plan { Plan }
-import ./region { Region }
+import ./region { Region, meets }
 
 // For each area, the areas that are one step from it.
 pub type Links = List<List<Size>>
 
-pub fn land_links(region: Region) -> Links {
-  claim result.size == region.borders.size
+// A step crosses a border, or takes a ferry if those count. A corner is neither.
+pub spec fn links_of(region: Region, with_ferries: Bool) -> Links {
+  opaque
+
+  claim result.size == region.areas.size and are_mutual(result)
   claim every area, neighbors in result {
-    every neighbor in neighbors {
-      any border in region.borders[area] { border.neighbor == neighbor }
+    every other: Size {
+      neighbors.has(other)
+        == (meets(region.borders[area], other) or with_ferries and region.ferries[area].has(other))
     }
   }
+
+  range_list(0, region.areas.size).map(area => {
+    by_land = region.borders[area].map(border => border.neighbor)
+    if with_ferries { by_land + region.ferries[area] } else { by_land }
+  })
+}
+
+// Whether each link is listed from both of its ends.
+pub spec fn are_mutual(links: Links) -> Bool {
+  every area, neighbors in links {
+    every neighbor in neighbors { neighbor < links.size and links[neighbor].has(area) }
+  }
+}
+
+pub fn land_links(region: Region) -> Links {
+  claim result == links_of(region, false)
 
   region.borders.map(borders => borders.map(border => border.neighbor))
 }
 
 pub fn land_and_ferry_links(region: Region) -> Links {
+  claim result == links_of(region, true)
+
   var links = land_links(region)
   for area, ferries in region.ferries { links[area].extend(ferries) }
   links
+}
+
+// However the district's areas are split into parts, a link runs from one part to another.
+pub spec fn is_connected(links: Links, district_of: [Size], district: Int) -> Bool {
+  every part_of: List<Size> {
+    if cuts_no_link(part_of, links, district_of, district) {
+      is_one_part(part_of, district_of, district)
+    }
+  }
+}
+
+// Whether each link inside the district has both ends in the same part.
+pub spec fn cuts_no_link(
+  part_of: [Size],
+  links: Links,
+  district_of: [Size],
+  district: Int,
+) -> Bool {
+  every area, neighbors in links {
+    every neighbor in neighbors {
+      if district_of.get(area) == district and district_of.get(neighbor) == district {
+        part_of.get(area) == part_of.get(neighbor)
+      }
+    }
+  }
+}
+
+pub spec fn is_one_part(part_of: [Size], district_of: [Size], district: Int) -> Bool {
+  every a, home_of_a in district_of {
+    every b, home_of_b in district_of {
+      if home_of_a == district and home_of_b == district { part_of.get(a) == part_of.get(b) }
+    }
+  }
 }
 
 // A piece is known by its first area.
@@ -28,38 +83,56 @@ pub data Pieces {
   in_district: List<List<Size>>,  // for each district
 }
 
-// Whether no link inside a district runs between the group and the other areas.
-pub spec fn is_cut_off(group: Set<Size>, links: Links, plan: Plan) -> Bool {
-  every area, neighbors in links {
-    every neighbor in neighbors {
-      if plan.district_of.get(area) == plan.district_of.get(neighbor) {
-        group.has(area) == group.has(neighbor)
+// Whether these are exactly the plan's pieces.
+pub spec fn Pieces.describes(self, links: Links, district_of: [Size]) -> Bool {
+  @piece_of.size == district_of.size == links.size
+    // Each district lists its own pieces, once each.
+    and (every area, district in district_of {
+      district < @in_district.size and @in_district[district].has(@piece_of[area])
+    })
+    and (every district, pieces in @in_district {
+      pieces.all_distinct(piece => piece) and every piece in pieces {
+        district_of.get(piece) == district and @piece_of.get(piece) == piece
+      }
+    })
+    // No link joins two pieces, and no piece can be split without cutting a link.
+    and (every district in 0..@in_district.size {
+      cuts_no_link(@piece_of, links, district_of, district)
+    })
+    and every part_of: List<Size> {
+      every area, district in district_of {
+        if cuts_no_link(part_of, links, district_of, district) {
+          part_of.get(area) == part_of.get(@piece_of[area])
+        }
       }
     }
-  }
 }
 
-// Whether the group has either all of the district's areas or none of them.
-pub spec fn is_all_or_none(group: Set<Size>, plan: Plan, district: Int) -> Bool {
-  every a, home_of_a in plan.district_of {
-    every b, home_of_b in plan.district_of {
-      if home_of_a == district and home_of_b == district { group.has(a) == group.has(b) }
-    }
+// A district is in one piece exactly if it's connected.
+pub proof fn one_piece_is_connected(
+  pieces: Pieces,
+  links: Links,
+  district_of: [Size],
+  district: Size,
+) {
+  require pieces.describes(links, district_of), district < pieces.in_district.size
+
+  about pieces.describes(links, district_of), is_connected(links, district_of, district)
+  claim (pieces.in_district[district].size <= 1) == is_connected(links, district_of, district)
+
+  prove cuts_no_link(pieces.piece_of, links, district_of, district)
+  own = pieces.in_district[district]
+  if own.size > 1 {
+    prove own[0] != own[1] and pieces.piece_of.get(own[0]) != pieces.piece_of.get(own[1])
+    prove not is_one_part(pieces.piece_of, district_of, district)
   }
 }
 
 pub fn Pieces.find(links: Links, plan: Plan) -> Pieces {
   require links.size == plan.district_of.size
+  proved require are_mutual(links)
 
-  // However a district of one piece is parted in two, a link runs between the parts.
-  claim result.in_district.size == plan.names.size
-  claim every group: Set<Size> {
-    every district, pieces in result.in_district {
-      if pieces.size <= 1 and is_cut_off(group, links, plan) {
-        is_all_or_none(group, plan, district)
-      }
-    }
-  }
+  claim result.in_district.size == plan.names.size and result.describes(links, plan.district_of)
 
   var found = List<Size?>.filled(links.size, none)
   var in_district = List.filled(plan.names.size, List<Size>())
@@ -70,9 +143,15 @@ pub fn Pieces.find(links: Links, plan: Plan) -> Pieces {
       if label is some(piece) { in_district[plan.district_of[area]].has(piece) }
     }
 
-    invariant every group: Set<Size> {
-      if is_cut_off(group, links, plan) { keeps_pieces_whole(group, found) }
+    invariant every pieces in in_district { pieces.all_distinct(piece => piece) }
+    invariant every home, pieces in in_district {
+      every piece in pieces {
+        piece < first and plan.district_of[piece] == home and found[piece] == piece
+      }
     }
+
+    invariant every area, label in found { label is none or has_spread(found, area, links, plan) }
+    invariant are_whole(found, links, plan)
 
     if found[first] is none {
       in_district[district].push(first)
@@ -83,42 +162,96 @@ pub fn Pieces.find(links: Links, plan: Plan) -> Pieces {
   Pieces { piece_of: found.map(piece => piece else panic("every area is flooded")), in_district }
 }
 
-spec fn keeps_pieces_whole(group: Set<Size>, found: [Size?]) -> Bool {
-  every area, label in found {
-    if label is some(piece) { group.has(area) == group.has(piece) }
+// Whether all the area's neighbors in its district have its label.
+spec fn has_spread(found: [Size?], area: Int, links: Links, plan: Plan) -> Bool {
+  0 <= area < links.size and every neighbor in links[area] {
+    if plan.district_of.get(neighbor) == plan.district_of.get(area) {
+      found.get(neighbor) == found.get(area)
+    }
+  }
+}
+
+// Whether no piece that has been found can be split without cutting a link.
+spec fn are_whole(found: [Size?], links: Links, plan: Plan) -> Bool {
+  found.size == plan.district_of.size and every part_of: List<Size> {
+    every area, label in found {
+      if label is some(piece)
+          and cuts_no_link(part_of, links, plan.district_of, plan.district_of[area]) {
+        part_of.get(area) == part_of.get(piece)
+      }
+    }
   }
 }
 
 // Labels `first`, and all that it reaches within its district, as one piece.
 fn flood(edit found: List<Size?>, first: Size, links: Links, plan: Plan) {
   require found.size == links.size == plan.district_of.size, first < found.size
+  proved require found[first] is none and are_mutual(links) and are_whole(found, links, plan)
+  proved require every area, label in found {
+    label is none or has_spread(found, area, links, plan)
+  }
 
   claim found.size == links.size and found[first] == first
   claim every area, label in found {
     label == (old found)[area]
-      or label == first and plan.district_of[area] == plan.district_of[first]
+      or (old found)[area] is none
+        and label == first
+        and plan.district_of[area] == plan.district_of[first]
   }
 
-  claim every group: Set<Size> {
-    if is_cut_off(group, links, plan) and keeps_pieces_whole(group, old found) {
-      keeps_pieces_whole(group, found)
-    }
-  }
+  claim every area, label in found { label is none or has_spread(found, area, links, plan) }
+  claim are_whole(found, links, plan)
 
   var waiting: List<Size> = [first]
   found[first] = first
   while waiting.pop() is some(area) {
-    invariant every each in waiting {
-      each < found.size
-        and found[each] == first
-        and plan.district_of[each] == plan.district_of[first]
+    invariant is_flooding(found, old found, waiting, first, links, plan)
+    invariant every each, label in found {
+      label == (old found)[each] or waiting.has(each) or has_spread(found, each, links, plan)
     }
 
-    for neighbor in links[area] {
+    for at, neighbor in links[area] {
+      invariant is_flooding(found, old found, waiting, first, links, plan) and found[area] == first
+      invariant every each, label in found {
+        label == (old found)[each]
+          or each == area
+          or waiting.has(each)
+          or has_spread(found, each, links, plan)
+      }
+
+      invariant every done in 0..at {
+        plan.district_of[links[area][done]] != plan.district_of[first]
+          or found[links[area][done]] == first
+      }
+
+      prove links[neighbor].has(area)
+      prove plan.district_of[neighbor] != plan.district_of[first] or (old found)[neighbor] is none
       if found[neighbor] is none and plan.district_of[neighbor] == plan.district_of[first] {
         found[neighbor] = first
         waiting.push(neighbor)
       }
     }
   }
+}
+
+// Whether only areas of the first one's piece have been labeled since the start, or are waiting.
+spec fn is_flooding(
+  found: [Size?],
+  start: [Size?],
+  waiting: [Size],
+  first: Size,
+  links: Links,
+  plan: Plan,
+) -> Bool {
+  found.size == start.size
+    and are_whole(found, links, plan)
+    and first < found.size
+    and found[first] == first
+    and (every area, label in found {
+      label == start[area]
+        or start[area] is none
+          and label == first
+          and plan.district_of[area] == plan.district_of[first]
+    })
+    and every area in waiting { area < found.size and found[area] != start[area] }
 }

@@ -1,5 +1,5 @@
 // Measures a plan's districts and communities. Nothing here depends on the criteria.
-import ./pieces { Pieces, is_all_or_none, is_cut_off, land_and_ferry_links, land_links }
+import ./pieces { Pieces, is_connected, land_and_ferry_links, land_links, links_of }
 import ./plan { Plan }
 import ./region { Length, Population, Region }
 
@@ -44,20 +44,17 @@ pub fn Survey.new(region: Region, plan: Plan) -> Survey {
     facts.population == plan.residents(region, district)
   }
 
-  // However a district that is one piece by land is parted in two, a border runs between the parts.
-  claim every group: Set<Size> {
-    every district, facts in result.districts {
-      if facts.pieces_by_land <= 1 and no_border_leaves(group, region, plan) {
-        is_all_or_none(group, plan, district)
-      }
-    }
+  // A district is one piece exactly if it's connected, by land or with ferries.
+  claim every district, facts in result.districts {
+    (facts.pieces_by_land <= 1) == is_connected(links_of(region, false), plan.district_of, district)
+      and (facts.pieces_with_ferries <= 1)
+        == is_connected(links_of(region, true), plan.district_of, district)
   }
 
   populations = plan.populations(region)
   members = list_members(plan)
   spreads = count_spreads(region, plan)
-  links = land_links(region)
-  by_land = Pieces.find(links, plan)
+  by_land = Pieces.find(land_links(region), plan)
   with_ferries = Pieces.find(land_and_ferry_links(region), plan)
   districts = List.filled_by(plan.names.size, district => DistrictFacts {
     area_count: members[district].size,
@@ -78,22 +75,7 @@ pub fn Survey.new(region: Region, plan: Plan) -> Survey {
     district_count: spreads[community].size,
   })
 
-  prove every group: Set<Size> {
-    if no_border_leaves(group, region, plan) { is_cut_off(group, links, plan) }
-  }
-
   Survey { districts, communities, members, spreads, by_land, with_ferries }
-}
-
-// Whether no border inside a district runs between the group and the other areas.
-pub spec fn no_border_leaves(group: Set<Size>, region: Region, plan: Plan) -> Bool {
-  every area, borders in region.borders {
-    every border in borders {
-      if plan.district_of.get(area) == plan.district_of.get(border.neighbor) {
-        group.has(area) == group.has(border.neighbor)
-      }
-    }
-  }
 }
 
 pub fn Survey.facts(self, subject: Subject) -> Facts {
