@@ -1,5 +1,6 @@
 // Works out what moving one area would do to a plan's measures. It looks only at that area's
 // neighbors, so trying every transfer costs about as much as one survey.
+import ./joints { Joints }
 import ./pieces { Links, Pieces, land_and_ferry_links, land_links }
 import ./plan { Plan }
 import ./region { Length, Region }
@@ -90,8 +91,8 @@ fn Forecast.without(self, area: Size) -> DistrictFacts {
 fn Forecast.enlarged(self, transfer: Transfer) -> DistrictFacts {
   before = @survey.districts[transfer.to]
   (inside, outside) = @borders_of(transfer.area, transfer.to)
-  touched_by_land = @by_land.count_touched(transfer, @plan, @survey.by_land)
-  touched_with_ferries = @with_ferries.count_touched(transfer, @plan, @survey.with_ferries)
+  touched_by_land = count_touched(@by_land.links, transfer, @plan, @survey.by_land)
+  touched_with_ferries = count_touched(@with_ferries.links, transfer, @plan, @survey.with_ferries)
   DistrictFacts {
     area_count: before.area_count + 1,
     population: before.population + @region.areas[transfer.area].population,
@@ -122,56 +123,8 @@ fn Forecast.borders_of(self, area: Size, district: Size) -> (Length, Length) {
   (inside, borders.sum(border => border.length) - inside)
 }
 
-// How the areas hold their districts together by one kind of link. `parts_without` says how many
-// parts each area's piece would be in without it, which is 0 if it's a piece by itself.
-type Joints { links: Links, parts_without: List<Size> }
-
 // How many of the receiving district's pieces the area would join into one.
-fn Joints.count_touched(self, transfer: Transfer, plan: Plan, pieces: Pieces) -> Size {
-  neighbors = @links[transfer.area].filter(neighbor => plan.district_of[neighbor] == transfer.to)
+fn count_touched(links: Links, transfer: Transfer, plan: Plan, pieces: Pieces) -> Size {
+  neighbors = links[transfer.area].filter(neighbor => plan.district_of[neighbor] == transfer.to)
   Set.of(neighbors.map(neighbor => pieces.piece_of[neighbor])).size
-}
-
-// An area on the search's current path. `lowest` is the earliest visit that it, or anything found
-// from it, has a link to.
-data Visit { area: Size, next_link: Size = 0, lowest: Size }
-
-// This is Hopcroft and Tarjan's search for cut vertices. It keeps its own stack, since a path may
-// run through every area of a district.
-fn Joints.new(take links: Links, plan: Plan) -> Joints {
-  var visited_at = List<Size?>.filled(links.size, none), visits: Size = 0
-
-  // One part is the side that the search came from. The first area of a piece has no such side.
-  var parts_without = List<Size>.filled(links.size, 1)
-  for first, district in plan.district_of {
-    if visited_at[first] is not none { continue }
-    parts_without[first] = 0
-    visited_at[first] = visits
-    var path: List<Visit> = [Visit { area: first, lowest: visits }]
-    visits += 1
-    while not path.is_empty() {
-      edit top = path[path.size - 1]
-      if links[top.area].get(top.next_link) is some(neighbor) {
-        top.next_link += 1
-        if plan.district_of[neighbor] != district { continue }
-        if visited_at[neighbor] is some(earlier) {
-          top.lowest = min(top.lowest, earlier)
-        } else {
-          visited_at[neighbor] = visits
-          path.push(Visit { area: neighbor, lowest: visits })
-          visits += 1
-        }
-      } else {
-        finished = path.remove(path.size - 1)
-        edit parent = path.last() else break
-        parent_visit = visited_at[parent.area] else panic("the path has only visited areas")
-
-        // With no link past the parent, what was found from here hangs on the parent alone.
-        if finished.lowest >= parent_visit { parts_without[parent.area] += 1 }
-        parent.lowest = min(parent.lowest, finished.lowest)
-      }
-    }
-  }
-
-  Joints { links, parts_without }
 }
