@@ -20,6 +20,8 @@ pub type Forecast {
 }
 
 pub fn Forecast.new(region: Region, plan: Plan, survey: Survey) -> Forecast {
+  require plan.district_of.size == region.areas.size
+
   by_land = Joints.new(land_links(region), plan)
   with_ferries = Joints.new(land_and_ferry_links(region), plan)
   Forecast { region, plan, survey, by_land, with_ferries }

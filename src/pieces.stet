@@ -77,6 +77,13 @@ pub spec fn is_one_part(part_of: [Size], district_of: [Size], district: Int) -> 
   }
 }
 
+// Whether the area has no link to another of its own district.
+pub spec fn is_alone(area: Int, links: Links, district_of: [Size]) -> Bool {
+  0 <= area < links.size and every neighbor in links[area] {
+    neighbor == area or district_of.get(neighbor) != district_of.get(area)
+  }
+}
+
 // A piece is known by its first area.
 pub data Pieces {
   piece_of: List<Size>,           // for each area
