@@ -74,6 +74,10 @@ pub type Region {
   claim every area, ports in @ferries {
     every other in ports { other < @ferries.size and @ferries[other].has(area) }
   }
+  claim every a in 0..@borders.size {
+    every b in 0..@borders.size { length_with(@borders[a], b) == length_with(@borders[b], a) }
+  }
+  claim are_tallied(@communities, @areas)
 
 // Whether the listing gives the two areas more than a corner in common.
 pub spec fn share_a_border(listed: [ListedBorder], a: Str, b: Str) -> Bool {
@@ -94,7 +98,31 @@ pub spec fn meets(borders: [Border], neighbor: Int) -> Bool {
   any border in borders { border.neighbor == neighbor }
 }
 
-// Whether these are all the borders that the listing gives a length, and no others.
+pub spec fn length_with(borders: [Border], neighbor: Int) -> Int {
+  borders.sum(border => if border.neighbor == neighbor { border.length } else { 0 })
+}
+
+pub spec fn listed_length(listed: [ListedBorder], a: Str, b: Str) -> Int {
+  listed.sum(each => {
+    is_theirs = each.from == a and each.to == b or each.from == b and each.to == a
+    if is_theirs { each.length } else { 0 }
+  })
+}
+
+// Whether each community has the count and the people of the areas that are in it.
+pub spec fn are_tallied(communities: [Community], areas: [Area]) -> Bool {
+  (every area in areas {
+    area.communities.all_distinct(number => number)
+      and every number in area.communities { number < communities.size }
+  })
+    and every number, community in communities {
+      community.area_count == areas.count(area => area.communities.has(number))
+        and community.population
+          == areas.sum(area => if area.communities.has(number) { area.population } else { 0 })
+    }
+}
+
+// Whether these are all the borders that the listing gives a length, with those lengths.
 pub spec fn are_listed(
   borders: [List<Border>],
   areas: [ListedArea],
@@ -104,6 +132,7 @@ pub spec fn are_listed(
     (every border in around { border.neighbor < areas.size and border.neighbor != a })
       and every b in 0..areas.size {
         meets(around, b) == share_a_border(listed, areas[a].id, areas[b].id)
+          and length_with(around, b) == listed_length(listed, areas[a].id, areas[b].id)
       }
   }
 }
@@ -143,7 +172,7 @@ pub fn Region.new(listing: Listing) -> Region {
   population = total_population(listing.areas)
   var areas = List<Area>(), directory = Directory {}
   for number, listed in listing.areas {
-    invariant areas.size == number
+    invariant areas.size == number and are_tallied(directory.communities, areas)
 
     communities = directory.enroll(listed)
     areas.push(Area { id: listed.id, population: listed.population, communities })
@@ -209,8 +238,20 @@ type Directory { communities: List<Community> = [], numbers: Map<Text, Size> = M
 
 // Counts the area in each of its communities, and returns their numbers.
 fn Directory.enroll(edit self, area: ListedArea) -> List<Size> {
+  claim result.all_distinct(number => number)
+    and every number in result { number < @communities.size }
+  claim @communities.size >= old @communities.size and every number, community in @communities {
+    is_updated(community, (old @communities).get(number), area, result.has(number))
+  }
+
   var joined = Set<Size>()
   for name in area.communities {
+    invariant every number: Size { not joined.has(number) or number < @communities.size }
+    invariant @communities.size >= old @communities.size
+      and every number, community in @communities {
+        is_updated(community, (old @communities).get(number), area, joined.has(number))
+      }
+
     number = @numbers.get_or_insert(unicode.name_key(name), @communities.size)
     if number == @communities.size { @communities.push(Community { name: unicode.trim(name) }) }
     if joined.add(number) {
@@ -220,6 +261,12 @@ fn Directory.enroll(edit self, area: ListedArea) -> List<Size> {
   }
 
   joined.keys()
+}
+
+// Whether the community has grown by the area if that has joined it, and otherwise not at all.
+spec fn is_updated(now: Community, before: Community?, area: ListedArea, has_joined: Bool) -> Bool {
+  now.area_count == (before?.area_count else 0) + Int(has_joined)
+    and now.population == (before?.population else 0) + if has_joined { area.population } else { 0 }
 }
 
 fn find_ends(from: Str, to: Str, numbers: Map<Text, Size>) -> (Size, Size) {
