@@ -124,10 +124,11 @@ pub proof fn one_piece_is_connected(
 ) {
   require pieces.describes(links, district_of), district < pieces.in_district.size
 
-  about pieces.describes(links, district_of), is_connected(links, district_of, district)
   claim (pieces.in_district[district].size <= 1) == is_connected(links, district_of, district)
+  claim if district_of.has(district) { pieces.in_district[district].size >= 1 }
 
   prove cuts_no_link(pieces.piece_of, links, district_of, district)
+
   own = pieces.in_district[district]
   if own.size > 1 {
     prove own[0] != own[1] and pieces.piece_of.get(own[0]) != pieces.piece_of.get(own[1])

@@ -1,5 +1,6 @@
 // Turns the districts that someone drew into a valid plan, or says all that's wrong with them.
 import json { Json }
+import ./layout { Layout }
 import ./region { Name, Population, Region }
 
 pub data DrawnDistrict { name: Name, areas: List<Text> }
@@ -139,19 +140,15 @@ fn area_defects(region: Region, districts: [DrawnDistrict], homes: [List<Size>])
   defects
 }
 
-// The number of people who live in a district.
-pub spec fn Plan.residents(self, region: Region, district: Int) -> Int {
-  range_list(0, region.areas.size)
-    .sum(area => if @district_of.get(area) == district { region.areas[area].population } else { 0 })
-}
-
 pub fn Plan.populations(self, region: Region) -> List<Population> {
   require @district_of.size == region.areas.size
 
   // The districts' populations sum to the exact total, and each is that of its own areas.
   claim result.sum() == region.areas.sum(area => area.population)
   claim result.size == @names.size
-  claim every district, population in result { population == @residents(region, district) }
+  claim every district, population in result {
+    population == Layout.of_plan(region, self).residents(district)
+  }
 
   var populations = List<Population>.filled(@names.size, 0)
   for number, area in region.areas { populations[@district_of[number]] += area.population }
