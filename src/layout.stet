@@ -2,7 +2,7 @@
 // the survey or the forecast that they check.
 import ./pieces { is_connected, links_of }
 import ./plan { Plan }
-import ./region { Border, Region }
+import ./region { Border, Region, length_with }
 
 part proofs/layout
 
@@ -11,6 +11,17 @@ pub spec data Layout { region: Region, district_of: List<Size>, district_count: 
 
 pub spec fn Layout.of_plan(region: Region, plan: Plan) -> Layout {
   Layout { region, district_of: plan.district_of, district_count: plan.names.size }
+}
+
+// The layout that a transfer really gives.
+pub spec fn Layout.moved(self, area: Size, to: Size) -> Layout {
+  if area >= @district_of.size { return self }
+  Layout { ..self, district_of: @district_of.with_item_at(area, to) }
+}
+
+// Whether this takes one of the region's areas to another of its districts.
+pub spec fn Layout.is_move(self, area: Size, to: Size) -> Bool {
+  @is_complete() and area < @district_of.size and to < @district_count and @district_of[area] != to
 }
 
 pub spec fn Layout.is_complete(self) -> Bool {
@@ -57,6 +68,10 @@ pub spec fn Layout.length_onward(self, area: Int, district: Int) -> Int {
   } else {
     0
   })
+}
+
+pub spec fn Layout.length_inside(self, area: Int, district: Int) -> Int {
+  @borders(area).sum(border => if @is_in(border.neighbor, district) { border.length } else { 0 })
 }
 
 pub spec fn Layout.length_outside(self, area: Int, district: Int) -> Int {
