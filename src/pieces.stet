@@ -2,6 +2,8 @@
 import ./plan { Plan }
 import ./region { Region, meets }
 
+part proofs/pieces
+
 // For each area, the areas that are one step from it.
 pub type Links = List<List<Size>>
 
@@ -46,6 +48,7 @@ pub fn land_and_ferry_links(region: Region) -> Links {
 
 // However the district's areas are split into parts, a link runs from one part to another.
 pub spec fn is_connected(links: Links, district_of: [Size], district: Int) -> Bool {
+  opaque
   every part_of: List<Size> {
     if cuts_no_link(part_of, links, district_of, district) {
       is_one_part(part_of, district_of, district)
@@ -115,27 +118,6 @@ pub spec fn Pieces.describes(self, links: Links, district_of: [Size]) -> Bool {
     }
 }
 
-// A district is in one piece exactly if it's connected.
-pub proof fn one_piece_is_connected(
-  pieces: Pieces,
-  links: Links,
-  district_of: [Size],
-  district: Size,
-) {
-  require pieces.describes(links, district_of), district < pieces.in_district.size
-
-  claim (pieces.in_district[district].size <= 1) == is_connected(links, district_of, district)
-  claim if district_of.has(district) { pieces.in_district[district].size >= 1 }
-
-  prove cuts_no_link(pieces.piece_of, links, district_of, district)
-
-  own = pieces.in_district[district]
-  if own.size > 1 {
-    prove own[0] != own[1] and pieces.piece_of.get(own[0]) != pieces.piece_of.get(own[1])
-    prove not is_one_part(pieces.piece_of, district_of, district)
-  }
-}
-
 pub fn Pieces.find(links: Links, plan: Plan) -> Pieces {
   require links.size == plan.district_of.size
   proved require are_mutual(links)
@@ -168,27 +150,6 @@ pub fn Pieces.find(links: Links, plan: Plan) -> Pieces {
   }
 
   Pieces { piece_of: found.map(piece => piece else panic("every area is flooded")), in_district }
-}
-
-// Whether all the area's neighbors in its district have its label.
-spec fn has_spread(found: [Size?], area: Int, links: Links, plan: Plan) -> Bool {
-  0 <= area < links.size and every neighbor in links[area] {
-    if plan.district_of.get(neighbor) == plan.district_of.get(area) {
-      found.get(neighbor) == found.get(area)
-    }
-  }
-}
-
-// Whether no piece that has been found can be split without cutting a link.
-spec fn are_whole(found: [Size?], links: Links, plan: Plan) -> Bool {
-  found.size == plan.district_of.size and every part_of: List<Size> {
-    every area, label in found {
-      if label is some(piece)
-          and cuts_no_link(part_of, links, plan.district_of, plan.district_of[area]) {
-        part_of.get(area) == part_of.get(piece)
-      }
-    }
-  }
 }
 
 // Labels `first`, and all that it reaches within its district, as one piece.
@@ -240,26 +201,4 @@ fn flood(edit found: List<Size?>, first: Size, links: Links, plan: Plan) {
       }
     }
   }
-}
-
-// Whether only areas of the first one's piece have been labeled since the start, or are waiting.
-spec fn is_flooding(
-  found: [Size?],
-  start: [Size?],
-  waiting: [Size],
-  first: Size,
-  links: Links,
-  plan: Plan,
-) -> Bool {
-  found.size == start.size
-    and are_whole(found, links, plan)
-    and first < found.size
-    and found[first] == first
-    and (every area, label in found {
-      label == start[area]
-        or start[area] is none
-          and label == first
-          and plan.district_of[area] == plan.district_of[first]
-    })
-    and every area in waiting { area < found.size and found[area] != start[area] }
 }

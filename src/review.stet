@@ -1,4 +1,5 @@
 // A valid plan, with its measures and the exceptions that it states, set against the criteria.
+import ./layout { Layout }
 import ./plan { Plan }
 import ./region { Region }
 import ./rulebook { Rulebook }
@@ -12,6 +13,7 @@ pub type Review {
   pub readonly survey: Survey,
   pub readonly pleas: Set<Plea>,
 }
+  claim @survey.describes(Layout.of_plan(@region, @plan))
 
 pub fn Review.new(
   region: Region,

@@ -44,10 +44,21 @@ pub spec fn Survey.describes(self, layout: Layout) -> Bool {
     and @communities.size == layout.region.communities.size
     and (every district, facts in @districts { facts.describes(layout, district) })
     and (every community, facts in @communities { facts.describes(layout, community) })
+    and (every district, facts in @districts {
+      facts.pieces_by_land == @by_land.in_district[district].size
+        and facts.pieces_with_ferries == @with_ferries.in_district[district].size
+    })
     and are_members(@members, layout.district_of)
     and are_spreads(@spreads, layout)
     and @by_land.describes(links_of(layout.region, false), layout.district_of)
     and @with_ferries.describes(links_of(layout.region, true), layout.district_of)
+}
+
+pub spec fn Facts.never_flatters(self, layout: Layout, subject: Subject) -> Bool {
+  match subject {
+    :district(number) => self is :district(facts) and facts.never_flatters(layout, number)
+    :community(number) => self is :community(facts) and facts.describes(layout, number)
+  }
 }
 
 pub spec fn DistrictFacts.describes(self, layout: Layout, district: Int) -> Bool {

@@ -10,7 +10,7 @@ spec fn held_before(layout: Layout, community: Size, district: Int, end: Int) ->
     .count(area => layout.is_in(area, district) and layout.belongs_to(area, community))
 }
 
-proof fn spread_is_size(layout: Layout, spreads: [Map<Size, Int>], community: Size) {
+pub proof fn spread_is_size(layout: Layout, spreads: [Map<Size, Int>], community: Size) {
   require layout.is_complete(), are_spreads(spreads, layout), community < spreads.size
 
   claim spreads[community].size == layout.spread(community)
