@@ -1,7 +1,9 @@
 // The four tests that a criterion can apply. All of their arithmetic is exact.
 import json { Json }
+import ./layout { Layout }
+import ./merits { passes }
 import ./region { Population }
-import ./survey { Facts, Shape }
+import ./survey { Facts, Shape, Subject }
 
 pub type Hundredths = Decimal(2)
 pub type Percent = Hundredths where 0 <= it <= 100
@@ -74,6 +76,18 @@ pub fn Test.shortfall(self, quota: Quota, facts: Facts) -> Shortfall? {
 
   claim if self is :connected(test) and facts is :district(district) and not test.ferries_connect {
     (result is none) == (district.pieces_by_land <= 1)
+  }
+
+  // True facts get the true answer, and no facts that aren't flattering get a false pass.
+  claim every layout: Layout {
+    every subject: Subject {
+      (if facts.never_flatters(layout, subject) and result is none {
+        passes(layout, quota, self, subject, none)
+      })
+        and if facts.describes(layout, subject) and passes(layout, quota, self, subject, none) {
+          result is none
+        }
+    }
   }
 
   match (self, facts) {

@@ -1,5 +1,6 @@
 // A valid plan, with its measures and the exceptions that it states, set against the criteria.
 import ./layout { Layout }
+import ./merits { Case }
 import ./plan { Plan }
 import ./region { Region }
 import ./rulebook { Rulebook }
@@ -14,6 +15,10 @@ pub type Review {
   pub readonly pleas: Set<Plea>,
 }
   claim @survey.describes(Layout.of_plan(@region, @plan))
+
+pub spec fn Review.case(self) -> Case {
+  Case { layout: Layout.of_plan(@region, @plan), rules: @rules, pleas: @pleas }
+}
 
 pub fn Review.new(
   region: Region,
@@ -47,6 +52,8 @@ pub fn Review.requirements(self) -> List<Requirement> {
 }
 
 pub fn Review.standing(self, requirement: Requirement) -> Standing {
+  claim result.is_right(@case(), requirement)
+
   subject = requirement.subject
   standing(@rules, @pleas, requirement.rank, subject, @survey.facts(subject))
 }

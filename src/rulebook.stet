@@ -2,7 +2,7 @@
 import json { Json }
 import unicode
 import ./criteria { CompactTest, DistrictCount, Percent, PopulationTest, Quota, Test }
-import ./region { Name, Region }
+import ./region { Name, Population, Region }
 
 // The criteria as the commission supplies them, most important first.
 pub data Charter { districts: DistrictCount, criteria: List<Criterion> }
@@ -68,12 +68,27 @@ pub type Rulebook {
   // The most people that the mandatory criteria let a district have, if they set a limit.
   pub readonly capacity: i128?,
 }
+  claim every criterion in @criteria {
+    criterion.exceptions.all_distinct(allowance => allowance.ground)
+  }
 
 pub fn Rulebook.new(charter: Charter, region: Region) -> Rulebook {
   claim if succeeds {
     result.criteria == charter.criteria
       and result.quota.people == region.population
       and result.quota.districts == charter.districts
+  }
+
+  // The capacity is the largest population that no mandatory criterion finds too large.
+  claim if succeeds {
+    every population: Population {
+      (result.capacity is some(most) and population > most) == any criterion in charter.criteria {
+        criterion.mandatory
+          and criterion.test is :population(test)
+          and (population * charter.districts - region.population) * 10_000
+            > test.max_deviation.units * region.population
+      }
+    }
   }
 
   if charter.districts > region.areas.size {
@@ -104,6 +119,8 @@ fn Criterion.capacity(self, quota: Quota) -> i128? {
 }
 
 fn Criterion.check_exceptions(self, has_capacity: Bool) {
+  claim if succeeds { @exceptions.all_distinct(allowance => allowance.ground) }
+
   var grounds = Set<Ground>()
   for allowance in @exceptions {
     ground = allowance.ground

@@ -1,5 +1,8 @@
 // Judges stated exceptions, and separates violations from weaker performance.
 import ./criteria { Shortfall }
+import ./layout { Layout }
+import ./merits { Case, is_true, misses, supports }
+import ./review { Requirement }
 import ./rulebook { Ground, Rulebook, loosened }
 import ./survey { Facts, Subject }
 
@@ -13,6 +16,17 @@ pub type Judgment =
 
 // Whether a ground is true of a subject. `capacity` is the most people that a district may have.
 pub fn holds(ground: Ground, facts: Facts, capacity: i128?) -> Bool {
+  claim every layout: Layout {
+    every subject: Subject {
+      (if facts.never_flatters(layout, subject) and result {
+        is_true(layout, capacity, ground, subject)
+      })
+        and if facts.describes(layout, subject) and is_true(layout, capacity, ground, subject) {
+          result
+        }
+    }
+  }
+
   match ground {
     :ferry => facts is :district(district) and district.pieces_with_ferries == 1
     :island => facts is :district(district) and district.shape.outer == 0
@@ -33,6 +47,15 @@ pub fn judge(rules: Rulebook, rank: Size, ground: Ground, facts: Facts) -> Judgm
       and rules.criteria[rank].exceptions.any(allowance => allowance.ground == ground)
   }
 
+  claim every layout: Layout {
+    every subject: Subject {
+      spec is_supported = supports(layout, rules, rank, subject, ground)
+      (if facts.never_flatters(layout, subject) and result is :supported {
+        is_supported or not misses(layout, rules, rank, subject)
+      }) and if facts.describes(layout, subject) and is_supported { result is :supported }
+    }
+  }
+
   criterion = rules.criteria[rank]
   if criterion.test.shortfall(rules.quota, facts) is none { return :not_needed }
   allowance =
@@ -48,6 +71,12 @@ pub data Plea { rank: Size, subject: Subject, ground: Ground }
 
 // How a subject stands with a criterion.
 pub type Standing = meets | excused(Shortfall) | weakness(Shortfall) | violation(Shortfall)
+
+pub spec fn Standing.is_right(self, case: Case, requirement: Requirement) -> Bool {
+  (self is :violation(_)) == case.violates(requirement)
+    and (self is :weakness(_)) == case.is_weak_on(requirement)
+    and (self is :excused(_)) == case.excuses(requirement)
+}
 
 pub fn standing(
   rules: Rulebook,
@@ -70,6 +99,18 @@ pub fn standing(
     == (is_missed and not is_excused and rules.criteria[rank].mandatory)
   claim (result is :weakness(_))
     == (is_missed and not is_excused and not rules.criteria[rank].mandatory)
+
+  // True facts get the true standing, and only flattering ones could hide a violation.
+  claim every layout: Layout {
+    spec case = Case { layout, rules, pleas }
+    spec requirement = Requirement { rank, subject }
+    (if facts.never_flatters(layout, subject) and case.violates(requirement) {
+      result is :violation(_)
+    })
+      and if facts.describes(layout, subject) and subject.exists_in(layout) {
+        result.is_right(case, requirement)
+      }
+  }
 
   // No wording of an exception lets a plan escape a criterion that allows none.
   claim if rules.criteria[rank].exceptions.is_empty() { result is not :excused(_) }

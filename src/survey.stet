@@ -8,6 +8,13 @@ part proofs/survey
 
 pub type Subject = district(Size) | community(Size)
 
+pub spec fn Subject.exists_in(self, layout: Layout) -> Bool {
+  match self {
+    :district(number) => number < layout.district_count
+    :community(number) => number < layout.region.communities.size
+  }
+}
+
 // All that the criteria and the exceptions may know about a subject.
 pub type Facts = district(DistrictFacts) | community(CommunityFacts)
 
@@ -52,6 +59,13 @@ pub spec fn Survey.describes(self, layout: Layout) -> Bool {
     and are_spreads(@spreads, layout)
     and @by_land.describes(links_of(layout.region, false), layout.district_of)
     and @with_ferries.describes(links_of(layout.region, true), layout.district_of)
+}
+
+pub spec fn Facts.describes(self, layout: Layout, subject: Subject) -> Bool {
+  match subject {
+    :district(number) => self is :district(facts) and facts.describes(layout, number)
+    :community(number) => self is :community(facts) and facts.describes(layout, number)
+  }
 }
 
 pub spec fn Facts.never_flatters(self, layout: Layout, subject: Subject) -> Bool {
@@ -149,6 +163,12 @@ pub fn Survey.new(region: Region, plan: Plan) -> Survey {
 }
 
 pub fn Survey.facts(self, subject: Subject) -> Facts {
+  claim every layout: Layout {
+    if @describes(layout) {
+      subject.exists_in(layout) and result.describes(layout, subject)
+    }
+  }
+
   match subject {
     :district(number) => :district(@districts[number])
     :community(number) => :community(@communities[number])
