@@ -19,6 +19,13 @@ part proofs/forecast
 
 pub data Transfer { area: Size, to: Size }
 
+// Whether the area has a border or a ferry with its new district, and leaves others in its old one.
+pub spec fn Transfer.is_possible(self, layout: Layout) -> Bool {
+  layout.is_move(@area, @to)
+    and layout.area_count(layout.district_of[@area]) > 1
+    and any neighbor in links_of(layout.region, true)[@area] { layout.is_in(neighbor, @to) }
+}
+
 pub spec fn Transfer.affects(self, subject: Subject, layout: Layout) -> Bool {
   match subject {
     :district(number) => number == @to or layout.is_in(@area, number)
@@ -28,6 +35,18 @@ pub spec fn Transfer.affects(self, subject: Subject, layout: Layout) -> Bool {
 
 // What a subject's facts would become.
 pub data Change { subject: Subject, facts: Facts }
+
+// Whether the changes are never better than what the move really gives, and leave nothing out.
+pub spec fn foretell(changes: [Change], transfer: Transfer, layout: Layout) -> Bool {
+  (every change in changes {
+    change.facts.never_flatters(layout.moved(transfer.area, transfer.to), change.subject)
+  })
+    and every subject: Subject {
+      if transfer.affects(subject, layout) {
+        any change in changes { change.subject == subject }
+      }
+    }
+}
 
 pub type Forecast {
   region: read Region,
@@ -56,15 +75,19 @@ pub fn Forecast.new(region: Region, plan: Plan, survey: Survey) -> Forecast {
 // Every move of an area to a district that it has a border or a ferry with, unless that would leave
 // its own district empty.
 pub fn Forecast.transfers(self) -> List<Transfer> {
-  claim every transfer in result {
-    @layout().is_move(transfer.area, transfer.to)
-      and @layout().area_count(@layout().district_of[transfer.area]) != 1
-  }
+  claim every transfer in result { transfer.is_possible(@layout()) }
 
   var transfers = List<Transfer>()
   for area, from in @plan.district_of {
+    invariant every transfer in transfers { transfer.is_possible(@layout()) }
+
     if @survey.districts[from].area_count == 1 { continue }
+    prove @layout().is_in(@layout().areas()[area], from)
+    prove @layout().area_count(from) > 1
     for to in Set.of(@with_ferries.links[area].map(neighbor => @plan.district_of[neighbor])) {
+      invariant every transfer in transfers { transfer.is_possible(@layout()) }
+
+      prove any neighbor in @with_ferries.links[area] { @layout().is_in(neighbor, to) }
       if to != from { transfers.push(Transfer { area, to }) }
     }
   }
@@ -74,19 +97,9 @@ pub fn Forecast.transfers(self) -> List<Transfer> {
 
 // Only the two districts and the area's own communities can change.
 pub fn Forecast.changes(self, transfer: Transfer) -> List<Change> {
-  spec before = @layout()
-  proved require before.is_move(transfer.area, transfer.to)
+  proved require @layout().is_move(transfer.area, transfer.to)
 
-  // The forecast is never better than the plan that the move really gives, and leaves nothing out.
-  claim every change in result {
-    change.facts.never_flatters(before.moved(transfer.area, transfer.to), change.subject)
-  }
-
-  claim every subject: Subject {
-    if transfer.affects(subject, before) {
-      any change in result { change.subject == subject }
-    }
-  }
+  claim foretell(result, transfer, @layout())
 
   from = @plan.district_of[transfer.area]
   var changes: List<Change> = [

@@ -1,11 +1,15 @@
 // What it means for a plan to violate a criterion, written from the tables in README.md. Only
 // claims use these definitions. They go by where each area is, and not by what was measured.
 import ./criteria { Percent, Quota, Test }
-import ./layout { Layout }
+import ./forecast { Transfer }
+import ./layout { Layout, move_shifts_borders, move_shifts_people, move_shifts_spread }
+import ./pieces { links_of, others_stay_as_connected }
 import ./review { Requirement }
 import ./rulebook { Ground, Rulebook }
 import ./rulings { Plea }
 import ./survey { Subject }
+
+part proofs/merits
 
 // `limit` replaces the test's own percentage. A test passes the kind of subject that it isn't
 // about.
@@ -80,6 +84,7 @@ pub spec fn Case.excuses(self, requirement: Requirement) -> Bool {
 }
 
 pub spec fn Case.violates(self, requirement: Requirement) -> Bool {
+  opaque
   @misses(requirement) and not @excuses(requirement) and @rules.criteria[requirement.rank].mandatory
 }
 
@@ -87,4 +92,20 @@ pub spec fn Case.is_weak_on(self, requirement: Requirement) -> Bool {
   @misses(requirement)
     and not @excuses(requirement)
     and not @rules.criteria[requirement.rank].mandatory
+}
+
+// The plan that a transfer really gives. Its exceptions are judged afresh.
+pub spec fn Case.after(self, transfer: Transfer) -> Case {
+  Case { ..self, layout: @layout.moved(transfer.area, transfer.to) }
+}
+
+// Whether the transfer goes to a neighboring district, empties none and creates no violation.
+pub spec fn Case.is_safe(self, transfer: Transfer) -> Bool {
+  transfer.is_possible(@layout) and every requirement: Requirement {
+    if @after(transfer).violates(requirement) { @violates(requirement) }
+  }
+}
+
+pub spec fn Case.is_cured(self, requirement: Requirement, transfer: Transfer) -> Bool {
+  @violates(requirement) and not @after(transfer).violates(requirement)
 }

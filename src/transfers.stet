@@ -1,6 +1,7 @@
 // Finds the single-area transfers that cure a violation and do no harm.
 import ./criteria { Shortfall }
-import ./forecast { Change, Forecast, Transfer }
+import ./forecast { Change, Forecast, Transfer, foretell }
+import ./merits { Case, others_are_unaffected }
 import ./review { Requirement, Review }
 import ./rulings { Standing, standing }
 
@@ -37,49 +38,48 @@ fn is_no_worse(after: Shortfall, before: Shortfall) -> Bool {
 
 pub data Remedy { transfer: Transfer, cures: List<Requirement>, weakens: List<Requirement> }
 
-// Whether each violation that follows these changes was one before them.
-pub spec fn creates_no_violation(review: Review, changes: [Change]) -> Bool {
-  every change in changes {
-    every rank in 0..review.rules.criteria.size { adds_no_violation(review, rank, change) }
-  }
+// Whether the plan that the transfer really gives has no new violation, and has these cures.
+pub spec fn Remedy.is_sound(self, case: Case) -> Bool {
+  case.is_safe(@transfer)
+    and @cures.size > 0
+    and every cure in @cures { case.is_cured(cure, @transfer) }
 }
 
-spec fn adds_no_violation(review: Review, rank: Size, change: Change) -> Bool {
-  standing(review.rules, review.pleas, rank, change.subject, change.facts) is not :violation(_)
-    or review.standing(Requirement { rank, subject: change.subject }) is :violation(_)
-}
-
-// Whether the requirement is violated, and no longer is after these changes.
-pub spec fn is_cured(review: Review, changes: [Change], requirement: Requirement) -> Bool {
-  review.standing(requirement) is :violation(_) and any change in changes {
-    change.subject == requirement.subject
-      and standing(review.rules, review.pleas, requirement.rank, change.subject, change.facts)
-        is not :violation(_)
-  }
+spec fn adds_no_violation(case: Case, transfer: Transfer, rank: Size, change: Change) -> Bool {
+  requirement = Requirement { rank, subject: change.subject }
+  if case.after(transfer).violates(requirement) { case.violates(requirement) }
 }
 
 fn try_transfer(review: Review, transfer: Transfer, changes: [Change]) -> Remedy? {
-  claim if result is some(remedy) {
-    remedy.transfer == transfer and creates_no_violation(review, changes)
-  }
+  spec case = review.case()
+  proved require transfer.is_possible(case.layout) and foretell(changes, transfer, case.layout)
 
-  claim if result is some(remedy) {
-    remedy.cures.size > 0 and every cure in remedy.cures { is_cured(review, changes, cure) }
-  }
+  claim if result is some(remedy) { remedy.transfer == transfer and remedy.is_sound(case) }
 
   var remedy = Remedy { transfer, cures: [], weakens: [] }
   for rank in 0..review.rules.criteria.size {
+    invariant every cure in remedy.cures { case.is_cured(cure, transfer) }
     invariant every earlier in 0..rank {
-      every change in changes { adds_no_violation(review, earlier, change) }
+      every change in changes { adds_no_violation(case, transfer, earlier, change) }
     }
 
     for at, change in changes {
-      invariant every done in 0..at { adds_no_violation(review, rank, changes[done]) }
+      invariant every done in 0..at { adds_no_violation(case, transfer, rank, changes[done]) }
+      invariant every cure in remedy.cures { case.is_cured(cure, transfer) }
 
       effect = shift(review, rank, change)
       if not effect.is_harmless() { return none }
       if effect.is_cure() { remedy.cures.push(effect.requirement) }
       if effect.is_new_weakness() { remedy.weakens.push(effect.requirement) }
+    }
+  }
+
+  prove every requirement: Requirement {
+    if case.after(transfer).violates(requirement) { case.violates(requirement) }
+  } by {
+    prove requirement.rank < review.rules.criteria.size
+    if not transfer.affects(requirement.subject, case.layout) {
+      others_are_unaffected(case, transfer, requirement)
     }
   }
 
@@ -89,15 +89,10 @@ fn try_transfer(review: Review, transfer: Transfer, changes: [Change]) -> Remedy
 // Returns every remedy, best first. Each is for the plan as it stands, and not for one that another
 // remedy has changed.
 pub fn find_remedies(review: Review, forecast: Forecast) -> List<Remedy> {
-  // A suggested transfer never creates a new violation, and cures all that it's said to.
-  claim every remedy in result {
-    creates_no_violation(review, forecast.changes(remedy.transfer))
-  }
+  proved require identical(forecast.layout(), review.case().layout)
 
-  claim every remedy in result {
-    remedy.cures.size > 0
-      and every cure in remedy.cures { is_cured(review, forecast.changes(remedy.transfer), cure) }
-  }
+  // A suggested transfer never creates a new violation, and cures all that it's said to.
+  claim every remedy in result { remedy.is_sound(review.case()) }
 
   var remedies = List<Remedy>()
   for transfer in forecast.transfers() {
