@@ -3,7 +3,7 @@ import json { Json }
 import ./criteria { Hundredths }
 import ./exceptions { Ruling, StatedException, interpret, rule_on }
 import ./forecast { Forecast }
-import ./plan { DrawnDistrict, InvalidPlan, Plan }
+import ./plan { DrawnDistrict, InvalidPlan, Plan, is_valid, order_keeps_validity }
 import ./reasons
 import ./region { Length, Name, Population, Region }
 import ./review { Requirement, Review }
@@ -72,6 +72,11 @@ pub fn Commission.new(take region: Region, charter: Charter) -> Commission {
 }
 
 pub fn Commission.assess(self, proposal: Proposal) -> Assessment {
+  // A good plan is never called invalid, and any other always is, with a reason.
+  claim (result.verdict is :invalid)
+    == not is_valid(@region, proposal.districts, @rules.quota.districts)
+  claim (result.verdict is :invalid) == (result.defects.size > 0)
+
   // The populations that are reported sum to the exact total.
   claim if result.verdict is not :invalid {
     result.districts.sum(district => district.population)
@@ -80,6 +85,7 @@ pub fn Commission.assess(self, proposal: Proposal) -> Assessment {
 
   // Sorting keeps the order that the author chose out of the assessment.
   districts = proposal.districts.sorted_by(district => district.name[..])
+  proof order_keeps_validity(@region, districts, proposal.districts, @rules.quota.districts)
   plan = Plan.build(@region, districts, @rules.quota.districts) catch InvalidPlan(invalid) {
     defects = invalid.defects.map(defect => "{defect}")
     return Assessment { plan: proposal.name, verdict: :invalid, defects }

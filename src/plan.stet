@@ -43,7 +43,47 @@ pub spec fn is_only_in(districts: [DrawnDistrict], id: Str, home: Int) -> Bool {
   }
 }
 
+// Whether there are the right number of districts, each with its own name and some areas, and they
+// list every area of the region once and no others.
+pub spec fn is_valid(region: Region, districts: [DrawnDistrict], required: Int) -> Bool {
+  are_well_formed(region, districts, required)
+    and every area in region.areas { mentions(districts, area.id) == 1 }
+}
+
+spec fn are_well_formed(region: Region, districts: [DrawnDistrict], required: Int) -> Bool {
+  districts.size == required
+    and districts.all_distinct(district => district.name)
+    and every district in districts { has_real_areas(region, district) }
+}
+
+spec fn has_real_areas(region: Region, district: DrawnDistrict) -> Bool {
+  district.areas.size > 0 and every id in district.areas {
+    any area in region.areas { area.id == id }
+  }
+}
+
+spec fn mentions(districts: [DrawnDistrict], id: Str) -> Int {
+  districts.sum(district => district.areas.count_of(id))
+}
+
+// The order of the districts has no bearing on whether a plan is valid.
+pub proof fn order_keeps_validity(
+  region: Region,
+  a: [DrawnDistrict],
+  b: [DrawnDistrict],
+  required: Int,
+) {
+  require is_permutation(a, b)
+
+  claim is_valid(region, a, required) == is_valid(region, b, required)
+}
+
 pub fn Plan.build(region: Region, districts: [DrawnDistrict], required: Int) -> Plan {
+  // Every good plan is accepted, and any other is told why not.
+  claim succeeds == is_valid(region, districts, required)
+  claim if fails InvalidPlan(invalid) { invalid.defects.size > 0 }
+  claim if succeeds { result.names == districts.map(district => district.name) }
+
   // A valid plan places every area in exactly one district.
   claim if succeeds {
     result.names.size == districts.size == required and result.district_of.size == region.areas.size
@@ -74,6 +114,8 @@ fn find_homes(region: Region, districts: [DrawnDistrict]) -> List<List<Size>> {
     }
   }
 
+  claim every area, home in result { home.size == mentions(districts, region.areas[area].id) }
+
   var homes = List.filled(region.areas.size, List<Size>())
   for number, district in districts {
     invariant every home in homes {
@@ -86,7 +128,15 @@ fn find_homes(region: Region, districts: [DrawnDistrict]) -> List<List<Size>> {
       }
     }
 
+    invariant every area, home in homes {
+      home.size == mentions(districts[..number], region.areas[area].id)
+    }
+
     for at, id in district.areas {
+      invariant every area, home in homes {
+        home.size == mentions(districts[..number], region.areas[area].id) + home.count_of(number)
+      }
+
       invariant every home in homes {
         every earlier in home { earlier <= number }
       }
@@ -109,12 +159,21 @@ fn find_homes(region: Region, districts: [DrawnDistrict]) -> List<List<Size>> {
 }
 
 fn district_defects(region: Region, districts: [DrawnDistrict], required: Int) -> List<Defect> {
+  claim result.is_empty() == are_well_formed(region, districts, required)
+
   var defects = List<Defect>(), names = Set<Text>()
   if districts.size != required {
     defects.push(:wrong_district_count(districts.size, required))
   }
 
-  for district in districts {
+  for at, district in districts {
+    invariant every name: Text {
+      names.has(name) == any earlier in 0..at { districts[earlier].name == name }
+    }
+
+    invariant defects.is_empty()
+      == (districts.size == required and are_well_formed(region, districts[..at], at))
+
     if not names.add(district.name) { defects.push(:repeated_district(district.name)) }
     if district.areas.is_empty() { defects.push(:empty_district(district.name)) }
     for id in district.areas.filter(id => region.find_area(id) is none).sorted() {
