@@ -19,7 +19,28 @@ pub Ruling is Json
 
 pub type Reading = understood(Plea) | rejected(Judgment, reason: Text)
 
+// Whether the exception names the plea's criterion, subject and ground. `names` are the districts'.
+pub spec fn StatedException.states(
+  self,
+  plea: Plea,
+  region: Region,
+  rules: Rulebook,
+  names: [Text],
+) -> Bool {
+  rules.is_called(plea.rank, @criterion)
+    and @ground == plea.ground.name
+    and if rules.criteria[plea.rank].test is :communities(_) {
+      plea.subject is :community(number) and region.find_community(@subject) == number
+    } else {
+      plea.subject is :district(number) and names.get(number) == @subject
+    }
+}
+
 pub fn interpret(region: Region, rules: Rulebook, plan: Plan, stated: StatedException) -> Reading {
+  claim every plea: Plea {
+    (result == :understood(plea)) == stated.states(plea, region, rules, plan.names)
+  }
+
   rank = rules.find_criterion(stated.criterion)
     else return :rejected(:unknown_name, "There is no criterion called {stated.criterion}.")
 
@@ -41,6 +62,12 @@ pub fn interpret(region: Region, rules: Rulebook, plan: Plan, stated: StatedExce
 }
 
 pub fn rule_on(review: Review, exception: StatedException, reading: Reading) -> Ruling {
+  proved require reading is not :rejected(:supported, _)
+
+  claim result.exception == exception
+  claim (result.judgment is :supported)
+    == (reading is :understood(plea) and review.case().supports(plea))
+
   match reading {
     :rejected(judgment, reason) => Ruling { exception, judgment, reason }
     :understood(plea) => {

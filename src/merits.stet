@@ -76,6 +76,10 @@ pub spec fn Case.misses(self, requirement: Requirement) -> Bool {
     and misses(@layout, @rules, requirement.rank, requirement.subject)
 }
 
+pub spec fn Case.supports(self, plea: Plea) -> Bool {
+  supports(@layout, @rules, plea.rank, plea.subject, plea.ground)
+}
+
 pub spec fn Case.excuses(self, requirement: Requirement) -> Bool {
   (rank, subject) = (requirement.rank, requirement.subject)
   subject.exists_in(@layout) and any ground in Ground.all {

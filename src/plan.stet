@@ -35,6 +35,7 @@ pub data InvalidPlan { defects: List<Defect> }
 // Districts are numbered in the order that they were given.
 pub type Plan { pub readonly names: List<Text>, pub readonly district_of: List<Size> }
   claim every district in @district_of { district < @names.size }
+  claim @names.all_distinct(name => name)
 
 // Whether `home` lists the area once, and no other district lists it.
 pub spec fn is_only_in(districts: [DrawnDistrict], id: Str, home: Int) -> Bool {

@@ -68,6 +68,7 @@ pub type Rulebook {
   // The most people that the mandatory criteria let a district have, if they set a limit.
   pub readonly capacity: i128?,
 }
+  claim @criteria.all_distinct(criterion => unicode.name_key(criterion.name))
   claim every criterion in @criteria {
     criterion.exceptions.all_distinct(allowance => allowance.ground)
   }
@@ -109,7 +110,15 @@ pub fn Rulebook.new(charter: Charter, region: Region) -> Rulebook {
   Rulebook { criteria: charter.criteria, quota, capacity }
 }
 
+pub spec fn Rulebook.is_called(self, rank: Size, name: Str) -> Bool {
+  @criteria.get(rank) is some(criterion)
+    and unicode.name_key(criterion.name) == unicode.name_key(name)
+}
+
 pub fn Rulebook.find_criterion(self, name: Str) -> Size? {
+  // Only a criterion's whole name finds it.
+  claim every rank: Size { (result == rank) == @is_called(rank, name) }
+
   key = unicode.name_key(name)
   @criteria.find_where(criterion => unicode.name_key(criterion.name) == key)
 }
