@@ -1,14 +1,19 @@
 // The library's entry point. Make one Commission, and have it assess each proposal.
 import json { Json }
 import ./criteria { Hundredths }
-import ./exceptions { Ruling, StatedException, interpret, rule_on }
-import ./forecast { Forecast }
-import ./plan { DrawnDistrict, InvalidPlan, Plan, is_valid, order_keeps_validity }
+import ./exceptions { Reading, Ruling, StatedException, interpret, rule_on }
+import ./forecast { Forecast, Transfer }
+import ./layout { Layout }
+import ./merits { Case }
+import ./plan { DrawnDistrict, InvalidPlan, Plan, draws, is_valid, order_keeps_validity }
 import ./reasons
 import ./region { Length, Name, Population, Region }
 import ./review { Requirement, Review }
 import ./rulebook { Charter, Rulebook }
+import ./rulings { Plea }
 import ./transfers { Remedy, find_remedies }
+
+part accuracy
 
 pub data Proposal {
   name: Name,
@@ -65,8 +70,13 @@ pub data Mention { criterion: Text, subject: Text }
 pub Assessment is Json
 
 pub type Commission { region: Region, rules: Rulebook }
+  claim @rules.quota.people == @region.areas.sum(area => area.population)
 
 pub fn Commission.new(take region: Region, charter: Charter) -> Commission {
+  claim if succeeds {
+    identical(result.region, region) and result.rules == Rulebook.new(charter, region)
+  }
+
   rules = Rulebook.new(charter, region)
   Commission { region, rules }
 }
@@ -83,6 +93,15 @@ pub fn Commission.assess(self, proposal: Proposal) -> Assessment {
       == @region.areas.sum(area => area.population)
   }
 
+  // The verdict, the violations and the suggested transfers are true of the plan that was drawn.
+  claim result.verdict is :invalid or any case: Case {
+    any names: List<Text> {
+      @hears(proposal, case, names)
+        and result.has_true_verdict(case)
+        and lists_violations(result.violations, case, names)
+    }
+  }
+
   // Sorting keeps the order that the author chose out of the assessment.
   districts = proposal.districts.sorted_by(district => district.name[..])
   proof order_keeps_validity(@region, districts, proposal.districts, @rules.quota.districts)
@@ -92,25 +111,35 @@ pub fn Commission.assess(self, proposal: Proposal) -> Assessment {
   }
 
   readings = proposal.exceptions.map(stated => interpret(@region, @rules, plan, stated))
-  pleas = readings.filter_map(reading => if reading is :understood(plea) { plea } else { none })
-  review = Review.new(@region, @rules, plan, Set.of(pleas))
-  var violated = List<Requirement>(), weaknesses = List<Finding>(), excused = List<Finding>()
-  for requirement in review.requirements() {
-    match review.standing(requirement) {
-      :meets => {}
-      :excused(_) => excused.push(finding(review, requirement))
-      :weakness(_) => weaknesses.push(finding(review, requirement))
-      :violation(_) => violated.push(requirement)
-    }
-  }
+  review = Review.new(@region, @rules, plan, pleas_in(readings))
+  prove @hears(proposal, review.case(), review.plan.names)
+  write_up(review, proposal, readings)
+}
 
+fn pleas_in(readings: [Reading]) -> Set<Plea> {
+  claim every plea: Plea { result.has(plea) == readings.has(:understood(plea)) }
+
+  Set.of(readings.filter_map(reading => if reading is :understood(plea) { plea } else { none }))
+}
+
+fn write_up(review: Review, proposal: Proposal, readings: [Reading]) -> Assessment {
+  spec case = review.case()
+  proved require every reading in readings { reading is not :rejected(:supported, _) }
+
+  claim result.verdict is not :invalid and result.defects.is_empty()
+  claim result.districts.sum(district => district.population)
+    == review.survey.districts.sum(facts => facts.population)
+  claim result.has_true_verdict(case)
+  claim lists_violations(result.violations, case, review.plan.names)
+
+  misses = review.sort_misses()
   Assessment {
     plan: proposal.name,
-    verdict: if violated.is_empty() { :complies } else { :violates },
-    districts: List.filled_by(districts.size, district => measures(review, district)),
-    violations: with_transfers(review, violated),
-    weaknesses,
-    excused,
+    verdict: if misses.violated.is_empty() { :complies } else { :violates },
+    districts: List.filled_by(review.plan.names.size, district => measures(review, district)),
+    violations: with_transfers(review, misses.violated),
+    weaknesses: misses.weak.map(requirement => finding(review, requirement)),
+    excused: misses.excused.map(requirement => finding(review, requirement)),
     rulings: List.filled_by(
       readings.size,
       at => rule_on(review, proposal.exceptions[at], readings[at]),
@@ -132,6 +161,8 @@ fn measures(review: Review, district: Size) -> Measures {
 }
 
 fn finding(review: Review, requirement: Requirement) -> Finding {
+  claim result.is_about(requirement, review.case(), review.plan.names)
+
   Finding {
     rank: requirement.rank + 1,
     criterion: review.rules.criteria[requirement.rank].name,
@@ -141,22 +172,53 @@ fn finding(review: Review, requirement: Requirement) -> Finding {
 }
 
 fn with_transfers(review: Review, violated: [Requirement]) -> List<Violation> {
+  spec case = review.case()
+
+  claim result.size == violated.size
+  claim every at, violation in result { violation.reports(violated[at], case, review.plan.names) }
+
   if violated.is_empty() { return [] }
 
   var suggestions = Map<Requirement, List<Suggestion>>()
   for remedy in find_remedies(review, Forecast.new(review.region, review.plan, review.survey)) {
+    invariant are_safe_cures(suggestions, case, review.plan.names)
+
     for cured in remedy.cures {
+      invariant are_safe_cures(suggestions, case, review.plan.names)
+
       suggestions.get_or_insert(cured, []).push(suggestion(review, remedy, cured))
     }
   }
 
-  violated.map(requirement => Violation {
-    finding: finding(review, requirement),
-    transfers: suggestions.swap_remove(requirement) else [],
-  })
+  var violations = List<Violation>()
+  for at, requirement in violated {
+    invariant are_safe_cures(suggestions, case, review.plan.names)
+    invariant violations.size == at and every done, violation in violations {
+      violation.reports(violated[done], case, review.plan.names)
+    }
+
+    transfers = suggestions.swap_remove(requirement) else []
+    violations.push(Violation { finding: finding(review, requirement), transfers })
+  }
+
+  violations
+}
+
+spec fn are_safe_cures(
+  suggestions: Map<Requirement, List<Suggestion>>,
+  case: Case,
+  names: [Text],
+) -> Bool {
+  every requirement, offered in suggestions {
+    every each in offered { each.safely_cures(requirement, case, names) }
+  }
 }
 
 fn suggestion(review: Review, remedy: Remedy, cured: Requirement) -> Suggestion {
+  proved require remedy.is_sound(review.case()) and remedy.cures.has(cured)
+
+  claim result.safely_cures(cured, review.case(), review.plan.names)
+
   transfer = remedy.transfer
   Suggestion {
     area: review.region.areas[transfer.area].id,

@@ -79,11 +79,30 @@ pub proof fn order_keeps_validity(
   claim is_valid(region, a, required) == is_valid(region, b, required)
 }
 
+// Whether the layout has these districts, by their names, each with just the areas that it lists.
+pub spec fn draws(districts: [DrawnDistrict], layout: Layout, names: [Text]) -> Bool {
+  layout.is_complete()
+    and names.size == layout.district_count == districts.size
+    and names.all_distinct(name => name)
+    and every district in districts {
+      any number in 0..names.size {
+        names[number] == district.name and is_drawn_as(district, layout, number)
+      }
+    }
+}
+
+spec fn is_drawn_as(district: DrawnDistrict, layout: Layout, number: Int) -> Bool {
+  every at, area in layout.region.areas { district.areas.has(area.id) == layout.is_in(at, number) }
+}
+
 pub fn Plan.build(region: Region, districts: [DrawnDistrict], required: Int) -> Plan {
   // Every good plan is accepted, and any other is told why not.
   claim succeeds == is_valid(region, districts, required)
   claim if fails InvalidPlan(invalid) { invalid.defects.size > 0 }
   claim if succeeds { result.names == districts.map(district => district.name) }
+  claim if succeeds {
+    draws(districts, Layout.of_plan(region, result), result.names)
+  }
 
   // A valid plan places every area in exactly one district.
   claim if succeeds {

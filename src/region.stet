@@ -77,6 +77,7 @@ pub type Region {
   claim every a in 0..@borders.size {
     every b in 0..@borders.size { length_with(@borders[a], b) == length_with(@borders[b], a) }
   }
+  claim @population == @areas.sum(area => area.population)
   claim are_tallied(@communities, @areas)
 
 // Whether the listing gives the two areas more than a corner in common.

@@ -34,15 +34,31 @@ pub fn Review.new(
 pub data Requirement { rank: Size, subject: Subject }
 
 // Every requirement, in order of rank.
-pub fn Review.requirements(self) -> List<Requirement> {
+fn Review.requirements(self) -> List<Requirement> {
+  claim every requirement: Requirement {
+    if @case().misses(requirement) { result.has(requirement) }
+  }
+
   var requirements = List<Requirement>()
   for rank, criterion in @rules.criteria {
+    invariant every requirement: Requirement {
+      if @case().misses(requirement) and requirement.rank < rank { requirements.has(requirement) }
+    }
+
     if criterion.test is :communities(_) {
       for number in 0..@survey.communities.size {
+        invariant every done in 0..number {
+          requirements.has(Requirement { rank, subject: :community(done) })
+        }
+
         requirements.push(Requirement { rank, subject: :community(number) })
       }
     } else {
       for number in 0..@survey.districts.size {
+        invariant every done in 0..number {
+          requirements.has(Requirement { rank, subject: :district(done) })
+        }
+
         requirements.push(Requirement { rank, subject: :district(number) })
       }
     }
@@ -56,6 +72,41 @@ pub fn Review.standing(self, requirement: Requirement) -> Standing {
 
   subject = requirement.subject
   standing(@rules, @pleas, requirement.rank, subject, @survey.facts(subject))
+}
+
+// The requirements that a plan misses, each in order of rank.
+pub data Misses {
+  violated: List<Requirement> = [],
+  weak: List<Requirement> = [],
+  excused: List<Requirement> = [],
+}
+
+pub fn Review.sort_misses(self) -> Misses {
+  claim every requirement: Requirement {
+    result.violated.has(requirement) == @case().violates(requirement)
+      and result.weak.has(requirement) == @case().is_weak_on(requirement)
+      and result.excused.has(requirement) == @case().excuses(requirement)
+  }
+
+  var misses = Misses {}
+  requirements = @requirements()
+  for at, requirement in requirements {
+    invariant every each: Requirement {
+      spec is_done = requirements[..at].has(each)
+      misses.violated.has(each) == (is_done and @case().violates(each))
+        and misses.weak.has(each) == (is_done and @case().is_weak_on(each))
+        and misses.excused.has(each) == (is_done and @case().excuses(each))
+    }
+
+    match @standing(requirement) {
+      :meets => {}
+      :excused(_) => misses.excused.push(requirement)
+      :weakness(_) => misses.weak.push(requirement)
+      :violation(_) => misses.violated.push(requirement)
+    }
+  }
+
+  misses
 }
 
 pub fn Review.name_of(self, subject: Subject) -> Str {

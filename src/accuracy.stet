@@ -1,0 +1,74 @@
+// What it means for an assessment to be true of a proposal. Only claims use these definitions.
+// Throughout, `names` are the districts' names.
+part of commission
+
+// Whether the case has this commission's region and rules, the districts that the proposal draws,
+// and just the exceptions that it states.
+pub spec fn Commission.hears(self, proposal: Proposal, case: Case, names: [Text]) -> Bool {
+  identical(case.layout.region, @region)
+    and identical(case.rules, @rules)
+    and draws(proposal.districts, case.layout, names)
+    and every plea: Plea {
+      case.pleas.has(plea)
+        == any stated in proposal.exceptions { stated.states(plea, @region, @rules, names) }
+    }
+}
+
+// The plan complies exactly if it meets, or is excused from, every mandatory criterion.
+pub spec fn Assessment.has_true_verdict(self, case: Case) -> Bool {
+  (@verdict is :complies) == every requirement: Requirement { not case.violates(requirement) }
+}
+
+// Every violation is reported, and nothing else is reported as one.
+pub spec fn lists_violations(violations: [Violation], case: Case, names: [Text]) -> Bool {
+  (every requirement: Requirement {
+    if case.violates(requirement) {
+      any violation in violations { violation.finding.is_about(requirement, case, names) }
+    }
+  })
+    and every violation in violations {
+      any requirement: Requirement {
+        case.violates(requirement) and violation.reports(requirement, case, names)
+      }
+    }
+}
+
+// Each transfer that's offered cures the violation, and creates no new one.
+pub spec fn Violation.reports(self, requirement: Requirement, case: Case, names: [Text]) -> Bool {
+  @finding.is_about(requirement, case, names)
+    and every suggestion in @transfers { suggestion.safely_cures(requirement, case, names) }
+}
+
+pub spec fn Suggestion.safely_cures(
+  self,
+  requirement: Requirement,
+  case: Case,
+  names: [Text],
+) -> Bool {
+  any transfer: Transfer {
+    @describes(transfer, case.layout, names)
+      and case.is_safe(transfer)
+      and case.is_cured(requirement, transfer)
+  }
+}
+
+// No two areas or districts have the same name, so a suggestion describes at most one transfer.
+pub spec fn Suggestion.describes(self, transfer: Transfer, layout: Layout, names: [Text]) -> Bool {
+  layout.region.areas.get(transfer.area) is some(area)
+    and layout.district_of.get(transfer.area) is some(from)
+    and @area == area.id
+    and @population == area.population
+    and names.get(from) == @from
+    and names.get(transfer.to) == @to
+}
+
+pub spec fn Finding.is_about(self, requirement: Requirement, case: Case, names: [Text]) -> Bool {
+  @rank == requirement.rank + 1
+    and case.rules.criteria.get(requirement.rank) is some(criterion)
+    and @criterion == criterion.name
+    and match requirement.subject {
+      :district(number) => names.get(number) == @subject
+      :community(number) =>
+        case.layout.region.communities.get(number) is some(community) and community.name == @subject
+    }
+}
