@@ -14,6 +14,15 @@ pub spec fn Commission.hears(self, proposal: Proposal, case: Case, names: [Text]
     }
 }
 
+pub spec fn Assessment.is_true_of(self, proposal: Proposal, case: Case, names: [Text]) -> Bool {
+  @has_true_verdict(case)
+    and are_true_measures(@districts, case.layout, names)
+    and lists_violations(@violations, case, names)
+    and lists_weaknesses(@weaknesses, case, names)
+    and lists_excused(@excused, case, names)
+    and are_true_rulings(@rulings, proposal.exceptions, case, names)
+}
+
 // The plan complies exactly if it meets, or is excused from, every mandatory criterion.
 pub spec fn Assessment.has_true_verdict(self, case: Case) -> Bool {
   (@verdict is :complies) == every requirement: Requirement { not case.violates(requirement) }
@@ -31,6 +40,58 @@ pub spec fn lists_violations(violations: [Violation], case: Case, names: [Text])
         case.violates(requirement) and violation.reports(requirement, case, names)
       }
     }
+}
+
+pub spec fn lists_weaknesses(findings: [Finding], case: Case, names: [Text]) -> Bool {
+  (every requirement: Requirement {
+    if case.is_weak_on(requirement) {
+      any each in findings { each.is_about(requirement, case, names) }
+    }
+  })
+    and every each in findings {
+      any requirement: Requirement {
+        case.is_weak_on(requirement) and each.is_about(requirement, case, names)
+      }
+    }
+}
+
+pub spec fn lists_excused(findings: [Finding], case: Case, names: [Text]) -> Bool {
+  (every requirement: Requirement {
+    if case.excuses(requirement) {
+      any each in findings { each.is_about(requirement, case, names) }
+    }
+  })
+    and every each in findings {
+      any requirement: Requirement {
+        case.excuses(requirement) and each.is_about(requirement, case, names)
+      }
+    }
+}
+
+// Each stated exception has a ruling, which calls it supported exactly if it is.
+pub spec fn are_true_rulings(
+  rulings: [Ruling],
+  stated: [StatedException],
+  case: Case,
+  names: [Text],
+) -> Bool {
+  rulings.size == stated.size and every at, ruling in rulings {
+    ruling.exception == stated[at]
+      and (ruling.judgment is :supported) == any plea: Plea {
+        stated[at].states(plea, case.layout.region, case.rules, names) and case.supports(plea)
+      }
+  }
+}
+
+// Each district is shown with its own areas and people, and as one piece exactly if it's connected.
+pub spec fn are_true_measures(districts: [Measures], layout: Layout, names: [Text]) -> Bool {
+  districts.size == names.size and every number, district in districts {
+    district.name == names[number]
+      and district.areas == layout.area_count(number)
+      and district.population == layout.residents(number)
+      and (district.pieces_by_land == 1) == layout.connects(number, with_ferries: false)
+      and (district.pieces_with_ferries == 1) == layout.connects(number, with_ferries: true)
+  }
 }
 
 // Each transfer that's offered cures the violation, and creates no new one.

@@ -93,12 +93,10 @@ pub fn Commission.assess(self, proposal: Proposal) -> Assessment {
       == @region.areas.sum(area => area.population)
   }
 
-  // The verdict, the violations and the suggested transfers are true of the plan that was drawn.
+  // The verdict, findings, rulings and suggested transfers are true of the plan that was drawn.
   claim result.verdict is :invalid or any case: Case {
     any names: List<Text> {
-      @hears(proposal, case, names)
-        and result.has_true_verdict(case)
-        and lists_violations(result.violations, case, names)
+      @hears(proposal, case, names) and result.is_true_of(proposal, case, names)
     }
   }
 
@@ -124,13 +122,26 @@ fn pleas_in(readings: [Reading]) -> Set<Plea> {
 
 fn write_up(review: Review, proposal: Proposal, readings: [Reading]) -> Assessment {
   spec case = review.case()
+  spec names = review.plan.names
+  proved require readings.size == proposal.exceptions.size
+    and every at, stated in proposal.exceptions {
+      every plea: Plea {
+        (readings[at] == :understood(plea))
+          == stated.states(plea, review.region, review.rules, names)
+      }
+    }
+
   proved require every reading in readings { reading is not :rejected(:supported, _) }
 
   claim result.verdict is not :invalid and result.defects.is_empty()
   claim result.districts.sum(district => district.population)
     == review.survey.districts.sum(facts => facts.population)
   claim result.has_true_verdict(case)
-  claim lists_violations(result.violations, case, review.plan.names)
+  claim are_true_measures(result.districts, case.layout, names)
+  claim lists_violations(result.violations, case, names)
+  claim lists_weaknesses(result.weaknesses, case, names)
+  claim lists_excused(result.excused, case, names)
+  claim are_true_rulings(result.rulings, proposal.exceptions, case, names)
 
   misses = review.sort_misses()
   Assessment {
