@@ -1,11 +1,15 @@
 // Puts findings into words, with the figures that someone would need to check them.
-import ./criteria { Hundredths, Quota, Test, compactness }
+import ./criteria { Hundredths, Percent, Quota, Test, compactness }
 import ./region { Population }
 import ./review { Requirement, Review }
 import ./survey { DistrictFacts, Subject }
 
 // A percentage of the ideal. It's rounded away from zero, so that a miss never looks like a pass.
 pub fn deviation(quota: Quota, population: Population) -> Hundredths {
+  claim every limit: Percent {
+    (-limit.units <= result.units <= limit.units) == quota.is_within(population, limit)
+  }
+
   people = i128(quota.people)
   gap = (i128(population) * i128(quota.districts) - people) * 10_000
   size = Int((max(gap, -gap) + people - 1) / people)
@@ -14,6 +18,12 @@ pub fn deviation(quota: Quota, population: Population) -> Hundredths {
 
 // A percentage. It's rounded down, for the same reason.
 pub fn score(facts: DistrictFacts) -> Hundredths {
+  claim every limit: Percent {
+    (result.units >= limit.units)
+      == (facts.area_count == 1
+        or facts.shape.inner * 10_000 >= (facts.shape.inner + facts.shape.outer) * limit.units)
+  }
+
   (part, whole) = compactness(facts.area_count, facts.shape)
   Hundredths.units(Int(part * 10_000 / whole))
 }

@@ -78,7 +78,7 @@ pub type Region {
     every b in 0..@borders.size { length_with(@borders[a], b) == length_with(@borders[b], a) }
   }
   claim @population == @areas.sum(area => area.population)
-  claim are_tallied(@communities, @areas)
+  claim are_tallied(@communities, @areas) and are_apart(@community_numbers, @communities.size)
 
 // Whether the listing gives the two areas more than a corner in common.
 pub spec fn share_a_border(listed: [ListedBorder], a: Str, b: Str) -> Bool {
@@ -151,6 +151,23 @@ pub spec fn are_scheduled(
   }
 }
 
+// Whether these are the numbers of all the named communities, and of no others.
+spec fn are_named(joined: [Size], names: [Name], numbers: Map<Text, Size>) -> Bool {
+  (every name in names {
+    numbers.get(unicode.name_key(name)) is some(number) and joined.has(number)
+  })
+    and every number in joined {
+      any name in names { numbers.get(unicode.name_key(name)) == number }
+    }
+}
+
+// Whether each name has a number of its own, below `count`.
+spec fn are_apart(numbers: Map<Text, Size>, count: Int) -> Bool {
+  every name, number in numbers {
+    number < count and every other, its_number in numbers { other == name or its_number != number }
+  }
+}
+
 pub fn Region.new(listing: Listing) -> Region {
   // The region has the listed areas, with their populations.
   claim if succeeds {
@@ -169,11 +186,21 @@ pub fn Region.new(listing: Listing) -> Region {
     are_scheduled(result.ferries, listing.areas, listing.ferries)
   }
 
+  // An area is in just the communities that its listing names.
+  claim if succeeds {
+    every number, area in result.areas {
+      are_named(area.communities, listing.areas[number].communities, result.community_numbers)
+    }
+  }
+
   area_numbers = number_areas(listing.areas)
   population = total_population(listing.areas)
   var areas = List<Area>(), directory = Directory {}
   for number, listed in listing.areas {
     invariant areas.size == number and are_tallied(directory.communities, areas)
+    invariant every done, area in areas {
+      are_named(area.communities, listing.areas[done].communities, directory.numbers)
+    }
 
     communities = directory.enroll(listed)
     areas.push(Area { id: listed.id, population: listed.population, communities })
@@ -236,6 +263,7 @@ fn total_population(areas: [ListedArea]) -> Population {
 // The communities that have been named so far. Names are compared by `unicode.name_key`, so that a
 // stray capital can't make two communities of one and hide its division.
 type Directory { communities: List<Community> = [], numbers: Map<Text, Size> = Map() }
+  claim are_apart(@numbers, @communities.size)
 
 // Counts the area in each of its communities, and returns their numbers.
 fn Directory.enroll(edit self, area: ListedArea) -> List<Size> {
@@ -245,8 +273,13 @@ fn Directory.enroll(edit self, area: ListedArea) -> List<Size> {
     is_updated(community, (old @communities).get(number), area, result.has(number))
   }
 
+  claim are_named(result, area.communities, @numbers)
+  claim every name, number in old @numbers { @numbers.get(name) == number }
+
   var joined = Set<Size>()
-  for name in area.communities {
+  for at, name in area.communities {
+    invariant are_named(joined.items().map(entry => entry.key), area.communities[..at], @numbers)
+    invariant every known, number in old @numbers { @numbers.get(known) == number }
     invariant every number: Size { not joined.has(number) or number < @communities.size }
     invariant @communities.size >= old @communities.size
       and every number, community in @communities {
