@@ -17,7 +17,7 @@ pub data Model {
 data Miss { way: Text, size: Int, per: Int = 1 }
 
 // `key` is the criterion and the subject.
-pub data Outcome { key: Text, miss: Miss }
+pub data Outcome { rank: Int, key: Text, miss: Miss }
 
 fn Model.districts(self) -> List<Text> { Set.of(@home.values()).keys().sorted() }
 
@@ -45,7 +45,7 @@ fn Model.links(self, with_ferries: Bool) -> List<(Text, Text)> {
   links + links.map(((a, b)) => (b, a))
 }
 
-fn Model.pieces(self, district: Str, with_ferries: Bool) -> Int {
+pub fn Model.pieces(self, district: Str, with_ferries: Bool) -> Int {
   ids = @areas_in(district)
   links = @links(with_ferries).filter(((a, b)) => ids.has(a) and ids.has(b))
   var label = Map.of(ids, id => (id, id))
@@ -139,7 +139,7 @@ fn Model.subjects(self, criterion: Criterion) -> List<Text> {
 // `grade` is violation, weakness or excused.
 pub fn Model.outcomes(self, grade: Str) -> List<Outcome> {
   var outcomes = List<Outcome>()
-  for criterion in @charter.criteria {
+  for rank, criterion in @charter.criteria {
     for subject in @subjects(criterion) {
       miss = @miss(criterion.test, subject) else continue
       is_excused = @stated.any(
@@ -154,7 +154,7 @@ pub fn Model.outcomes(self, grade: Str) -> List<Outcome> {
       }
 
       if found == grade {
-        outcomes.push(Outcome { key: "{criterion.name} {subject}", miss })
+        outcomes.push(Outcome { rank, key: "{criterion.name} {subject}", miss })
       }
     }
   }
@@ -162,7 +162,7 @@ pub fn Model.outcomes(self, grade: Str) -> List<Outcome> {
   outcomes
 }
 
-// A line for each violation and each transfer that cures it, with the weaknesses that it adds.
+// A line for each violation and each transfer that cures it, with what else it cures and weakens.
 pub fn Model.cures(self) -> List<Text> {
   before = @outcomes("violation")
   weak = @outcomes("weakness").map(each => each.key)
@@ -174,14 +174,31 @@ pub fn Model.cures(self) -> List<Text> {
     after = moved.outcomes("violation")
     if not after.all(now => before.any(was => is_no_worse(now, was))) { continue }
     weakens = moved.outcomes("weakness").map(each => each.key).filter(key => not weak.has(key))
-    for was in before {
-      if not after.any(now => now.key == was.key) {
-        cures.push("{was.key}: {id} {@home[id]} {to} {weakens.sorted()}")
-      }
+    cured = only_in(before, after).map(each => each.key)
+    for key in cured {
+      others = cured.filter(other => other != key)
+      cures.push("{key}: {id} {@home[id]} {to} {others.sorted()} {weakens.sorted()}")
     }
   }
 
   cures.sorted()
+}
+
+// Of two transfers, the one whose list is less comes first.
+pub fn Model.demerits(self, id: Str, to: Str) -> List<Int> {
+  var moved = copy self
+  moved.home[id] = to
+  cured = only_in(@outcomes("violation"), moved.outcomes("violation"))
+  weakened = only_in(moved.outcomes("weakness"), @outcomes("weakness"))
+  ranks = @charter.criteria.size
+  var demerits = List.filled(2 * ranks, 0)
+  for outcome in cured { demerits[outcome.rank] -= 1 }
+  for outcome in weakened { demerits[ranks + outcome.rank] += 1 }
+  demerits + [@people(["{id}"])]
+}
+
+fn only_in(these: [Outcome], others: [Outcome]) -> List<Outcome> {
+  these.filter(each => not others.any(other => other.key == each.key))
 }
 
 fn is_no_worse(now: Outcome, was: Outcome) -> Bool {

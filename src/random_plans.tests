@@ -1,6 +1,6 @@
 // Compares the library with the model, on small regions that are made up at random.
 import random { Rng }
-import ./commission { Assessment, Commission, Finding, Proposal }
+import ./commission { Assessment, Commission, Finding, Mention, Proposal }
 import ./criteria { CommunitiesTest, Percent }
 import ./exceptions { StatedException }
 import ./model { Model }
@@ -106,12 +106,16 @@ fn keys(findings: [Finding]) -> List<Text> {
   findings.map(each => "{each.criterion} {each.subject}")
 }
 
+fn mentioned(mentions: [Mention]) -> List<Text> {
+  mentions.map(each => "{each.criterion} {each.subject}").sorted()
+}
+
 fn cures(assessment: Assessment) -> List<Text> {
   var lines = List<Text>()
   for violation in assessment.violations {
     for move in violation.transfers {
-      weakens = move.weakens.map(each => "{each.criterion} {each.subject}").sorted()
-      lines.push("{keys([violation.finding])[0]}: {move.area} {move.from} {move.to} {weakens}")
+      effects = "{mentioned(move.also_cures)} {mentioned(move.weakens)}"
+      lines.push("{keys([violation.finding])[0]}: {move.area} {move.from} {move.to} {effects}")
     }
   }
 
@@ -130,6 +134,15 @@ fn expect_agreement(model: Model) -> Assessment {
   expect cures(assessment) == model.cures()
   expect assessment.districts.sum(each => each.population)
     == model.listing.areas.sum(area => area.population)
+  for district in assessment.districts {
+    expect district.pieces_by_land == model.pieces(district.name, with_ferries: false)
+    expect district.pieces_with_ferries == model.pieces(district.name, with_ferries: true)
+  }
+
+  for violation in assessment.violations.filter(each => each.transfers.size > 1) {
+    expect violation.transfers.map(move => model.demerits(move.area, move.to)).is_sorted()
+  }
+
   assessment
 }
 
@@ -169,4 +182,15 @@ test "a plan's name and the order of its lists don't change its assessment" (
   rng.shuffle(edit proposal.districts)
   for edit district in proposal.districts { rng.shuffle(edit district.areas) }
   expect commission.assess(proposal) == Assessment { ..original, plan: "Other" }
+}
+
+test "the order of a plan's exceptions changes only the order of their rulings" (seed: Int) {
+  model = random_model(seed)
+  commission = commission_of(model)
+  var proposal = proposal_of(model)
+  original = commission.assess(proposal)
+
+  proposal.exceptions.reverse()
+  expect commission.assess(proposal)
+    == Assessment { ..original, rulings: original.rulings.reversed() }
 }
