@@ -5,7 +5,7 @@ import ./exceptions { Reading, Ruling, StatedException, interpret, rule_on }
 import ./forecast { Forecast, Transfer }
 import ./layout { Layout }
 import ./merits { Case }
-import ./plan { DrawnDistrict, InvalidPlan, Plan, draws, is_valid, order_keeps_validity }
+import ./plan { DrawnDistrict, InvalidPlan, Plan, draws, is_valid }
 import ./reasons
 import ./region { Length, Name, Population, Region }
 import ./review { Requirement, Review }
@@ -102,7 +102,6 @@ pub fn Commission.assess(self, proposal: Proposal) -> Assessment {
 
   // Sorting keeps the order that the author chose out of the assessment.
   districts = proposal.districts.sorted_by(district => district.name[..])
-  proof order_keeps_validity(@region, districts, proposal.districts, @rules.quota.districts)
   plan = Plan.build(@region, districts, @rules.quota.districts) catch InvalidPlan(invalid) {
     defects = invalid.defects.map(defect => "{defect}")
     return Assessment { plan: proposal.name, verdict: :invalid, defects }
@@ -192,11 +191,7 @@ fn with_transfers(review: Review, violated: [Requirement]) -> List<Violation> {
 
   var suggestions = Map<Requirement, List<Suggestion>>()
   for remedy in find_remedies(review, Forecast.new(review.region, review.plan, review.survey)) {
-    invariant are_safe_cures(suggestions, case, review.plan.names)
-
     for cured in remedy.cures {
-      invariant are_safe_cures(suggestions, case, review.plan.names)
-
       suggestions.get_or_insert(cured, []).push(suggestion(review, remedy, cured))
     }
   }

@@ -79,14 +79,10 @@ pub fn Forecast.transfers(self) -> List<Transfer> {
 
   var transfers = List<Transfer>()
   for area, from in @plan.district_of {
-    invariant every transfer in transfers { transfer.is_possible(@layout()) }
-
     if @survey.districts[from].area_count == 1 { continue }
     prove @layout().is_in(@layout().areas()[area], from)
     prove @layout().area_count(from) > 1
     for to in Set.of(@with_ferries.links[area].map(neighbor => @plan.district_of[neighbor])) {
-      invariant every transfer in transfers { transfer.is_possible(@layout()) }
-
       prove any neighbor in @with_ferries.links[area] { @layout().is_in(neighbor, to) }
       if to != from { transfers.push(Transfer { area, to }) }
     }
@@ -153,13 +149,6 @@ fn Forecast.without(self, transfer: Transfer) -> DistrictFacts {
     sums_are_as_forecast(self, area, transfer.to, district)
     giver_is_connected(@by_land, @survey.by_land, @plan.district_of, area, transfer.to)
     giver_is_connected(@with_ferries, @survey.with_ferries, @plan.district_of, area, transfer.to)
-    prove if before.pieces_by_land + @by_land.parts_without[area] <= 2 {
-      after.connects(district, false)
-    }
-
-    prove if before.pieces_with_ferries + @with_ferries.parts_without[area] <= 2 {
-      after.connects(district, true)
-    }
   }
 
   DistrictFacts {

@@ -1,5 +1,5 @@
 // Finds the areas that hold their districts together.
-import ./pieces { Links, are_mutual, cuts_no_link, is_alone, is_connected, is_one_part }
+import ./pieces { Links, are_mutual, cuts_no_link, is_alone, is_connected }
 import ./plan { Plan }
 
 part proofs/joints
@@ -28,18 +28,12 @@ pub fn Joints.new(take links: Links, plan: Plan) -> Joints {
 
   var search = Search.new(links, plan)
   for first in 0..links.size {
-    invariant search.links == links and search.district_of == plan.district_of
     invariant search.path.is_empty()
       and every area in 0..first { search.visited_at[area] is not none }
 
     if search.visited_at[first] is not none { continue }
     search.start(first)
-    while not search.path.is_empty() {
-      invariant search.links == links and search.district_of == plan.district_of
-      invariant every area in 0..=first { search.visited_at[area] is not none }
-
-      search.step()
-    }
+    while not search.path.is_empty() { search.step() }
   }
 
   proof counts_are_reliable(search)

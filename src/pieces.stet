@@ -127,13 +127,10 @@ pub fn Pieces.find(links: Links, plan: Plan) -> Pieces {
   var found = List<Size?>.filled(links.size, none)
   var in_district = List.filled(plan.names.size, List<Size>())
   for first, district in plan.district_of {
-    invariant found.size == links.size and in_district.size == plan.names.size
-    invariant every area in 0..first { found[area] is not none }
     invariant every area, label in found {
       if label is some(piece) { in_district[plan.district_of[area]].has(piece) }
     }
 
-    invariant every pieces in in_district { pieces.all_distinct(piece => piece) }
     invariant every home, pieces in in_district {
       every piece in pieces {
         piece < first and plan.district_of[piece] == home and found[piece] == piece
@@ -193,7 +190,6 @@ fn flood(edit found: List<Size?>, first: Size, links: Links, plan: Plan) {
           or found[links[area][done]] == first
       }
 
-      prove links[neighbor].has(area)
       prove plan.district_of[neighbor] != plan.district_of[first] or (old found)[neighbor] is none
       if found[neighbor] is none and plan.district_of[neighbor] == plan.district_of[first] {
         found[neighbor] = first

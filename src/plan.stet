@@ -67,18 +67,6 @@ spec fn mentions(districts: [DrawnDistrict], id: Str) -> Int {
   districts.sum(district => district.areas.count_of(id))
 }
 
-// The order of the districts has no bearing on whether a plan is valid.
-pub proof fn order_keeps_validity(
-  region: Region,
-  a: [DrawnDistrict],
-  b: [DrawnDistrict],
-  required: Int,
-) {
-  require is_permutation(a, b)
-
-  claim is_valid(region, a, required) == is_valid(region, b, required)
-}
-
 // Whether the layout has these districts, by their names, each with just the areas that it lists.
 pub spec fn draws(districts: [DrawnDistrict], layout: Layout, names: [Text]) -> Bool {
   layout.is_complete()
@@ -222,14 +210,25 @@ fn area_defects(region: Region, districts: [DrawnDistrict], homes: [List<Size>])
 pub fn Plan.populations(self, region: Region) -> List<Population> {
   require @district_of.size == region.areas.size
 
+  spec layout = Layout.of_plan(region, self)
+
   // The districts' populations sum to the exact total, and each is that of its own areas.
   claim result.sum() == region.areas.sum(area => area.population)
   claim result.size == @names.size
-  claim every district, population in result {
-    population == Layout.of_plan(region, self).residents(district)
-  }
+  claim every district, population in result { population == layout.residents(district) }
 
   var populations = List<Population>.filled(@names.size, 0)
-  for number, area in region.areas { populations[@district_of[number]] += area.population }
+  for number, area in region.areas {
+    invariant every district, population in populations {
+      population == range_list(0, number).sum(each => if layout.is_in(each, district) {
+        layout.region.areas[each].population
+      } else {
+        0
+      })
+    }
+
+    populations[@district_of[number]] += area.population
+  }
+
   populations
 }

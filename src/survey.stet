@@ -154,7 +154,6 @@ pub fn Survey.new(region: Region, plan: Plan) -> Survey {
   }
 
   prove every district, facts in districts { facts.describes(layout, district) } by {
-    prove layout.is_in(members[district][0], district)
     one_piece_is_connected(by_land, links_of(region, false), plan.district_of, district)
     one_piece_is_connected(with_ferries, links_of(region, true), plan.district_of, district)
   }

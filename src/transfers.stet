@@ -58,7 +58,6 @@ fn try_transfer(review: Review, transfer: Transfer, changes: [Change]) -> Remedy
 
   var remedy = Remedy { transfer, cures: [], weakens: [] }
   for rank in 0..review.rules.criteria.size {
-    invariant every cure in remedy.cures { case.is_cured(cure, transfer) }
     invariant every earlier in 0..rank {
       every change in changes { adds_no_violation(case, transfer, earlier, change) }
     }

@@ -131,8 +131,6 @@ proof fn stays_connected(search: Search, gone: Size, to: Size) {
   // No link joins two trees, so a connected district has only one.
   roots = search.marks.map(mark => mark.root)
   prove cuts_no_link(roots, search.links, search.district_of, district)
-  prove is_one_part(roots, search.district_of, district)
-  prove search.has_one_tree(gone)
   prove every part_of: List<Size> {
     every area, home in after {
       if cuts_no_link(part_of, search.links, after, district) and home == district {
@@ -170,7 +168,6 @@ proof fn joins_the_first(search: Search, gone: Size, to: Size, part_of: [Size], 
   claim part_of.get(area) == part_of.get(search.first_without(gone))
 
   mark = search.marks[area]
-  prove search.is_in_tree(area) and search.is_counted(area)
   if mark.root == area or area == search.first_without(gone) { return }
   if mark.parent != gone {
     joins_the_first(search, gone, to, part_of, mark.parent)
@@ -204,7 +201,6 @@ proof fn gets_past(search: Search, gone: Size, to: Size, part_of: [Size], area: 
 
   via = search.marks[area].via
   prove search.has_way_back(area)
-  prove via != gone and part_of.get(via) == part_of.get(area)
   if search.marks[via].visit > search.marks[area].visit {
     gets_past(search, gone, to, part_of, via)
   }

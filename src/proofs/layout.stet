@@ -57,12 +57,6 @@ pub proof fn move_shifts_people(layout: Layout, area: Size, to: Size, district: 
     each => after.is_in(each, district),
     each => layout.is_in(each, district),
   )
-  sum_differs_at(
-    layout.areas(),
-    area,
-    each => if after.is_in(each, district) { after.region.areas[each].population } else { 0 },
-    each => if layout.is_in(each, district) { layout.region.areas[each].population } else { 0 },
-  )
 }
 
 pub proof fn move_shifts_community(
@@ -140,7 +134,6 @@ pub proof fn move_shifts_borders(layout: Layout, area: Size, to: Size, district:
 
   inner_up_to(layout, area, to, district, layout.region.areas.size)
   outer_up_to(layout, area, to, district, layout.region.areas.size)
-  prove inside == layout.length_before(area, district, layout.region.areas.size)
   prove inside == layout.length_before(area, district, area) + layout.length_onward(area, district)
 }
 

@@ -35,7 +35,4 @@ proof fn measures_are_unchanged(layout: Layout, area: Size, to: Size, district: 
   move_shifts_borders(layout, area, to, district)
   others_stay_as_connected(links_of(layout.region, false), layout.district_of, area, to, district)
   others_stay_as_connected(links_of(layout.region, true), layout.district_of, area, to, district)
-  prove every community: Size {
-    after.coincide(community, district) == layout.coincide(community, district)
-  }
 }

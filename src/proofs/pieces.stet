@@ -55,13 +55,8 @@ pub proof fn one_piece_is_connected(
   claim (pieces.in_district[district].size <= 1) == is_connected(links, district_of, district)
   claim if district_of.has(district) { pieces.in_district[district].size >= 1 }
 
+  // The pieces are themselves a split that cuts no link, so a connected district has only one.
   prove cuts_no_link(pieces.piece_of, links, district_of, district)
-
-  own = pieces.in_district[district]
-  if own.size > 1 {
-    prove own[0] != own[1] and pieces.piece_of.get(own[0]) != pieces.piece_of.get(own[1])
-    prove not is_one_part(pieces.piece_of, district_of, district)
-  }
 }
 
 // A move doesn't change whether any third district is connected.
@@ -77,12 +72,6 @@ pub proof fn others_stay_as_connected(
   require area < district_of.size, district != to, district != district_of[area]
 
   claim is_connected(links, after, district) == is_connected(links, district_of, district)
-
-  prove every part_of: List<Size> {
-    cuts_no_link(part_of, links, after, district)
-        == cuts_no_link(part_of, links, district_of, district)
-      and is_one_part(part_of, after, district) == is_one_part(part_of, district_of, district)
-  }
 }
 
 // An area that has a link to each of a district's pieces connects it.
@@ -114,7 +103,6 @@ pub proof fn joins_every_piece(
     }
   } by {
     prove cuts_no_link(part_of, links, district_of, to)
-    prove every piece in pieces.in_district[to] { part_of.get(piece) == part_of.get(area) }
   }
 }
 
@@ -136,14 +124,9 @@ pub proof fn leaves_one_piece(
 
   claim is_connected(links, after, from)
 
+  // Splitting the area off cuts no link, so no other area is in its piece.
   apart = pieces.piece_of.map(_ => Size(0)).with_item_at(area, 1)
   prove cuts_no_link(apart, links, district_of, from)
-  prove every other, district in district_of {
-    if district == from { (pieces.piece_of[other] == area) == (other == area) }
-  }
-
-  prove pieces.in_district[from].has(area)
-  prove is_one_part(pieces.piece_of, after, from)
   prove every part_of: List<Size> {
     if cuts_no_link(part_of, links, after, from) { cuts_no_link(part_of, links, district_of, from) }
   }

@@ -16,7 +16,6 @@ pub proof fn spread_is_size(layout: Layout, spreads: [Map<Size, Int>], community
   claim spreads[community].size == layout.spread(community)
 
   listed = spreads[community].entry_list().map(entry => Int(entry.key))
-  prove every district in listed { spreads[community].has(district) }
   prove every district in listed { layout.held(community, district) > 0 }
   prove every district in 0..layout.district_count {
     listed.has(district) == (layout.held(community, district) > 0)
