@@ -77,25 +77,40 @@ the fewest weaknesses, each in order of rank, and then moves the fewest people.
 Transfers are alternatives. After making one, assess the plan again before making another.
 
 ## What's proved, and what's tested
-Proved, for any call that finishes:
-- A plan that's accepted as valid places every area in exactly one district. That good plans are
-  accepted is only tested.
-- The populations in an assessment sum to the region's exact total, and a district is measured by
-  the people of its own areas.
-- The population test passes exactly the districts that are within its limit, with no rounding.
-- A district that's measured as one piece by land is held together by borders that the region's
-  listing gives a length, so never by a corner. The count of pieces otherwise, and with ferries, is
-  only tested.
-- A missed criterion is a violation if it's mandatory, and a weakness if not, unless a stated
-  exception is supported. One that the commission doesn't allow never is. Whether its ground is true
-  is only tested.
-- Going by the measures that are forecast for it, a transfer that's found cures a violation and
-  creates no new one. The forecast is only tested: against measuring again, for every transfer in
-  every plan of two small regions.
+These are proved of the assessment that `Commission.assess` returns:
+- A plan is called invalid exactly if it breaks the rules for a plan above, so any other places
+  every area in exactly one district, and a good plan is never turned away.
+- Each district is shown with the people of its own areas, and they sum to the exact total.
+- A plan complies exactly if it's valid and meets, or is excused from, every mandatory criterion.
+  Every violation, weakness and excused miss is listed as what it is, and nothing else is listed.
+  That covers all four tests, with no rounding.
+- A corner never connects. A district is in one piece exactly if borders that have a length hold it
+  together, with its own ferries where those count or a `ferry` exception is stated.
+- An exception is supported exactly if it's needed, allowed, true and within its limit. It excuses
+  only the criterion and the subject that it names.
+- Each suggested transfer goes to a neighboring district and empties none. In the plan that the move
+  really gives, the violation that it's listed under is gone, and no district or community violates
+  a criterion that it didn't before.
 
-Only tested: how those parts fit together in an assessment, compactness, divided communities, that
-no violation gets worse, and that no transfer is overlooked. A separate slow model checks these on
-hundreds of random plans. Other tests cover reading the files, the wording, the order of transfers,
-and that the order of a plan's lists doesn't matter.
+It's also proved that a region has just the areas, populations, borders, lengths, ferries and
+communities of its listing, and that rounding a deviation or a score never takes it across a limit.
+
+The claims rest on short definitions that the program never runs. src/layout.stet defines each
+measure, src/merits.stet a violation and a safe transfer, and src/accuracy.stet a true assessment.
+`is_connected` is in src/pieces.stet, and `is_valid` in src/plan.stet. src/proofs/ has only lemmas.
+
+The proofs start once the JSON has been read, and stop before the assessment is printed. They're
+about calls that finish, so they don't rule out a panic or an endless loop. They take it as given
+that `judge`, `Region.find_community` and `unicode.name_key` return, and leave it to the last of
+those to say which names are the same.
+
+Only tested:
+- That no transfer is overlooked, that none deepens a violation or swaps too many people for too
+  few, what else each is said to cure or weaken, their order, the order of findings, and the number
+  of pieces when it's more than one. A separate slow model checks all of these on hundreds of random
+  plans.
+- That a plan's name and the order of its lists change nothing else in an assessment.
+- Reading the files, which regions and criteria are refused, the wording and figures of reasons, the
+  deviations and scores that are shown, the report and the exit codes.
 
 Checked at run time: the ranges of numbers as they're read, and any index or sum that isn't proved.
