@@ -58,3 +58,8 @@ test "the largest totals that a region may have don't overflow" {
   expect assessment.violations.map(violation => violation.transfers.size) == [0, 0, 0]
   expect assess(listing, [equal_population(0.01)], "AAAB").violations[0].transfers[0].area == "c1"
 }
+
+test "a plan with a misspelled field is refused, and doesn't just lose its exceptions" {
+  expect Proposal.read(`{"name": "A", "districts": [], "exceptions": []}`) succeeds
+  expect Proposal.read(`{"name": "A", "districts": [], "exeptions": []}`) fails json.Error { .. }
+}
