@@ -98,3 +98,17 @@ test "a name can't forge a line of the report" with scenarios {
     expect output.lines().size == sample_report.lines().size and not output.contains("\u{1b}")
   })
 }
+
+test "a district with an enormous name doesn't swamp the other plans" with scenarios {
+  with_tool(() => {
+    district = `{"name": "` + "x".repeat(2000) + `", "areas": [` + `"?", `.repeat(500) + `"?"]}`
+    write_file("huge", `{"name": "Huge", "districts": [` + district + "]}")
+    result = run_command("region criteria huge plan")
+    expect result.stdout.size == sample_report.size
+    expect result == CommandResult {
+      exit_code: 2,
+      stdout: sample_report,
+      stderr: "districts: huge: \"districts[0].name\": can't be longer than 200 characters\n",
+    }
+  })
+}
