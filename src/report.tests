@@ -1,4 +1,9 @@
-import ./samples { advisory, assess, equal_population, grid, undivided, with_community }
+import json
+import ./commission { Commission, Proposal }
+import ./exceptions { StatedException }
+import ./region { Region }
+import ./rulebook { Charter }
+import ./samples { advisory, assess, drawn, equal_population, grid, undivided, with_community }
 
 // The lines under the first violation.
 fn advice(assessment: Assessment) -> List<Text> {
@@ -33,4 +38,34 @@ test "a violation that no transfer cures says so" {
 test "no exception that failed is shown as supported" {
   expect Judgment.all.filter(judgment => outcome(judgment) == "supported") == [:supported]
   expect Judgment.all.filter(judgment => outcome(judgment) == "not needed") == [:not_needed]
+}
+
+// A plan for two rows of 20 areas, in which an assessment has many things to say about A.
+fn wordy_plan(kind: Str) -> Proposal {
+  var districts = drawn(match kind {
+    "many transfers" => "{"A".repeat(20)}/A{"B".repeat(19)}"
+    else => "{"A".repeat(20)}/BCDEFGHIJKLMNOPQRSTU"
+  })
+
+  if kind == "unknown areas" { districts[0].areas += List.filled_by(20, at => "x{at}") }
+  if kind == "repeated areas" { districts[0].areas += copy districts[0].areas }
+  exception = StatedException { criterion: "Equal", subject: "B", ground: "island" }
+  Proposal { name: "Test", districts, exceptions: [exception] }
+}
+
+test "no long text in a plan is repeated for each area, district or transfer" {
+  proposal = wordy_plan(each("many transfers", "many districts", "unknown areas", "repeated areas"))
+  row = "1 ".repeat(20)
+  commission = Commission.new(Region.new(grid("{row}/{row}")), Charter {
+    districts: proposal.districts.size,
+    criteria: [equal_population(0)],
+  })
+
+  // Each kind of text that a plan has is made long in turn. It's harmless if the plan is refused.
+  short = each("Test", "A", "a1", "Equal", "island")
+  long = "x".repeat(10_000)
+  source = json.encode(proposal).replace("\"{short}\"", "\"{long}\"")
+  assessment = commission.assess(Proposal.read(source) catch _ { return })
+  expect render(assessment).size < 5 * source.size
+  expect json.encode(assessment).size < 5 * source.size
 }
