@@ -26,6 +26,7 @@
 ## Other rules
 - Area ids and district names must match exactly. Community and criterion names ignore capitals and
   surrounding spaces.
+- A district's name has at most 200 characters. A plan with a longer one counts as unreadable.
 - An area may be in several communities. An area where nobody lives still has to be placed, and can
   still divide a community.
 - Ferries add nothing to compactness, and coasts and the region's edge take nothing from it. A

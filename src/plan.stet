@@ -3,7 +3,11 @@ import json { Json }
 import ./layout { Layout }
 import ./region { Name, Population, Region }
 
-pub data DrawnDistrict { name: Name, areas: List<Text> }
+// An assessment repeats a district's name for each defect and each transfer. With no limit, one
+// small submission could use up all the memory.
+pub type DistrictName = Name where it.char_count() <= 200, "can't be longer than 200 characters"
+
+pub data DrawnDistrict { name: DistrictName, areas: List<Text> }
 
 pub DrawnDistrict is Json
 

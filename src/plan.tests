@@ -2,7 +2,7 @@ import ./samples { drawn, grid, plan_of }
 
 fn four_squares() -> Region { Region.new(grid("1 2/4 8")) }
 
-fn district(name: Name, ids: Str) -> DrawnDistrict {
+fn district(name: DistrictName, ids: Str) -> DrawnDistrict {
   DrawnDistrict { name, areas: ids.words().map(id => "{id}") }
 }
 
@@ -38,4 +38,10 @@ test "each defect alone makes a plan invalid" {
 test "every defect is reported at once" {
   expect defects([], 2).size == 5
   expect defects([district("A", "a1 a1 b1 a2 x"), district("A", "")], 3).size == 6
+}
+
+test "a district's name has from 1 to 200 characters, in any script" {
+  letter = each("x", "語")
+  expect DistrictName.of(letter.repeat(200)) is not none
+  expect DistrictName.of(letter.repeat(201)) is none and DistrictName.of(" ") is none
 }
