@@ -63,3 +63,13 @@ test "a plan with a misspelled field is refused, and doesn't just lose its excep
   expect Proposal.read(`{"name": "A", "districts": [], "exceptions": []}`) succeeds
   expect Proposal.read(`{"name": "A", "districts": [], "exeptions": []}`) fails json.Error { .. }
 }
+
+test "two districts with one name get the same defects in either order" {
+  commission = Commission.new(Region.new(grid("1 1")), Charter { districts: 2, criteria: [] })
+  districts: List<DrawnDistrict> = [
+    DrawnDistrict { name: "A", areas: ["a1", "x"] },
+    DrawnDistrict { name: "A", areas: [] },
+  ]
+  expect commission.assess(Proposal { name: "Test", districts }).defects
+    == commission.assess(Proposal { name: "Test", districts: districts.reversed() }).defects
+}
