@@ -168,14 +168,34 @@ test "the random plans reach a cure for each criterion, and support for each gro
   expect supported.keys().sorted() == ["ferry", "island", "too_large", "whole_community"]
 }
 
+// Each way to make a plan invalid.
+type Damage = add_areas | lose_area | empty | repeat_name | add_district | lose_district
+
+fn damage(edit districts: List<DrawnDistrict>, kind: Damage, edit rng: Rng) {
+  if districts.is_empty() { return }
+  at = rng.below(districts.size)
+  match kind {
+    :add_areas => districts[at].areas += ["a1", "y", "b1", "x{rng.below(3)}"]
+    :lose_area => _ = districts[at].areas.pop()
+    :empty => districts[at].areas.clear()
+    :repeat_name => districts[at].name = pick(edit rng, districts).name
+    :add_district => districts.push(pick(edit rng, districts))
+    :lose_district => _ = districts.remove(at)
+  }
+}
+
 test "a plan's name and the order of its lists don't change its assessment" (
   seed: Int,
+  damages: List<Damage>,
   is_damaged: Bool,
 ) {
   model = random_model(seed)
   commission = commission_of(model)
   var proposal = proposal_of(model), rng = random.new(seed)
-  if is_damaged { proposal.districts[0].areas += ["a1", "y", "b1", "x"] }
+  if is_damaged {
+    for kind in damages { damage(edit proposal.districts, kind, edit rng) }
+  }
+
   original = commission.assess(proposal)
 
   proposal.name = "Other"
