@@ -188,11 +188,13 @@ fn district_defects(region: Region, districts: [DrawnDistrict], required: Int) -
 
     if not names.add(district.name) { defects.push(:repeated_district(district.name)) }
     if district.areas.is_empty() { defects.push(:empty_district(district.name)) }
-    for id in district.areas.filter(id => region.find_area(id) is none).sorted() {
+    for id in district.areas.filter(id => region.find_area(id) is none) {
       defects.push(:unknown_area(district.name, id))
     }
   }
 
+  // This keeps the author's order out of the list, even where districts have the same name.
+  defects.sort_by(defect => (defect is not :wrong_district_count(_, _), "{defect}"))
   defects
 }
 
