@@ -18,13 +18,12 @@ Name as many plans as you like. `--json` prints each assessment on one line, wit
 not just the best three. The exit code is 0 if every plan complies, 1 if one doesn't, 2 if a file
 can't be read or understood, and 3 if output was lost. A plan of 250,000 areas takes about a second.
 
-From Stet, in src/:
+To use the library from another Stet project, run `stet add DIR commission/districts` there, where
+DIR is this folder. [districts.stet](districts.stet) lists what it offers.
 
 ```stet
 import io
-import ./commission { Commission, Proposal }
-import ./region { Region }
-import ./rulebook { Charter }
+import commission/districts { Charter, Commission, Proposal, Region }
 
 fn main() {
   region = Region.read(io.read("sample/region.json"))

@@ -4,7 +4,7 @@ part of commission
 
 // Whether the case has this commission's region and rules, the districts that the proposal draws,
 // and just the exceptions that it states.
-pub spec fn Commission.hears(self, proposal: Proposal, case: Case, names: [Text]) -> Bool {
+internal spec fn Commission.hears(self, proposal: Proposal, case: Case, names: [Text]) -> Bool {
   identical(case.layout.region, @region)
     and identical(case.rules, @rules)
     and draws(proposal.districts, case.layout, names)
@@ -14,7 +14,12 @@ pub spec fn Commission.hears(self, proposal: Proposal, case: Case, names: [Text]
     }
 }
 
-pub spec fn Assessment.is_true_of(self, proposal: Proposal, case: Case, names: [Text]) -> Bool {
+internal spec fn Assessment.is_true_of(
+  self,
+  proposal: Proposal,
+  case: Case,
+  names: [Text],
+) -> Bool {
   @has_true_verdict(case)
     and are_true_measures(@districts, case.layout, names)
     and lists_violations(@violations, case, names)
@@ -24,7 +29,7 @@ pub spec fn Assessment.is_true_of(self, proposal: Proposal, case: Case, names: [
 }
 
 // The plan complies exactly if it meets, or is excused from, every mandatory criterion.
-pub spec fn Assessment.has_true_verdict(self, case: Case) -> Bool {
+internal spec fn Assessment.has_true_verdict(self, case: Case) -> Bool {
   (@verdict is :complies) == every requirement: Requirement { not case.violates(requirement) }
 }
 
@@ -95,12 +100,17 @@ pub spec fn are_true_measures(districts: [Measures], layout: Layout, names: [Tex
 }
 
 // Each transfer that's offered cures the violation, and creates no new one.
-pub spec fn Violation.reports(self, requirement: Requirement, case: Case, names: [Text]) -> Bool {
+internal spec fn Violation.reports(
+  self,
+  requirement: Requirement,
+  case: Case,
+  names: [Text],
+) -> Bool {
   @finding.is_about(requirement, case, names)
     and every suggestion in @transfers { suggestion.safely_cures(requirement, case, names) }
 }
 
-pub spec fn Suggestion.safely_cures(
+internal spec fn Suggestion.safely_cures(
   self,
   requirement: Requirement,
   case: Case,
@@ -114,7 +124,12 @@ pub spec fn Suggestion.safely_cures(
 }
 
 // No two areas or districts have the same name, so a suggestion describes at most one transfer.
-pub spec fn Suggestion.describes(self, transfer: Transfer, layout: Layout, names: [Text]) -> Bool {
+internal spec fn Suggestion.describes(
+  self,
+  transfer: Transfer,
+  layout: Layout,
+  names: [Text],
+) -> Bool {
   layout.region.areas.get(transfer.area) is some(area)
     and layout.district_of.get(transfer.area) is some(from)
     and @area == area.id
@@ -123,7 +138,12 @@ pub spec fn Suggestion.describes(self, transfer: Transfer, layout: Layout, names
     and names.get(transfer.to) == @to
 }
 
-pub spec fn Finding.is_about(self, requirement: Requirement, case: Case, names: [Text]) -> Bool {
+internal spec fn Finding.is_about(
+  self,
+  requirement: Requirement,
+  case: Case,
+  names: [Text],
+) -> Bool {
   @rank == requirement.rank + 1
     and case.rules.criteria.get(requirement.rank) is some(criterion)
     and @criterion == criterion.name

@@ -9,7 +9,7 @@ import ./plan { DrawnDistrict, InvalidPlan, Plan, draws, is_valid }
 import ./reasons
 import ./region { Length, Name, Population, Region }
 import ./review { Requirement, Review }
-import ./rulebook { Charter, Rulebook }
+import ./rulebook { Charter, CharterError, Rulebook }
 import ./rulings { Plea }
 import ./transfers { Remedy, find_remedies }
 
@@ -23,7 +23,9 @@ pub data Proposal {
 
 pub Proposal is Json
 
-pub fn Proposal.read(source: [u8]) -> Proposal { json.decode_strict<Proposal>(source) }
+pub fn Proposal.read(source: [u8]) -> Proposal fails json.Error {
+  json.decode_strict<Proposal>(source)
+}
 
 pub type Verdict = invalid | violates | complies
 
@@ -72,7 +74,7 @@ pub Assessment is Json
 pub type Commission { region: Region, rules: Rulebook }
   claim @rules.quota.people == @region.areas.sum(area => area.population)
 
-pub fn Commission.new(take region: Region, charter: Charter) -> Commission {
+pub fn Commission.new(take region: Region, charter: Charter) -> Commission fails CharterError {
   claim if succeeds {
     identical(result.region, region) and result.rules == Rulebook.new(charter, region)
   }

@@ -69,7 +69,7 @@ pub type Shortfall =
   | divided(district_count: Size)
 
 // Returns none if the subject passes, or if the test isn't about that kind of subject.
-pub fn Test.shortfall(self, quota: Quota, facts: Facts) -> Shortfall? {
+internal fn Test.shortfall(self, quota: Quota, facts: Facts) -> Shortfall? {
   claim if self is :population(test) and facts is :district(district) {
     (result is none) == quota.is_within(district.population, test.max_deviation)
   }

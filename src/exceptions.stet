@@ -20,7 +20,7 @@ pub Ruling is Json
 pub type Reading = understood(Plea) | rejected(Judgment, reason: Text)
 
 // Whether the exception names the plea's criterion, subject and ground. `names` are the districts'.
-pub spec fn StatedException.states(
+internal spec fn StatedException.states(
   self,
   plea: Plea,
   region: Region,

@@ -52,12 +52,12 @@ pub data Community { name: Text, area_count: Size = 0, population: Population = 
 pub data Border { neighbor: Size, length: Length } where length > 0
 
 pub type Region {
-  pub readonly areas: List<Area>,
-  pub readonly communities: List<Community>,
-  pub readonly population: Population,
+  internal readonly areas: List<Area>,
+  internal readonly communities: List<Community>,
+  internal readonly population: Population,
   // These two have an entry for each area, and list each link from both of its ends.
-  pub readonly borders: List<List<Border>>,
-  pub readonly ferries: List<List<Size>>,
+  internal readonly borders: List<List<Border>>,
+  internal readonly ferries: List<List<Size>>,
   area_numbers: Map<Text, Size>,
   community_numbers: Map<Text, Size>,
 }
@@ -168,7 +168,7 @@ spec fn are_apart(numbers: Map<Text, Size>, count: Int) -> Bool {
   }
 }
 
-pub fn Region.new(listing: Listing) -> Region {
+pub fn Region.new(listing: Listing) -> Region fails RegionError {
   // The region has the listed areas, with their populations.
   claim if succeeds {
     result.areas.size == listing.areas.size and every number, area in result.areas {
@@ -218,16 +218,18 @@ pub fn Region.new(listing: Listing) -> Region {
 }
 
 // Unknown fields are refused, since a misspelled "ferries" would silently change every assessment.
-pub fn Region.read(source: [u8]) -> Region { Region.new(json.decode_strict<Listing>(source)) }
+pub fn Region.read(source: [u8]) -> Region fails RegionError | json.Error {
+  Region.new(json.decode_strict<Listing>(source))
+}
 
-pub fn Region.find_area(self, id: Str) -> Size? {
+internal fn Region.find_area(self, id: Str) -> Size? {
   claim if result is some(number) { number < @areas.size }
   claim every number, area in @areas { (result == number) == (area.id == id) }
 
   @area_numbers.get(id)
 }
 
-pub fn Region.find_community(self, name: Str) -> Size? {
+internal fn Region.find_community(self, name: Str) -> Size? {
   @community_numbers.get(unicode.name_key(name))
 }
 

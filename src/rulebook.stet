@@ -16,7 +16,9 @@ pub type Ground = ferry | island | whole_community | too_large
 pub Charter is Json
 
 // Unknown fields are refused, since a misspelled "limit" would silently lift the limit.
-pub fn Charter.read(source: [u8]) -> Charter { json.decode_strict<Charter>(source) }
+pub fn Charter.read(source: [u8]) -> Charter fails json.Error {
+  json.decode_strict<Charter>(source)
+}
 
 // Which tests each ground can excuse.
 table suits(ground: Ground, test: Test) -> Bool {

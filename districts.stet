@@ -1,0 +1,56 @@
+// Assesses proposed electoral districts for a boundary commission. Make one Commission from a
+// Region and a Charter, and have it assess each Proposal. README.md has an example and the rules.
+pub module
+
+import ./src/commission
+import ./src/criteria
+import ./src/exceptions
+import ./src/plan
+import ./src/region
+import ./src/rulebook
+import ./src/rulings
+
+pub type Commission = commission.Commission
+
+// The areas, and how they meet.
+pub type Region = region.Region
+pub type Listing = region.Listing
+pub type ListedArea = region.ListedArea
+pub type ListedBorder = region.ListedBorder
+pub type ListedFerry = region.ListedFerry
+pub type RegionError = region.RegionError
+pub type Name = region.Name
+pub type Population = region.Population
+pub type Length = region.Length
+
+// The ranked criteria and allowed exceptions.
+pub type Charter = rulebook.Charter
+pub type Criterion = rulebook.Criterion
+pub type Allowance = rulebook.Allowance
+pub type Ground = rulebook.Ground
+pub type CharterError = rulebook.CharterError
+pub type Test = criteria.Test
+pub type PopulationTest = criteria.PopulationTest
+pub type ConnectedTest = criteria.ConnectedTest
+pub type CompactTest = criteria.CompactTest
+pub type CommunitiesTest = criteria.CommunitiesTest
+pub type DistrictCount = criteria.DistrictCount
+pub type Percent = criteria.Percent
+
+// A plan, as someone submits it.
+pub type Proposal = commission.Proposal
+pub type DrawnDistrict = plan.DrawnDistrict
+pub type DistrictName = plan.DistrictName
+pub type StatedException = exceptions.StatedException
+
+// What's found.
+pub type Assessment = commission.Assessment
+pub type Verdict = commission.Verdict
+pub type Measures = commission.Measures
+pub type Hundredths = criteria.Hundredths
+pub type Finding = commission.Finding
+pub type Violation = commission.Violation
+pub type Suggestion = commission.Suggestion
+pub type Mention = commission.Mention
+pub type Ruling = exceptions.Ruling
+pub type Judgment = rulings.Judgment
