@@ -78,7 +78,7 @@ pub type Region {
     every b in 0..@borders.size { length_with(@borders[a], b) == length_with(@borders[b], a) }
   }
   claim @population == @areas.sum(area => area.population)
-  claim are_tallied(@communities, @areas) and are_apart(@community_numbers, @communities.size)
+  claim are_tallied(@communities, @areas) and are_indexed(@communities, @community_numbers)
 
 // Whether the listing gives the two areas more than a corner in common.
 pub spec fn share_a_border(listed: [ListedBorder], a: Str, b: Str) -> Bool {
@@ -161,11 +161,14 @@ spec fn are_named(joined: [Size], names: [Name], numbers: Map<Text, Size>) -> Bo
     }
 }
 
-// Whether each name has a number of its own, below `count`.
-spec fn are_apart(numbers: Map<Text, Size>, count: Int) -> Bool {
-  every name, number in numbers {
-    number < count and every other, its_number in numbers { other == name or its_number != number }
-  }
+// Whether the numbers are filed under the communities' own names, and under no others.
+spec fn are_indexed(communities: [Community], numbers: Map<Text, Size>) -> Bool {
+  (every number, community in communities {
+    numbers.get(unicode.name_key(community.name)) == number
+  })
+    and every key, number in numbers {
+      number < communities.size and unicode.name_key(communities[number].name) == key
+    }
 }
 
 pub fn Region.new(listing: Listing) -> Region fails RegionError {
@@ -230,6 +233,12 @@ internal fn Region.find_area(self, id: Str) -> Size? {
 }
 
 internal fn Region.find_community(self, name: Str) -> Size? {
+  // Only a community's whole name finds it.
+  claim if result is some(number) { number < @communities.size }
+  claim every number, community in @communities {
+    (result == number) == (unicode.name_key(community.name) == unicode.name_key(name))
+  }
+
   @community_numbers.get(unicode.name_key(name))
 }
 
@@ -265,7 +274,7 @@ fn total_population(areas: [ListedArea]) -> Population {
 // The communities that have been named so far. Names are compared by `unicode.name_key`, so that a
 // stray capital can't make two communities of one and hide its division.
 type Directory { communities: List<Community> = [], numbers: Map<Text, Size> = Map() }
-  claim are_apart(@numbers, @communities.size)
+  claim are_indexed(@communities, @numbers)
 
 // Counts the area in each of its communities, and returns their numbers.
 fn Directory.enroll(edit self, area: ListedArea) -> List<Size> {
