@@ -60,12 +60,13 @@ have a `limit`, which is a looser percentage that the excepted district still ha
 | `ferry` | `connected` | ferries between the district's own areas join all its pieces |
 | `island` | `population` | the district has no border with another |
 | `whole_community` | `population`, `compact` | the district is all of one community, and nothing else |
-| `too_large` | `communities` | in one district fewer, the community would break a mandatory population limit |
+| `too_large` | `communities` | the community has more people than one district fewer could hold under the mandatory population limits. It counts heads, and doesn't ask whether whole areas could be shared out that way |
 
 **A plan** has a `name`, `districts` (`name`, `areas`) and optional `exceptions` (`criterion`,
 `subject`, `ground`). The subject is a district, or a community for a `communities` test. A plan is
 invalid, and gets only a list of its defects, unless it has the right number of districts, each with
-its own name and some areas, and lists every area of the region once and no others.
+its own name and some areas, and lists every area of the region once and no others. A district's
+name can have up to 200 characters.
 
 ## Transfers
 A transfer moves one area to a district that it has a border or a ferry with, and never empties a
@@ -85,8 +86,8 @@ These are proved of the assessment that `Commission.assess` returns:
   That covers all four tests, with no rounding.
 - A corner never connects. A district is in one piece exactly if borders that have a length hold it
   together, with its own ferries where those count or a `ferry` exception is stated.
-- An exception is supported exactly if it's needed, allowed, true and within its limit. It excuses
-  only the criterion and the subject that it names.
+- An exception is supported exactly if it's needed, allowed, true by the table of grounds above and
+  within its limit. It excuses only the criterion and the subject that it names.
 - Each suggested transfer goes to a neighboring district and empties none. In the plan that the move
   really gives, the violation that it's listed under is gone, and no district or community violates
   a criterion that it didn't before.
@@ -108,7 +109,9 @@ Only tested:
   few, what else each is said to cure or weaken, their order, the order of findings, and the number
   of pieces when it's more than one. A separate slow model checks all of these on hundreds of random
   plans.
-- That a plan's name and the order of its lists change nothing else in an assessment.
+- That a plan's name and the order of its lists change nothing else in an assessment, and that no
+  finding is listed twice.
+- That a long text in a plan isn't repeated throughout its assessment.
 - Reading the files, which regions and criteria are refused, the wording and figures of reasons, the
   deviations and scores that are shown, the report and the exit codes.
 
