@@ -1,30 +1,9 @@
 # Notes
 
 ## Open questions about the spec
-1. **How is a compact shape measured?** The spec supplies border lengths but no surfaces or
-   coordinates, which rules out Polsby-Popper and Reock. For now it is the share of a district's
-   borders that lie inside it. That score is higher where areas are smaller, so the commission has
-   to choose its limit with its own areas in mind. It barely notices a tail: a square of 20 by 20
-   areas scores 97%, and still 93% with a tail that is one area wide and 19 long.
-2. **Which exceptions exist?** The spec names none. There are four grounds that the supplied data
-   can prove or disprove, and the commission says which of them each criterion allows. Two of them
-   can give a ruling that the commission may not want:
-   - `too_large` only counts heads. A town of three areas of 600 people needs three districts of at
-     most 1,050, but is refused the exception, since 1,800 would fit in two. A town of 1,080 is
-     granted it, even if `whole_community` would let one district hold them all. The alternative is
-     to search for a way to share out the areas, which can take very long for a large town.
-   - `island` is true of any district that borders no other, even the whole mainland, and excuses too
-     many people as well as too few. It could be kept to districts that have too few.
-3. **May a transfer deepen a violation that is already there?** The spec forbids only new ones. For
-   now it may not, so a plan with several violations can get fewer suggestions.
-4. **Does a ferry connect a district?** The commission has to say. An island with no ferry can't be
-   connected to anything, so it needs a nominal link.
-5. **How is a report matched to its submission?** For now, only by the name that the submitter chose,
+1. **How is a report matched to its submission?** For now, only by the name that the submitter chose,
    and by its place among the plans that could be read. Two plans may have the same name, and one may
    call itself "Mine: complies". Reports could name their files too.
-6. **How large may a submission be?** The spec sets no limit. For now, a district's name has at most
-   200 characters, and a plan with a longer one counts as unreadable. A file may be any size, and one
-   that is full of defects can need over 100 times its size in memory.
 
 ## Rules that must always hold
 1. A valid plan places every area in exactly one district.
@@ -38,6 +17,14 @@
    and areas, nor the plans assessed beside it change what is found.
 
 ## Other rules
+- Compactness is the share of a district's borders that lie inside it.
+- There are four grounds for an exception: `ferry`, `island`, `whole_community` and `too_large`.
+  `too_large` only counts heads. `island` excuses too many people as well as too few, and the
+  commission can bound it with a limit.
+- A transfer may not deepen a violation.
+- The commission says whether ferries connect. An island with no ferry connects to nothing.
+- A district's name has at most 200 characters, and a plan with a longer one counts as unreadable.
+  Files have no size limit.
 - Area ids, district names and grounds must match exactly. Community and criterion names ignore
   capitals and surrounding spaces. Any other difference, even a doubled space or an invisible
   character, makes a separate community, with no warning.

@@ -76,6 +76,21 @@ the fewest weaknesses, each in order of rank, and then moves the fewest people.
 
 Transfers are alternatives. After making one, assess the plan again before making another.
 
+## Limits of the rules
+- **Compactness** uses only border lengths. It's higher where areas are smaller, so choose its limit
+  with your own areas in mind. It barely notices a tail: a square of 20 by 20 areas scores 97%, and
+  still 93% with a tail that is one area wide and 19 long.
+- **`too_large`** only counts heads. A town of three areas of 600 people needs three districts of at
+  most 1,050, but is refused the exception, since 1,800 would fit in two. A town of 1,080 is granted
+  it, even if `whole_community` would let one district hold them all.
+- **`island`** is true of any district that borders no other, even the whole mainland, and excuses
+  too many people as well as too few. Give it a `limit` to bound both.
+- **A transfer** that would deepen a violation is withheld, even if it cures another, so a plan with
+  several violations can get fewer suggestions.
+- **An island with no ferry** connects to nothing, so a district that has it and any area off it is
+  never connected, whatever `ferries_connect` says.
+- **Files** have no size limit, and each is read whole, so a large enough one can use up the memory.
+
 ## What's proved, and what's tested
 These are proved of the assessment that `Commission.assess` returns:
 - A plan is called invalid exactly if it breaks the rules for a plan above, so any other places

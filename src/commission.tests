@@ -47,6 +47,12 @@ test "violations come in order of rank, each with its reason" {
       + "Its inner borders measure 10, and those with other districts 50."
 }
 
+test "an island with no ferry connects to nothing, even if ferries count" {
+  criterion = allowing(connected(ferries_connect: each(false, true)), :ferry)
+  expect assess(grid("1 1 ~ 1"), [criterion], "AB~B", ["Connected B ferry"]).verdict == :violates
+  expect assess(grid("1 1 ~ 1"), [criterion], "AA~B").verdict == :complies
+}
+
 test "the largest totals that a region may have don't overflow" {
   quarter = Int.max_value() / 4
   var listing = grid("{quarter} {quarter} {quarter} {quarter + 3}")

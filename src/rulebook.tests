@@ -31,6 +31,14 @@ test "a criterion has to say whether it's mandatory, and has no unknown fields" 
   expect Charter.read(`{"districts": 2, "criteria": [` + criterion + "]}") fails json.Error { .. }
 }
 
+test "the commission has to say whether ferries connect" {
+  source = `{"districts": 2, "criteria": [{"name": "A", "mandatory": true, "test": TEST}]}`
+  expect Charter.read(
+    source.replace("TEST", `{"type": "connected", "ferries_connect": true}`)
+  ) succeeds
+  expect Charter.read(source.replace("TEST", `{"type": "connected"}`)) fails json.Error { .. }
+}
+
 test "a district's capacity comes from the tightest mandatory limit" {
   tighter = Criterion { ..equal_population(5), name: "Tighter" }
   expect rulebook([equal_population(10), tighter, advisory(equal_population(1))]).capacity == 210

@@ -28,6 +28,15 @@ test "an island is excused as far as the exception's limit" {
   expect judge(rules, 0, :whole_community, island(750)) == :not_allowed
 }
 
+test "an island is excused too many people as well, unless a limit bounds it" {
+  unbounded = rulebook([allowing(equal_population(5), :island)])
+  expect judge(unbounded, 0, :island, island(3999)) == :supported
+
+  bounded = rulebook([allowing(equal_population(5), :island, 25)])
+  expect judge(bounded, 0, :island, island(1250)) == :supported
+  expect judge(bounded, 0, :island, island(1251)) == :beyond_limit
+}
+
 test "a ferry excuses a district only if it joins every piece" {
   rules = rulebook([allowing(connected(), :ferry)])
   (pieces_with_ferries, expected) = each((1, Judgment.supported), (2, Judgment.contradicted))
