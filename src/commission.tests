@@ -79,3 +79,10 @@ test "two districts with one name get the same defects in either order" {
   expect commission.assess(Proposal { name: "Test", districts }).defects
     == commission.assess(Proposal { name: "Test", districts: districts.reversed() }).defects
 }
+
+test "a stray space doesn't hide that a town is divided" {
+  spelling = each("St  Ives", "St\u{a0}Ives", "St \u{200b}Ives")
+  listing = with_community(with_community(grid("1 1"), "St Ives", "a1"), spelling, "b1")
+  expect reasons_of(assess(listing, [undivided()], "AB").violations.map(each => each.finding))
+    == ["Community St Ives is in 2 districts, and should be in at most 1: A and B."]
+}
