@@ -30,7 +30,7 @@ fn random_listing(edit rng: Rng) -> Listing {
     listing = with_ferry(listing, ends[0], ends[1])
   }
 
-  for name in ["Ash", "Bay"] {
+  for name in ["St Ives", "StIves"] {
     run = ids[pick(edit rng, [0, rng.below(ids.size)])..].first_items(rng.between(1, 6))
     listing = with_community(listing, name, run.join(" "))
   }
@@ -75,7 +75,7 @@ fn random_model(seed: Int) -> Model {
   criteria = random_criteria(edit rng)
   var stated = List<StatedException>()
   for criterion in criteria {
-    for subject in ["A", "B", "C", "Ash", "Bay"] {
+    for subject in ["A", "B", "C", "St Ives", "StIves"] {
       for ground in ["ferry", "island", "whole_community", "too_large"] {
         if rng.chance(0.5) {
           stated.push(StatedException { criterion: criterion.name, subject, ground })
@@ -213,4 +213,66 @@ test "the order of a plan's exceptions changes only the order of their rulings" 
   proposal.exceptions.reverse()
   expect commission.assess(proposal)
     == Assessment { ..original, rulings: original.rulings.reversed() }
+}
+
+// All of Unicode's white space.
+const spaces = "\t\n\u{b}\u{c}\r \u{85}\u{a0}\u{1680}\u{2000}\u{2001}\u{2002}\u{2003}\u{2004}"
+  + "\u{2005}\u{2006}\u{2007}\u{2008}\u{2009}\u{200a}\u{2028}\u{2029}\u{202f}\u{205f}\u{3000}"
+
+const invisibles = "\u{ad}\u{200b}\u{2060}\u{feff}"
+
+// From `least` to two of the characters.
+fn run_of(edit rng: Rng, chars: Str, least: Int = 0) -> Text {
+  var run = ""
+  for _ in 0..rng.between(least, 2) { run.push_char(pick(edit rng, chars.char_list())) }
+  run
+}
+
+// Another spelling that counts as the same name.
+fn respelled(edit rng: Rng, name: Str) -> Text {
+  var spelling = run_of(edit rng, spaces + invisibles)
+  for char in name.chars {
+    if char == ' ' {
+      spelling += run_of(edit rng, spaces, 1)
+      spelling += run_of(edit rng, spaces + invisibles)
+    } else {
+      spelling.push_char(if rng.chance(0.3) { char.lower_ascii() } else { char })
+      spelling += run_of(edit rng, invisibles)
+    }
+  }
+
+  spelling + run_of(edit rng, spaces + invisibles)
+}
+
+// What's found, without the names of criteria and communities, which are shown as they're spelled.
+fn outline(assessment: Assessment) -> List<Text> {
+  violations = assessment.violations.map(
+    each => "{each.finding.rank} {each.transfers.map(move => "{move.area} {move.to}")}"
+  )
+  violations + [
+    "{assessment.verdict}",
+    "{assessment.weaknesses.map(each => each.rank)}",
+    "{assessment.excused.map(each => each.rank)}",
+    "{assessment.rulings.map(each => each.judgment)}",
+  ]
+}
+
+test "spellings that count as the same change nothing that's found, wherever they are" (seed: Int) {
+  var model = random_model(seed), rng = random.new(seed)
+  original = expect_agreement(model)
+
+  for edit area in model.listing.areas {
+    for edit name in area.communities { name = respelled(edit rng, name) }
+  }
+
+  for edit criterion in model.charter.criteria {
+    criterion.name = respelled(edit rng, "The {criterion.name}")
+  }
+
+  for edit stated in model.stated {
+    stated.criterion = respelled(edit rng, "The {stated.criterion}")
+    if stated.subject.starts_with("St") { stated.subject = respelled(edit rng, stated.subject) }
+  }
+
+  expect outline(commission_of(model).assess(proposal_of(model))) == outline(original)
 }
