@@ -15,6 +15,7 @@
    commission allows and the facts support. A missed advisory criterion never is.
 6. Plans are assessed alike: neither a plan's name, nor the order in which it lists its districts
    and areas, nor the plans assessed beside it change what is found.
+7. Spellings of a community's name that count as the same never hide its division.
 
 ## Other rules
 - Compactness is the share of a district's borders that lie inside it.
@@ -25,9 +26,12 @@
 - The commission says whether ferries connect. An island with no ferry connects to nothing.
 - A district's name has at most 200 characters, and a plan with a longer one counts as unreadable.
   Files have no size limit.
-- Area ids, district names and grounds must match exactly. Community and criterion names ignore
-  capitals and surrounding spaces. Any other difference, even a doubled space or an invisible
-  character, makes a separate community, with no warning.
+- Area ids, district names and grounds must match exactly. To compare community names or criterion
+  names, wherever they're written, U+00AD, U+200B, U+2060 and U+FEFF are dropped, and then any run of
+  Unicode white space counts as one space. Capitals, surrounding spaces and whether an accent is a
+  character of its own are ignored. Any other difference makes another name, as in "StIves".
+- A region or criteria file is refused if that leaves one of those names blank.
+- A community is shown as the region first spells it, without the spaces around it.
 - An area may be in several communities. An area where nobody lives still has to be placed, and can
   still divide a community.
 - Ferries add nothing to compactness, and coasts and the region's edge take nothing from it. A

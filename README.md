@@ -38,7 +38,8 @@ Each is JSON, and sample/ has one of each.
 
 **The region** lists `areas` (`id`, `population`, optional `communities`), `borders` (`from`, `to`,
 `length`) and optional `ferries` (`from`, `to`). Lengths are whole numbers in any one unit, and 0
-means that two areas touch only at a corner.
+means that two areas touch only at a corner. Names of communities and of criteria are compared
+without regard to capitals, stray spaces and four invisible characters, which NOTES.md lists.
 
 **The criteria** give the number of `districts`, and the `criteria`, most important first. Each has
 a `name`, is `mandatory` or not, and applies a `test`. Missing a mandatory criterion is a
@@ -116,7 +117,7 @@ measure, src/merits.stet a violation and a safe transfer, and src/accuracy.stet 
 
 The proofs start once the JSON has been read, and stop before the assessment is printed. They're
 about calls that finish, so they don't rule out a panic or an endless loop. They take it as given
-that `judge`, `Region.find_community` and `unicode.name_key` return, and leave it to the last of
+that `judge`, `Region.find_community` and `spelling.key` return, and leave it to the last of
 those to say which names are the same.
 
 Only tested:
@@ -126,6 +127,7 @@ Only tested:
   plans.
 - That a plan's name and the order of its lists change nothing else in an assessment, and that no
   finding is listed twice.
+- Which spellings count as the same name, and that changing one for another changes no finding.
 - That a long text in a plan isn't repeated throughout its assessment.
 - Reading the files, which regions and criteria are refused, the wording and figures of reasons, the
   deviations and scores that are shown, the report and the exit codes.

@@ -77,6 +77,8 @@ test "an exception excuses nothing if a name in it is only like the right one" {
     ("Equal a whole_community", Judgment.unknown_name),
     ("Equal AB whole_community", Judgment.unknown_name),
     ("Undivided Ba too_large", Judgment.unknown_name),
+    ("Equal A\u{200b} whole_community", Judgment.unknown_name),
+    ("Equal A whole_\u{ad}community", Judgment.not_allowed),
     ("Equal A whole", Judgment.not_allowed),
   )
 

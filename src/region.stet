@@ -1,6 +1,7 @@
 // The small areas that districts are built from, and how they meet.
 import json { Json }
 import unicode
+import ./spelling
 
 pub type Name = Text where not it.is_blank(), "can't be blank"
 pub type Population = Int where it >= 0
@@ -26,6 +27,7 @@ pub type RegionError =
   | unknown_area(Text)
   | linked_to_itself(Text)
   | repeated_border(Text, Text)
+  | blank_community(area: Text)
   | no_people
   | too_many_people
   | borders_too_long
@@ -37,6 +39,7 @@ RegionError is Shown {
       :unknown_area(id) => "a border or a ferry names {id}, which isn't an area"
       :linked_to_itself(id) => "a border or a ferry links {id} to itself"
       :repeated_border(from, to) => "the border between {from} and {to} is listed twice"
+      :blank_community(id) => "area {id} is in a community whose name is blank"
       :no_people => "nobody lives in the region"
       :too_many_people => "the total population doesn't fit in 64 bits"
       :borders_too_long => "the total length of the borders doesn't fit in 64 bits"
@@ -154,20 +157,18 @@ pub spec fn are_scheduled(
 // Whether these are the numbers of all the named communities, and of no others.
 spec fn are_named(joined: [Size], names: [Name], numbers: Map<Text, Size>) -> Bool {
   (every name in names {
-    numbers.get(unicode.name_key(name)) is some(number) and joined.has(number)
+    numbers.get(spelling.key(name)) is some(number) and joined.has(number)
   })
     and every number in joined {
-      any name in names { numbers.get(unicode.name_key(name)) == number }
+      any name in names { numbers.get(spelling.key(name)) == number }
     }
 }
 
 // Whether the numbers are filed under the communities' own names, and under no others.
 spec fn are_indexed(communities: [Community], numbers: Map<Text, Size>) -> Bool {
-  (every number, community in communities {
-    numbers.get(unicode.name_key(community.name)) == number
-  })
+  (every number, community in communities { numbers.get(spelling.key(community.name)) == number })
     and every key, number in numbers {
-      number < communities.size and unicode.name_key(communities[number].name) == key
+      number < communities.size and spelling.key(communities[number].name) == key
     }
 }
 
@@ -205,6 +206,10 @@ pub fn Region.new(listing: Listing) -> Region fails RegionError {
       are_named(area.communities, listing.areas[done].communities, directory.numbers)
     }
 
+    if listed.communities.any(name => spelling.is_blank(name)) {
+      fail RegionError.blank_community(listed.id)
+    }
+
     communities = directory.enroll(listed)
     areas.push(Area { id: listed.id, population: listed.population, communities })
   }
@@ -236,10 +241,10 @@ internal fn Region.find_community(self, name: Str) -> Size? {
   // Only a community's whole name finds it.
   claim if result is some(number) { number < @communities.size }
   claim every number, community in @communities {
-    (result == number) == (unicode.name_key(community.name) == unicode.name_key(name))
+    (result == number) == (spelling.key(community.name) == spelling.key(name))
   }
 
-  @community_numbers.get(unicode.name_key(name))
+  @community_numbers.get(spelling.key(name))
 }
 
 fn number_areas(areas: [ListedArea]) -> Map<Text, Size> {
@@ -271,8 +276,8 @@ fn total_population(areas: [ListedArea]) -> Population {
   total
 }
 
-// The communities that have been named so far. Names are compared by `unicode.name_key`, so that a
-// stray capital can't make two communities of one and hide its division.
+// The communities that have been named so far. Names are compared by `spelling.key`, so that a
+// stray capital or space can't make two communities of one and hide its division.
 type Directory { communities: List<Community> = [], numbers: Map<Text, Size> = Map() }
   claim are_indexed(@communities, @numbers)
 
@@ -297,7 +302,7 @@ fn Directory.enroll(edit self, area: ListedArea) -> List<Size> {
         is_updated(community, (old @communities).get(number), area, joined.has(number))
       }
 
-    number = @numbers.get_or_insert(unicode.name_key(name), @communities.size)
+    number = @numbers.get_or_insert(spelling.key(name), @communities.size)
     if number == @communities.size { @communities.push(Community { name: unicode.trim(name) }) }
     if joined.add(number) {
       @communities[number].area_count += 1

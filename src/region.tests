@@ -64,3 +64,22 @@ test "a negative number, a blank id and a misspelled field are refused" {
 
   expect Region.read(source) fails json.Error { .. }
 }
+
+test "a community's name is refused if only spaces and invisible characters are in it" {
+  name = each<Name>("\u{ad}", "\u{a0}\u{ad}\u{feff}", "\u{ad}\u{200d}")
+  expect unlinked([area("a"), area("b", 1, ["Ash", name])]) fails :blank_community("b")
+
+  source =
+    `{"areas": [{"id": "a", "population": 1, "communities": ["\u200b \u2060"]}], "borders": []}`
+  expect Region.read(source) fails json.Error { path: "areas[0].communities[0]", .. }
+}
+
+test "ids match exactly, and a community is shown as it's first spelled" {
+  region = unlinked([
+    area("a b", 1, [" St\u{a0} I\u{ad}ves "]),
+    area("a  b", 1, ["St Ives"]),
+    area("\u{ad}"),
+  ])
+  expect region.communities.map(community => community.name) == ["St\u{a0} I\u{ad}ves"]
+  expect region.find_area("a  b") == 1 and region.find_area("a\u{a0}b") is none
+}

@@ -1,8 +1,8 @@
 // The commission's ranked criteria, and the exceptions that each allows.
 import json { Json }
-import unicode
 import ./criteria { CompactTest, DistrictCount, Percent, PopulationTest, Quota, Test }
 import ./region { Name, Population, Region }
+import ./spelling
 
 // The criteria as the commission supplies them, most important first.
 pub data Charter { districts: DistrictCount, criteria: List<Criterion> }
@@ -41,6 +41,7 @@ pub fn loosened(test: Test, limit: Percent) -> Test? {
 
 pub type CharterError =
   | too_few_areas(districts: Int, areas: Int)
+  | blank_criterion(rank: Int)
   | repeated_criterion(Text)
   | repeated_ground(criterion: Text, Ground)
   | unsuitable_ground(criterion: Text, Ground)
@@ -52,6 +53,7 @@ CharterError is Shown {
     match self {
       :too_few_areas(districts, areas) =>
         "{districts} districts can't be made from {areas.with_noun("area", "areas")}"
+      :blank_criterion(rank) => "the name of criterion {rank} is blank"
       :repeated_criterion(name) => "more than one criterion is called {name}"
       :repeated_ground(name, ground) => "{name}: the ground {ground.name} is listed twice"
       :unsuitable_ground(name, ground) => "{name}: the ground {ground.name} can't excuse this test"
@@ -70,7 +72,7 @@ pub type Rulebook {
   // The most people that the mandatory criteria let a district have, if they set a limit.
   pub readonly capacity: i128?,
 }
-  claim @criteria.all_distinct(criterion => unicode.name_key(criterion.name))
+  claim @criteria.all_distinct(criterion => spelling.key(criterion.name))
   claim every criterion in @criteria {
     criterion.exceptions.all_distinct(allowance => allowance.ground)
   }
@@ -101,8 +103,9 @@ pub fn Rulebook.new(charter: Charter, region: Region) -> Rulebook {
   quota = Quota { people: region.population, districts: charter.districts }
   capacity = charter.criteria.filter_map(criterion => criterion.capacity(quota)).min()
   var names = Set<Text>()
-  for criterion in charter.criteria {
-    if not names.add(unicode.name_key(criterion.name)) {
+  for rank, criterion in charter.criteria {
+    if spelling.is_blank(criterion.name) { fail CharterError.blank_criterion(rank + 1) }
+    if not names.add(spelling.key(criterion.name)) {
       fail CharterError.repeated_criterion(criterion.name)
     }
 
@@ -113,16 +116,15 @@ pub fn Rulebook.new(charter: Charter, region: Region) -> Rulebook {
 }
 
 pub spec fn Rulebook.is_called(self, rank: Size, name: Str) -> Bool {
-  @criteria.get(rank) is some(criterion)
-    and unicode.name_key(criterion.name) == unicode.name_key(name)
+  @criteria.get(rank) is some(criterion) and spelling.key(criterion.name) == spelling.key(name)
 }
 
 pub fn Rulebook.find_criterion(self, name: Str) -> Size? {
   // Only a criterion's whole name finds it.
   claim every rank: Size { (result == rank) == @is_called(rank, name) }
 
-  key = unicode.name_key(name)
-  @criteria.find_where(criterion => unicode.name_key(criterion.name) == key)
+  key = spelling.key(name)
+  @criteria.find_where(criterion => spelling.key(criterion.name) == key)
 }
 
 fn Criterion.capacity(self, quota: Quota) -> i128? {

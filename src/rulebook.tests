@@ -72,3 +72,12 @@ test "a criterion is found by its whole name, even if an earlier one's begins wi
   expect rules.find_criterion(" EQUAL ") == 1 and rules.find_criterion("Equal at most") == 0
   expect rules.find_criterion(each("", " ", "Equal at", "most")) is none
 }
+
+test "criteria are refused if stray characters are all of a name, or all that tells two apart" {
+  towns = Criterion { ..undivided(), name: "Whole towns" }
+  expect rulebook([
+    towns,
+    Criterion { ..towns, name: "Whole\u{a0} towns" },
+  ]) fails :repeated_criterion(_)
+  expect rulebook([towns, Criterion { ..towns, name: "\u{ad} " }]) fails :blank_criterion(2)
+}
