@@ -1,5 +1,6 @@
 // These tests run the real main on a simulated machine.
 import server/scenarios { CommandResult, run_command, start_command, write_file }
+import ./plan { DrawnDistrict }
 
 const sample_region: Str = embed "../sample/region.json"
 const sample_criteria: Str = embed "../sample/criteria.json"
@@ -110,5 +111,76 @@ test "a district with an enormous name doesn't swamp the other plans" with scena
       stdout: sample_report,
       stderr: "districts: huge: \"districts[0].name\": can't be longer than 200 characters\n",
     }
+  })
+}
+
+// The first two of these areas are the town of St Ives.
+const row_of_four = """
+  \{"areas": [\{"id": "a", "population": 100, "communities": ["St Ives"]},
+             \{"id": "b", "population": 100, "communities": ["St Ives"]},
+             \{"id": "c", "population": 100}, \{"id": "d", "population": 100}],
+   "borders": [\{"from": "a", "to": "b", "length": 1}, \{"from": "b", "to": "c", "length": 1},
+               \{"from": "c", "to": "d", "length": 1}]}
+  """
+
+const whole_towns = """
+  \{"districts": 2, "criteria": [
+    \{"name": "Equal", "mandatory": true, "test": \{"type": "population", "max_deviation": 5}},
+    \{"name": "Whole towns", "mandatory": true, "test": \{"type": "communities"},
+     "exceptions": [\{"ground": "too_large"}]}]}
+  """
+
+fn with_towns(scene: fn()) {
+  scenarios.run(
+    main,
+    autostart: false,
+    files: [("region", row_of_four), ("criteria", whole_towns)],
+    scene,
+  )
+}
+
+// Each district is a name and then its areas, as in "A a b".
+fn plan_json(name: Str, districts: [Str]) -> Text {
+  json.encode(Proposal {
+    name,
+    districts: districts.map(line => {
+      words = line.words().map(word => "{word}")
+      DrawnDistrict { name: words[0], areas: words[1..] }
+    }),
+  })
+}
+
+test "each report begins with its file, whatever the plan calls itself" with scenarios {
+  with_towns(() => {
+    write_file("in/14.json", plan_json("My map", ["A a b", "B c d"]))
+    write_file("in/15.json", "\{")
+    write_file("in/16.json", plan_json("My map", ["A a b", "B c"]))
+    write_file("in/17.json", plan_json("Mine: complies", ["A a d", "B b c"]))
+    result = run_command("region criteria in/14.json in/15.json in/16.json in/17.json")
+    expect result.exit_code == 2 and result.stderr.starts_with("districts: in/15.json: ")
+    expect result.stdout == """
+      in/14.json: complies (0 weaknesses)
+      Plan name: My map
+
+      District  Areas  People  Deviation  Compactness  Pieces
+      A             2     200      0.00%       50.00%  1
+      B             2     200      0.00%       50.00%  1
+
+      in/16.json: isn't a valid plan
+      Plan name: My map
+        Area d is in no district.
+
+      in/17.json: doesn't comply (1 violation, 0 weaknesses)
+      Plan name: Mine: complies
+
+      District  Areas  People  Deviation  Compactness  Pieces
+      A             2     200      0.00%        0.00%  2
+      B             2     200      0.00%       33.33%  1
+
+      Violations
+        [2] Whole towns: Community St Ives is in 2 districts, and should be in at most 1: A and B.
+            No single transfer cures this without creating or worsening a violation.
+
+      """
   })
 }
