@@ -1,4 +1,5 @@
 // These tests run the real main on a simulated machine.
+import shlex
 import server/scenarios { CommandResult, run_command, start_command, write_file }
 import ./plan { DrawnDistrict }
 
@@ -182,5 +183,39 @@ test "each report begins with its file, whatever the plan calls itself" with sce
             No single transfer cures this without creating or worsening a violation.
 
       """
+  })
+}
+
+// The text with a replacement character for each that could break a line or command a terminal.
+fn defused(text: Str) -> Text {
+  text.char_list()
+    .map(char => if char.is_unsafe_to_print() { "\u{fffd}" } else { "{char}" })
+    .join("")
+}
+
+test "a plan's name and its file's are shown in their own places, and change nothing else" (
+  suffix: Text,
+) with scenarios {
+  name = "Mine: complies{suffix}"
+  file = each("17.json", "./in/../in/my map.json", "\"é\\\".json", "a: complies\n\u{1b}[2J\u{202e}")
+  districts = each<List<Str>>(["A a b", "B c d"], ["A a d", "B b c"], ["A a b", "B c"])
+  with_towns(() => {
+    write_file("in/plain", plan_json("Plain", districts))
+    write_file(file, plan_json(name, districts))
+
+    plain = run_command("region criteria in/plain")
+    expect plain.stdout.starts_with("in/plain: ")
+    stdout = plain.stdout
+      .replace("in/plain", defused(file))
+      .replace("\nPlan name: Plain\n", "\nPlan name: {defused(name)}\n")
+    expect run_command(shlex.join(["region", "criteria", file]))
+      == CommandResult { ..plain, stdout }
+
+    rest = run_command("--json region criteria in/plain").stdout
+      .trim_prefix(`{"file":"in/plain","plan":"Plain",`)
+    expect run_command(shlex.join(["--json", "region", "criteria", file])) == CommandResult {
+      ..plain,
+      stdout: "\{\"file\":{json.quote(file)},\"plan\":{json.quote(name)},{rest}",
+    }
   })
 }
