@@ -1,9 +1,7 @@
 # Notes
 
 ## Open questions about the spec
-1. **How is a report matched to its submission?** For now, only by the name that the submitter chose,
-   and by its place among the plans that could be read. Two plans may have the same name, and one may
-   call itself "Mine: complies". Reports could name their files too.
+None.
 
 ## Rules that must always hold
 1. A valid plan places every area in exactly one district.
@@ -13,8 +11,8 @@
    criterion.
 5. A missed mandatory criterion is always a violation, unless the plan states an exception that the
    commission allows and the facts support. A missed advisory criterion never is.
-6. Plans are assessed alike: neither a plan's name, nor the order in which it lists its districts
-   and areas, nor the plans assessed beside it change what is found.
+6. Plans are assessed alike: neither a plan's file name, nor its own name, nor the order of its
+   lists, nor the plans assessed beside it change what is found.
 7. Spellings of a community's name that count as the same never hide its division.
 
 ## Other rules
@@ -50,4 +48,6 @@
   ground, allow a ground that doesn't suit its test, give an exception a limit that isn't looser,
   or allow `too_large` with no mandatory population criterion.
 - A plan that can't be read is reported, and the others are still assessed.
-- Districts are listed by name, and control characters in names are replaced in the text report.
+- Districts are listed by name. The text report replaces control characters in names, including the
+  file's.
+- In JSON, a byte of a file's name that isn't UTF-8 is written as U+10FE00 plus its value.

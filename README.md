@@ -14,9 +14,11 @@ That prints [sample/report.txt](sample/report.txt), which includes:
       [1] Equal population: District East has 3,550 people, 11.25% below the ideal. The limit of 5% means at least 3,800.
           Move b2 (400 people) from North to East. Also cures Equal population (North).
 
-Name as many plans as you like. `--json` prints each assessment on one line, with every transfer and
-not just the best three. The exit code is 0 if every plan complies, 1 if one doesn't, 2 if a file
-can't be read or understood, and 3 if output was lost. A plan of 250,000 areas takes about a second.
+Name as many plans as you like. Each report begins with the plan's file, as you gave it, and the
+verdict. The name that its submitter chose is on the next line. `--json` prints each assessment on
+one line, with `"file"` as its first field, and with every transfer and not just the best three. The
+exit code is 0 if every plan complies, 1 if one doesn't, 2 if a file can't be read or understood, and
+3 if output was lost. A plan of 250,000 areas takes about a second.
 
 To use the library from another Stet project, run `stet add DIR commission/districts` there, where
 DIR is this folder. [districts.stet](districts.stet) lists what it offers.
@@ -125,8 +127,8 @@ Only tested:
   few, what else each is said to cure or weaken, their order, the order of findings, and the number
   of pieces when it's more than one. A separate slow model checks all of these on hundreds of random
   plans.
-- That a plan's name and the order of its lists change nothing else in an assessment, and that no
-  finding is listed twice.
+- That a plan's name, its file's name and the order of its lists change nothing else in an
+  assessment, and that no finding is listed twice.
 - Which spellings count as the same name, and that changing one for another changes no finding.
 - That a long text in a plan isn't repeated throughout its assessment.
 - Reading the files, which regions and criteria are refused, the wording and figures of reasons, the

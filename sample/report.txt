@@ -1,4 +1,5 @@
-Ratepayers' map: doesn't comply (2 violations, 1 weakness)
+sample/plan.json: doesn't comply (2 violations, 1 weakness)
+Plan name: Ratepayers' map
 
 District  Areas  People  Deviation  Compactness  Pieces
 East          4   3,550    -11.25%       29.54%  2 (1 with ferries)

@@ -1,10 +1,11 @@
 // The command that drives the library. It exits with 0 if every plan complies, 1 if one doesn't,
 // 2 if a file can't be read or understood, and 3 if output was lost.
 import cli
+import format
 import io
-import json
+import json { Json }
 import system
-import ./commission { Commission, Proposal }
+import ./commission { Assessment, Commission, Proposal }
 import ./region { Region }
 import ./report
 import ./rulebook { Charter }
@@ -22,6 +23,9 @@ type PlanFiles = List<cli.File> where it.size > 0
 Options is cli.Cli {
   region as "REGION", criteria as "CRITERIA", plans as "PLAN", as_json as "--json"
 }
+
+// What --json prints for a plan: its file, and then the fields of its assessment.
+data JsonLine is Json { file: Text, assessment: format.Flat<Assessment> }
 
 data BadFile { message: Text }
 
@@ -53,9 +57,10 @@ fn main() -> u8 {
     assessment = commission.assess(proposal)
     if assessment.verdict is not :complies { exit_code = max(exit_code, 1) }
     output = if options.as_json {
-      "{json.encode(assessment)}\n"
+      line = JsonLine { file: file.text(), assessment: format.Flat(assessment) }
+      "{json.encode(line)}\n"
     } else {
-      separator + report.render(assessment)
+      separator + report.render(file.text(), assessment)
     }
 
     io.write_stdout(output) catch e { return complain(3, "the output is incomplete: {e}") }

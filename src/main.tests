@@ -6,7 +6,10 @@ import ./plan { DrawnDistrict }
 const sample_region: Str = embed "../sample/region.json"
 const sample_criteria: Str = embed "../sample/criteria.json"
 const sample_plan: Str = embed "../sample/plan.json"
-const sample_report: Str = embed "../sample/report.txt"
+const readme_report: Str = embed "../sample/report.txt"
+
+// Here, the sample plan's file is just called plan.
+const sample_report = readme_report.replace("sample/plan.json: ", "plan: ")
 
 const lenient = `{"districts": 3, "criteria": []}`
 const empty_plan = `{"name": "Blank", "districts": []}`
@@ -36,11 +39,11 @@ test "the sample plan gets the sample report" with scenarios {
 test "the exit code is 0 only if every plan complies" with scenarios {
   with_tool(() => {
     alone = run_command("region lenient plan")
-    expect alone.exit_code == 0 and alone.stdout.starts_with("Ratepayers' map: complies")
+    expect alone.exit_code == 0 and alone.stdout.starts_with("plan: complies")
 
     invalid = run_command("region lenient empty")
     expect invalid.stdout.starts_with(
-      "Blank: isn't a valid plan\n  The plan has 0 districts, and needs 3.\n"
+      "empty: isn't a valid plan\nPlan name: Blank\n  The plan has 0 districts, and needs 3.\n"
     )
     expect run_command("region lenient empty plan")
       == CommandResult { exit_code: 1, stdout: "{invalid.stdout}\n{alone.stdout}" }

@@ -8,9 +8,11 @@ import ./rulings { Judgment }
 // A long border can offer hundreds of transfers. The assessment has them all.
 const transfers_shown = 3
 
-pub fn render(assessment: Assessment) -> Text {
+// The submitter chooses the plan's name, so it's kept off the line that has the verdict.
+pub fn render(file: Str, assessment: Assessment) -> Text {
   var out = ""
-  add_line(edit out, "{assessment.plan}: {summary(assessment)}")
+  add_line(edit out, "{file}: {summary(assessment)}")
+  add_line(edit out, "Plan name: {assessment.plan}")
   for defect in assessment.defects { add_line(edit out, "  {defect}") }
   if not assessment.districts.is_empty() { out.add("\n{measures_table(assessment.districts)}") }
   add_violations(edit out, assessment.violations)

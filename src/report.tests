@@ -7,7 +7,7 @@ import ./samples { advisory, assess, drawn, equal_population, grid, undivided, w
 
 // The lines under the first violation.
 fn advice(assessment: Assessment) -> List<Text> {
-  report = render(Assessment { ..assessment, violations: [assessment.violations[0]] })
+  report = render("plan", Assessment { ..assessment, violations: [assessment.violations[0]] })
   report.lines().filter(line => line.starts_with("      ")).map(line => "{line.trim()}")
 }
 
@@ -66,6 +66,6 @@ test "no long text in a plan is repeated for each area, district or transfer" {
   long = "x".repeat(10_000)
   source = json.encode(proposal).replace("\"{short}\"", "\"{long}\"")
   assessment = commission.assess(Proposal.read(source) catch _ { return })
-  expect render(assessment).size < 5 * source.size
+  expect render("plan", assessment).size < 5 * source.size
   expect json.encode(assessment).size < 5 * source.size
 }

@@ -52,7 +52,7 @@ expect_text() {
 
 # Two halves, each searched to a depth of 125,000 areas, with one area stranded across the line.
 assess 2 'row >= 250 || row + column == 0'
-expect_text "Large: doesn't comply (3 violations, 1 weakness)"
+expect_text "plan.json: doesn't comply (3 violations, 1 weakness)"
 expect_text 'Move 0-0 (100 people) from D1 to D0. Also cures Equal (D1), Equal (D0).'
 
 # A checkerboard, where every area could move, and only corners hold a district together.
@@ -62,5 +62,5 @@ expect_text 'No single transfer cures this'
 
 # Each town is a district, except that one has given an area to its neighbor.
 assess 10000 'int(row / 5) * 100 + int(column / 5) + (row == 0 && column == 4)'
-expect_text "Large: doesn't comply (2 violations, 1 weakness)"
+expect_text "plan.json: doesn't comply (2 violations, 1 weakness)"
 expect_text 'Move 0-4 (100 people) from D1 to D0.'
