@@ -5,7 +5,7 @@ import ./exceptions { Reading, Ruling, StatedException, interpret, rule_on }
 import ./forecast { Forecast, Transfer }
 import ./layout { Layout }
 import ./merits { Case }
-import ./plan { DrawnDistrict, InvalidPlan, Plan, draws, is_valid }
+import ./plan { DrawnDistrict, InvalidPlan, Plan, accounts_for, defect_count, draws, is_valid }
 import ./reasons
 import ./region { Length, Name, Population, Region }
 import ./review { Requirement, Review }
@@ -88,6 +88,12 @@ pub fn Commission.assess(self, proposal: Proposal) -> Assessment {
   claim (result.verdict is :invalid)
     == not is_valid(@region, proposal.districts, @rules.quota.districts)
   claim (result.verdict is :invalid) == (result.defects.size > 0)
+
+  // The list of defects is short, and those listed and counted add up to all that the plan has.
+  claim accounts_for(
+    result.defects,
+    defect_count(@region, proposal.districts, @rules.quota.districts),
+  )
 
   // The populations that are reported sum to the exact total.
   claim if result.verdict is not :invalid {

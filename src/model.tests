@@ -2,6 +2,7 @@
 // with the library, and works everything out again for each transfer.
 import ./criteria { Test }
 import ./exceptions { StatedException }
+import ./plan { DrawnDistrict }
 import ./region { Listing }
 import ./rulebook { Charter, Criterion }
 
@@ -205,4 +206,42 @@ fn is_no_worse(now: Outcome, was: Outcome) -> Bool {
   now.key == was.key
     and now.miss.way == was.miss.way
     and now.miss.size * was.miss.per <= was.miss.size * now.miss.per
+}
+
+// Writes out every defect of a plan, and only then shortens the list. `ids` are the region's.
+pub fn listed_defects(ids: [Text], districts: [DrawnDistrict], required: Int) -> List<Text> {
+  var all = List<Text>()
+  for at, district in districts {
+    name = district.name
+    if districts[..at].any(other => other.name == name) {
+      all.push("More than one district is called {name}.")
+    }
+
+    if district.areas.is_empty() { all.push("District {name} has no areas.") }
+    for id in district.areas {
+      if not ids.has(id) { all.push("District {name} lists {id}, which isn't an area.") }
+    }
+  }
+
+  all.sort()
+  if districts.size != required {
+    all.insert(0, "The plan has {districts.size.with_noun("district")}, and needs {required}.")
+  }
+
+  for id in ids {
+    homes = districts
+      .flat_map(each => each.areas.filter(area => area == id).map(_ => "in {each.name}"))
+      .sorted()
+    if homes.is_empty() { all.push("Area {id} is in no district.") }
+    if homes.size > 1 {
+      others = if homes.size > 5 { ", and {(homes.size - 5).with_noun("more time")}" } else { "" }
+      all.push("Area {id} is listed more than once: {homes.first_items(5).join(" and ")}{others}.")
+    }
+  }
+
+  if all.size <= 100 {
+    all
+  } else {
+    all[..100] + ["And {(all.size - 100).with_noun("more defect")}."]
+  }
 }

@@ -71,6 +71,31 @@ spec fn mentions(districts: [DrawnDistrict], id: Str) -> Int {
   districts.sum(district => district.areas.count_of(id))
 }
 
+// A plan has a defect for the wrong number of districts, for each district that has an earlier
+// one's name or no areas, for each listing of an unknown id, and for each area not listed just
+// once.
+pub spec fn defect_count(region: Region, districts: [DrawnDistrict], required: Int) -> Int {
+  Int(districts.size != required)
+    + range_list(0, districts.size).sum(at => defects_of_district(region, districts, at))
+    + region.areas.count(area => mentions(districts, area.id) != 1)
+}
+
+spec fn defects_of_district(region: Region, districts: [DrawnDistrict], at: Int) -> Int {
+  district = districts.get(at) else return 0
+  Int(any earlier in 0..at { districts[earlier].name == district.name })
+    + Int(district.areas.size == 0)
+    + district.areas.count(id => not region.areas.any(area => area.id == id))
+}
+
+// Whether there's an entry for each of up to 100 defects, and then one that counts any others.
+pub spec fn accounts_for(entries: [Text], count: Int) -> Bool {
+  if count <= 100 { return entries.size == count }
+  entries.size == 101
+    and any others: Int { others == count - 100 and entries[100] == and_more(others) }
+}
+
+fn and_more(count: Int) -> Text { "And {count.with_noun("more defect")}." }
+
 // Whether the layout has these districts, by their names, each with just the areas that it lists.
 pub spec fn draws(districts: [DrawnDistrict], layout: Layout, names: [Text]) -> Bool {
   layout.is_complete()

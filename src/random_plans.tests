@@ -3,8 +3,8 @@ import random { Rng }
 import ./commission { Assessment, Commission, Finding, Mention, Proposal }
 import ./criteria { CommunitiesTest, Percent }
 import ./exceptions { StatedException }
-import ./model { Model }
-import ./plan { DrawnDistrict }
+import ./model { Model, listed_defects }
+import ./plan { DistrictName, DrawnDistrict }
 import ./region { Listing, Region }
 import ./rulebook { Charter, Criterion }
 import ./samples {
@@ -213,6 +213,36 @@ test "the order of a plan's exceptions changes only the order of their rulings" 
   proposal.exceptions.reverse()
   expect commission.assess(proposal)
     == Assessment { ..original, rulings: original.rulings.reversed() }
+}
+
+// Some of these names and ids begin with others, so they sort differently alone and in a sentence.
+fn jumbled_districts(edit rng: Rng, ids: [Text]) -> List<DrawnDistrict> {
+  choices = ids + ["", "x", "x y", "x!", "x1", "é"]
+  longest = pick(edit rng, [0, 3, 60])
+  List.filled_by(rng.below(pick(edit rng, [3, 9, 70])), _ => DrawnDistrict {
+    name: pick<DistrictName>(edit rng, ["A", "A b", "A lists x", "A z", "A!", "B", "a", "É"]),
+    areas: List.filled_by(rng.between(0, longest), _ => pick(edit rng, choices)),
+  })
+}
+
+test "the defects that are listed and counted are the model's, in any order of a plan's lists" (
+  seed: Int,
+) {
+  var rng = random.new(seed)
+  row = "1 ".repeat(20)
+  listing = grid(pick<Text>(edit rng, ["1 1", row, "{row}/".repeat(5), "{row}/".repeat(8)]))
+  ids = listing.areas.map(area => "{area.id}")
+  commission = Commission.new(Region.new(listing), Charter { districts: 2, criteria: [] })
+  var districts = jumbled_districts(edit rng, ids)
+  expected = listed_defects(ids, districts, 2)
+
+  for _ in 0..2 {
+    assessment = commission.assess(Proposal { name: "Test", districts })
+    expect assessment.defects == expected
+    expect (assessment.verdict is :invalid) == (expected.size > 0)
+    rng.shuffle(edit districts)
+    for edit district in districts { rng.shuffle(edit district.areas) }
+  }
 }
 
 // All of Unicode's white space.
