@@ -12,8 +12,10 @@ None.
 5. A missed mandatory criterion is always a violation, unless the plan states an exception that the
    commission allows and the facts support. A missed advisory criterion never is.
 6. Plans are assessed alike: neither a plan's file name, nor its own name, nor the order of its
-   lists, nor the plans assessed beside it change what is found.
+   lists, nor the plans assessed beside it change what is found, or which defects are listed.
 7. Spellings of a community's name that count as the same never hide its division.
+8. An invalid plan is always called invalid, and its defects listed and counted add up to all that
+   it has.
 
 ## Other rules
 - Compactness is the share of a district's borders that lie inside it.
@@ -47,6 +49,11 @@ None.
 - Criteria are refused if they ask for more districts than there are areas, repeat a name or a
   ground, allow a ground that doesn't suit its test, give an exception a limit that isn't looser,
   or allow `too_large` with no mandatory population criterion.
+- Defects are in this order: the number of districts, then the districts' own defects, sorted by
+  their text, and then the areas', in the region's order. A repeated area's listings are sorted by
+  district.
+- Each listing of an unknown id is a defect, and so is each further district with the same name. A
+  repeated area is one defect, however often it's listed.
 - A plan that can't be read is reported, and the others are still assessed.
 - Districts are listed by name. The text report replaces control characters in names, including the
   file's.

@@ -71,6 +71,11 @@ invalid, and gets only a list of its defects, unless it has the right number of 
 its own name and some areas, and lists every area of the region once and no others. A district's
 name can have up to 200 characters.
 
+The text, the JSON and the library list the first 100 defects. If there are others, the list ends
+with an entry such as "And 999,900 more defects." A repeated area's defect names its first five
+listings, and counts the rest. So a plan that is full of defects gets a short report, and needs
+little more memory than reading its file does.
+
 ## Transfers
 A transfer moves one area to a district that it has a border or a ferry with, and never empties a
 district. It's suggested if it cures a violation, and leaves no violation that is new or worse. The
@@ -98,6 +103,8 @@ Transfers are alternatives. After making one, assess the plan again before makin
 These are proved of the assessment that `Commission.assess` returns:
 - A plan is called invalid exactly if it breaks the rules for a plan above, so any other places
   every area in exactly one district, and a good plan is never turned away.
+- The list of defects has as many entries as the plan has defects, up to 100, and then one that
+  gives the exact number of any others. What the first 100 say is only tested.
 - Each district is shown with the people of its own areas, and they sum to the exact total.
 - A plan complies exactly if it's valid and meets, or is excused from, every mandatory criterion.
   Every violation, weakness and excused miss is listed as what it is, and nothing else is listed.
@@ -115,7 +122,8 @@ communities of its listing, and that rounding a deviation or a score never takes
 
 The claims rest on short definitions that the program never runs. src/layout.stet defines each
 measure, src/merits.stet a violation and a safe transfer, and src/accuracy.stet a true assessment.
-`is_connected` is in src/pieces.stet, and `is_valid` in src/plan.stet. src/proofs/ has only lemmas.
+`is_connected` is in src/pieces.stet, `is_valid` in src/plan.stet, and `defect_count` in
+src/defects.stet. src/proofs/ has only lemmas.
 
 The proofs start once the JSON has been read, and stop before the assessment is printed. They're
 about calls that finish, so they don't rule out a panic or an endless loop. They take it as given
@@ -129,9 +137,13 @@ Only tested:
   plans.
 - That a plan's name, its file's name and the order of its lists change nothing else in an
   assessment, and that no finding is listed twice.
+- Which defects are listed, in what order, and which listings of a repeated area are named or
+  counted. The slow model checks these too.
 - Which spellings count as the same name, and that changing one for another changes no finding.
 - That a long text in a plan isn't repeated throughout its assessment.
 - Reading the files, which regions and criteria are refused, the wording and figures of reasons, the
   deviations and scores that are shown, the report and the exit codes.
+
+Memory is only measured by hand. A 3 MB plan of a million empty ids takes 29 MB, as reading it does.
 
 Checked at run time: the ranges of numbers as they're read, and any index or sum that isn't proved.

@@ -5,7 +5,7 @@ import ./exceptions { Reading, Ruling, StatedException, interpret, rule_on }
 import ./forecast { Forecast, Transfer }
 import ./layout { Layout }
 import ./merits { Case }
-import ./plan { DrawnDistrict, InvalidPlan, Plan, accounts_for, defect_count, draws, is_valid }
+import ./plan { DrawnDistrict, Plan, accounts_for, defect_count, draws, is_valid, list_defects }
 import ./reasons
 import ./region { Length, Name, Population, Region }
 import ./review { Requirement, Review }
@@ -29,8 +29,8 @@ pub fn Proposal.read(source: [u8]) -> Proposal fails json.Error {
 
 pub type Verdict = invalid | violates | complies
 
-// An invalid plan has only defects, since its districts can't be measured fairly. Findings are in
-// order of rank.
+// An invalid plan has only defects, since its districts can't be measured fairly. If it has over
+// 100, entry 101 counts those that aren't listed. Findings are in order of rank.
 pub data Assessment {
   plan: Text,
   verdict: Verdict,
@@ -108,13 +108,15 @@ pub fn Commission.assess(self, proposal: Proposal) -> Assessment {
     }
   }
 
-  // Sorting keeps the order that the author chose out of the assessment.
-  districts = proposal.districts.sorted_by(district => district.name[..])
-  plan = Plan.build(@region, districts, @rules.quota.districts) catch InvalidPlan(invalid) {
-    defects = invalid.defects.map(defect => "{defect}")
+  defects = list_defects(@region, proposal.districts, @rules.quota.districts)
+  if not defects.is_empty() {
     return Assessment { plan: proposal.name, verdict: :invalid, defects }
   }
 
+  // Sorting keeps the order that the author chose out of the assessment. It copies every list, so
+  // it waits until they're known to be no longer than the region's.
+  districts = proposal.districts.sorted_by(district => district.name[..])
+  plan = Plan.build(@region, districts)
   readings = proposal.exceptions.map(stated => interpret(@region, @rules, plan, stated))
   review = Review.new(@region, @rules, plan, pleas_in(readings))
   prove @hears(proposal, review.case(), review.plan.names)

@@ -1,11 +1,12 @@
-import ./plan { DrawnDistrict }
+import ./plan { DrawnDistrict, list_defects }
 import ./region { Listing }
 import ./samples { grid, plan_of, with_community, with_ferry }
 
 fn plan_from(region: Region, district_of: [Size], count: Size) -> Plan? {
   var districts = List.filled_by(count, number => DrawnDistrict { name: "{number}", areas: [] })
   for area, district in district_of { districts[district].areas.push(region.areas[area].id) }
-  Plan.build(region, districts, count) catch _ { return none }
+  if not list_defects(region, districts, count).is_empty() { return none }
+  Plan.build(region, districts)
 }
 
 fn expect_exact_forecasts(region: Region, plan: Plan) {

@@ -7,11 +7,7 @@ fn district(name: DistrictName, ids: Str) -> DrawnDistrict {
 }
 
 fn defects(districts: [DrawnDistrict], required: Int) -> List<Text> {
-  _ = Plan.build(four_squares(), districts, required) catch InvalidPlan(e) {
-    return e.defects.map(defect => "{defect}")
-  }
-
-  []
+  list_defects(four_squares(), districts, required)
 }
 
 test "a valid plan places each area and counts its people" {

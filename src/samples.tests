@@ -2,7 +2,7 @@
 import ./commission { Assessment, Commission, Proposal }
 import ./criteria { CommunitiesTest, CompactTest, ConnectedTest, Percent, PopulationTest }
 import ./exceptions { StatedException }
-import ./plan { DrawnDistrict, Plan }
+import ./plan { DrawnDistrict, Plan, list_defects }
 import ./region { ListedArea, ListedBorder, ListedFerry, Listing, Population, Region }
 import ./rulebook { Allowance, Charter, Criterion, Ground }
 import ./survey { DistrictFacts, Shape }
@@ -62,7 +62,8 @@ pub fn drawn(picture: Str) -> List<DrawnDistrict> {
 
 pub fn plan_of(region: Region, picture: Str) -> Plan {
   districts = drawn(picture)
-  Plan.build(region, districts, districts.size) catch _ { panic("the picture is a valid plan") }
+  expect list_defects(region, districts, districts.size).is_empty()
+  Plan.build(region, districts)
 }
 
 // An unremarkable district, for a test to vary.
