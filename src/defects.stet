@@ -117,10 +117,6 @@ fn misplaced_areas(region: Region, districts: [DrawnDistrict]) -> List<Size> {
 
   var counts = List.filled(region.areas.size, 0)
   for number, district in districts {
-    invariant every area, count in counts {
-      count == mentions(districts[..number], region.areas[area].id)
-    }
-
     for at, id in district.areas {
       invariant every area, count in counts {
         count

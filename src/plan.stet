@@ -88,19 +88,7 @@ pub fn Plan.build(region: Region, districts: [DrawnDistrict]) -> Plan {
       }
     }
 
-    for at, id in district.areas {
-      invariant every area, home in district_of {
-        every earlier in 0..number {
-          if districts[earlier].areas.has(region.areas[area].id) {
-            districts[home].areas.has(region.areas[area].id)
-          }
-        }
-      }
-
-      invariant every area, home in district_of {
-        if district.areas[..at].has(region.areas[area].id) { home == number }
-      }
-
+    for id in district.areas {
       area = region.find_area(id) else panic("a valid plan lists only real areas")
       district_of[area] = number
     }

@@ -34,5 +34,7 @@ proof fn measures_are_unchanged(layout: Layout, area: Size, to: Size, district: 
   move_shifts_people(layout, area, to, district)
   move_shifts_borders(layout, area, to, district)
   others_stay_as_connected(links_of(layout.region, false), layout.district_of, area, to, district)
+
+  // The same goes for a district that its ferries hold together.
   others_stay_as_connected(links_of(layout.region, true), layout.district_of, area, to, district)
 }
