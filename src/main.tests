@@ -189,6 +189,59 @@ test "each report begins with its file, whatever the plan calls itself" with sce
   })
 }
 
+test "an exception finds its town through stray spaces, and names are shown as written"
+    with scenarios {
+  with_towns(() => {
+    write_file(
+      "pasted",
+      row_of_four
+        .replace(
+          `"b", "population": 100, "communities": ["St Ives"]`,
+          `"b", "population": 100, "communities": ["st\u00a0ives", "StIves"]`,
+        )
+        .replace(
+          `"c", "population": 100`,
+          `"c", "population": 100, "communities": ["\ufeffSt \u200b I\u00adves\u2060"]`,
+        ),
+    )
+    stated = `[{"criterion": "whole  towns", "subject": "ST   IVES", "ground": "too_large"}]`
+    write_file("plan", plan_json("My map", ["A a b", "B c d"]).replace("[]", stated))
+    expect run_command("pasted criteria plan") == CommandResult {
+      exit_code: 0,
+      stdout: """
+        plan: complies (0 weaknesses)
+        Plan name: My map
+
+        District  Areas  People  Deviation  Compactness  Pieces
+        A             2     200      0.00%       50.00%  1
+        B             2     200      0.00%       50.00%  1
+
+        Excused
+          [2] Whole towns: Community St Ives is in 2 districts, and should be in at most 1: A and B.
+
+        Stated exceptions
+          whole  towns, ST   IVES, too_large: supported. Community St Ives has 300 people, too many for 1 district of at most 210.
+
+        """,
+    }
+  })
+}
+
+test "a name that's blank or repeated but for stray characters stops the run" with scenarios {
+  (file, from, to, message) = each(
+    ("region", "St Ives", `\u00ad`, "area a is in a community whose name is blank"),
+    ("criteria", "Whole towns", `\u00ad`, "the name of criterion 2 is blank"),
+    ("criteria", "Equal", `Whole\u00a0 towns`, "more than one criterion is called Whole towns"),
+  )
+
+  with_towns(() => {
+    write_file(file, (if file == "region" { row_of_four } else { whole_towns }).replace(from, to))
+    write_file("plan", plan_json("My map", ["A a b", "B c d"]))
+    expect run_command("region criteria plan")
+      == CommandResult { exit_code: 2, stderr: "districts: {file}: {message}\n" }
+  })
+}
+
 // The text with a replacement character for each that could break a line or command a terminal.
 fn defused(text: Str) -> Text {
   text.char_list()
