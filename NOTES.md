@@ -16,6 +16,11 @@ None.
 7. Spellings of a community's name that count as the same never hide its division.
 8. An invalid plan is always called invalid, and its defects listed and counted add up to all that
    it has.
+9. In a ranking, a plan that complies is always ahead of one that doesn't, and an invalid plan never
+   has a place.
+10. Which of two plans is ahead, or whether they tie, depends on those two alone, and never on their
+    names, their files' names, the order they're given in or the other plans.
+11. Every plan given has exactly one row, whose verdict and misses agree with its own report.
 
 ## Other rules
 - Compactness is the share of a district's borders that lie inside it.
@@ -58,3 +63,8 @@ None.
 - Districts are listed by name. The text report replaces control characters in names, including the
   file's.
 - In JSON, a byte of a file's name that isn't UTF-8 is written as U+10FE00 plus its value.
+- In the league table, places have commas, as counts do. Percentages have none, as in reports.
+- The league table drops any spaces at the end of a cure's last district name, so that no line ends
+  with one. Its JSON keeps every name as it's written.
+- Rows are listed by their files' names before control characters are replaced.
+- The library has no file names, so it lists tied plans, and invalid ones, in the order given.
