@@ -11,6 +11,7 @@ import ./region { Length, Name, Population, Region }
 import ./review { Requirement, Review }
 import ./rulebook { Charter, CharterError, Rulebook }
 import ./rulings { Plea }
+import ./scorecard { Scorecard }
 import ./transfers { Remedy, find_remedies }
 
 part accuracy
@@ -108,9 +109,21 @@ pub fn Commission.assess(self, proposal: Proposal) -> Assessment {
     }
   }
 
+  @examine(proposal).assessment
+}
+
+internal fn Commission.score(self, proposal: Proposal) -> Scorecard {
+  examined = @examine(proposal)
+  Scorecard.new(@rules.criteria, examined.assessment, examined.splits)
+}
+
+// `splits` is each community's number of districts less one, summed.
+data Examined { assessment: Assessment, splits: Int = 0 }
+
+fn Commission.examine(self, proposal: Proposal) -> Examined {
   defects = list_defects(@region, proposal.districts, @rules.quota.districts)
   if not defects.is_empty() {
-    return Assessment { plan: proposal.name, verdict: :invalid, defects }
+    return Examined { assessment: Assessment { plan: proposal.name, verdict: :invalid, defects } }
   }
 
   // Sorting keeps the order that the author chose out of the assessment. It copies every list, so
@@ -120,7 +133,10 @@ pub fn Commission.assess(self, proposal: Proposal) -> Assessment {
   readings = proposal.exceptions.map(stated => interpret(@region, @rules, plan, stated))
   review = Review.new(@region, @rules, plan, pleas_in(readings))
   prove @hears(proposal, review.case(), review.plan.names)
-  write_up(review, proposal, readings)
+  Examined {
+    assessment: write_up(review, proposal, readings),
+    splits: review.survey.communities.sum(facts => facts.district_count - 1),
+  }
 }
 
 fn pleas_in(readings: [Reading]) -> Set<Plea> {

@@ -198,6 +198,56 @@ pub fn Model.demerits(self, id: Str, to: Str) -> List<Int> {
   demerits + [@people(["{id}"])]
 }
 
+// How many violations and weaknesses there are under each criterion.
+pub fn Model.misses(self) -> List<Int> {
+  listed = @outcomes("violation") + @outcomes("weakness")
+  List.filled_by(@charter.criteria.size, rank => listed.count(each => each.rank == rank))
+}
+
+// Each criterion's figure. Percentages are in hundredths.
+pub fn Model.figures(self) -> List<Int> {
+  @charter.criteria.map(criterion => {
+    values = @subjects(criterion).map(subject => @measure(criterion.test, subject)).sorted()
+    match criterion.test {
+      :population(_) => values[values.size - 1]
+      :compact(_) => values[0]
+      :connected(_) | :communities(_) => values.sum() - values.size
+    }
+  })
+}
+
+fn Model.measure(self, test: Test, subject: Str) -> Int {
+  match test {
+    :population(_) => @excess(@people(@areas_in(subject))).abs().ceil_div(@people(@home.keys()))
+    :compact(_) => {
+      (inner, outer) = (@border_length(subject, 2), @border_length(subject, 1))
+      if @areas_in(subject).size == 1 or outer == 0 { return 10_000 }
+      inner * 10_000 / (inner + outer)
+    }
+    :connected(rule) => @pieces(subject, rule.ferries_connect)
+    :communities(_) => @spread(subject)
+  }
+}
+
+// The best transfer after which a plan that has violations would have none, as "area from to".
+pub fn Model.full_cure(self) -> Text? {
+  if @outcomes("violation").is_empty() { return none }
+  links = @links(with_ferries: true)
+  var moves = List<(Text, Text)>()
+  for id, from in @home {
+    for to in @districts() {
+      if to == from or @areas_in(from).size == 1 { continue }
+      if not links.any(((a, b)) => a == id and @home[b] == to) { continue }
+      var moved = copy self
+      moved.home[id] = to
+      if moved.outcomes("violation").is_empty() { moves.push((id, to)) }
+    }
+  }
+
+  (id, to) = try moves.min_by(((area, district)) => @demerits(area, district))
+  "{id} {@home[id]} {to}"
+}
+
 fn only_in(these: [Outcome], others: [Outcome]) -> List<Outcome> {
   these.filter(each => not others.any(other => other.key == each.key))
 }

@@ -11,6 +11,7 @@ import ./samples {
   advisory, allowing, compact, connected, equal_population, grid, undivided, with_community,
   with_ferry,
 }
+import ./scorecard { Scorecard }
 
 fn pick<T: Copy>(edit rng: Rng, items: [T]) -> T { items[rng.below(items.size)] }
 
@@ -166,6 +167,29 @@ test "the random plans reach a cure for each criterion, and support for each gro
 
   expect cured.keys().sorted() == ["Cap", "Compact", "Connected", "Equal", "Undivided"]
   expect supported.keys().sorted() == ["ferry", "island", "too_large", "whole_community"]
+}
+
+fn expect_scorecard(model: Model, card: Scorecard) {
+  expect card.scores.map(score => score.misses) == model.misses()
+  expect model.figures() == card.scores.map(score => match score.figure {
+    :largest_deviation(percent) | :lowest_score(percent) => percent.units
+    :extra_pieces(count) | :splits(count) => count
+  })
+
+  expect card.cure.map(cure => "{cure.area} {cure.from} {cure.to}") == model.full_cure()
+}
+
+test "misses, figures and cures are the model's" {
+  set_time_limit(120s)
+  var cured = 0
+  for seed in 0..300 {
+    model = random_model(seed)
+    card = commission_of(model).score(proposal_of(model))
+    expect_scorecard(model, card)
+    if card.cure is not none { cured += 1 }
+  }
+
+  expect cured >= 20
 }
 
 // Each way to make a plan invalid.

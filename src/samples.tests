@@ -1,6 +1,8 @@
 // Small regions and plans for the tests, drawn as pictures.
 import ./commission { Assessment, Commission, Proposal }
-import ./criteria { CommunitiesTest, CompactTest, ConnectedTest, Percent, PopulationTest }
+import ./criteria {
+  CommunitiesTest, CompactTest, ConnectedTest, DistrictCount, Percent, PopulationTest,
+}
 import ./exceptions { StatedException }
 import ./plan { DrawnDistrict, Plan, list_defects }
 import ./region { ListedArea, ListedBorder, ListedFerry, Listing, Population, Region }
@@ -109,18 +111,29 @@ pub fn allowing(take criterion: Criterion, ground: Ground, limit: Percent? = non
 }
 
 // Each exception is a criterion, a subject and a ground, as in "Connected A ferry".
+pub fn proposed(picture: Str, stated: [Str] = []) -> Proposal {
+  exceptions = stated.map(line => {
+    [criterion, subject, ground] = line.words().list() else panic("an exception has three words")
+    StatedException { criterion, subject, ground }
+  })
+
+  Proposal { name: "Test", districts: drawn(picture), exceptions }
+}
+
+pub fn convened(
+  listing: Listing,
+  criteria: List<Criterion>,
+  districts: DistrictCount,
+) -> Commission {
+  Commission.new(Region.new(listing), Charter { districts, criteria })
+}
+
 pub fn assess(
   listing: Listing,
   criteria: List<Criterion>,
   picture: Str,
   stated: [Str] = [],
 ) -> Assessment {
-  districts = drawn(picture)
-  exceptions = stated.map(line => {
-    [criterion, subject, ground] = line.words().list() else panic("an exception has three words")
-    StatedException { criterion, subject, ground }
-  })
-
-  commission = Commission.new(Region.new(listing), Charter { districts: districts.size, criteria })
-  commission.assess(Proposal { name: "Test", districts, exceptions })
+  proposal = proposed(picture, stated)
+  convened(listing, criteria, proposal.districts.size).assess(proposal)
 }
