@@ -1,14 +1,18 @@
 // Assesses proposed electoral districts for a boundary commission. Make one Commission from a
-// Region and a Charter, and have it assess each Proposal. README.md has an example and the rules.
+// Region and a Charter, and have it assess each Proposal, or rank them all. README.md has examples
+// and the rules.
 pub module
 
 import ./src/commission
 import ./src/criteria
 import ./src/exceptions
+import ./src/league
+import ./src/order
 import ./src/plan
 import ./src/region
 import ./src/rulebook
 import ./src/rulings
+import ./src/scorecard
 
 pub type Commission = commission.Commission
 
@@ -54,3 +58,13 @@ pub type Suggestion = commission.Suggestion
 pub type Mention = commission.Mention
 pub type Ruling = exceptions.Ruling
 pub type Judgment = rulings.Judgment
+
+// How plans compare.
+pub type League = league.League
+pub type Row = league.Row
+pub type Difference = league.Difference
+pub type Basis = order.Basis
+pub type Scorecard = scorecard.Scorecard
+pub type Score = scorecard.Score
+pub type Figure = scorecard.Figure
+pub type Cure = scorecard.Cure

@@ -1,9 +1,10 @@
-// The library's entry point. Make one Commission, and have it assess each proposal.
+// The library's entry point. Make one Commission, and have it assess or rank the proposals.
 import json { Json }
 import ./criteria { Hundredths }
 import ./exceptions { Reading, Ruling, StatedException, interpret, rule_on }
 import ./forecast { Forecast, Transfer }
 import ./layout { Layout }
+import ./league { League, Row }
 import ./merits { Case }
 import ./plan { DrawnDistrict, Plan, accounts_for, defect_count, draws, is_valid, list_defects }
 import ./reasons
@@ -72,7 +73,7 @@ pub data Mention { criterion: Text, subject: Text }
 
 pub Assessment is Json
 
-pub type Commission { region: Region, rules: Rulebook }
+pub type Commission { region: Region, internal readonly rules: Rulebook }
   claim @rules.quota.people == @region.areas.sum(area => area.population)
 
 pub fn Commission.new(take region: Region, charter: Charter) -> Commission fails CharterError {
@@ -110,6 +111,13 @@ pub fn Commission.assess(self, proposal: Proposal) -> Assessment {
   }
 
   @examine(proposal).assessment
+}
+
+// A row for each proposal, best first. If they're too many to hold at once, use a League.
+pub fn Commission.rank(self, proposals: [Proposal]) -> List<Row> {
+  var league = League.new(self)
+  for proposal in proposals { league.enter(proposal) }
+  league.rows()
 }
 
 internal fn Commission.score(self, proposal: Proposal) -> Scorecard {

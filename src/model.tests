@@ -248,6 +248,35 @@ pub fn Model.full_cure(self) -> Text? {
   "{id} {@home[id]} {to}"
 }
 
+// All that a plan is compared on, in order. Each has a label, and a value that's better if lower.
+pub fn Model.comparisons(self) -> List<(Text, Int)> {
+  (misses, figures) = (@misses(), @figures())
+  var comparisons = List<(Text, Int)>()
+  for mandatory in [true, false] {
+    for rank, criterion in @charter.criteria {
+      if criterion.mandatory == mandatory {
+        comparisons.push(("{criterion.name} misses", misses[rank]))
+      }
+    }
+  }
+
+  for rank, criterion in @charter.criteria {
+    sign = if criterion.test is :compact(_) { -1 } else { 1 }
+    comparisons.push(("{criterion.name} figure", sign * figures[rank]))
+  }
+
+  comparisons
+}
+
+// Each plan's place, and what put it behind the nearest better one, given each plan's comparisons.
+pub fn standings(plans: [List<(Text, Int)>]) -> List<(Int, Text?)> {
+  plans.map(plan => {
+    ahead = plans.filter(other => other < plan)
+    nearest = ahead.max() else return (1, none)
+    (ahead.size + 1, plan.first_where(each => not nearest.has(each)).map(each => each.0))
+  })
+}
+
 fn only_in(these: [Outcome], others: [Outcome]) -> List<Outcome> {
   these.filter(each => not others.any(other => other.key == each.key))
 }

@@ -3,7 +3,8 @@ import random { Rng }
 import ./commission { Assessment, Commission, Finding, Mention, Proposal }
 import ./criteria { CommunitiesTest, Percent }
 import ./exceptions { StatedException }
-import ./model { Model, listed_defects }
+import ./league { Row }
+import ./model { Model, listed_defects, standings }
 import ./plan { DistrictName, DrawnDistrict }
 import ./region { Listing, Region }
 import ./rulebook { Charter, Criterion }
@@ -238,6 +239,87 @@ test "the order of a plan's exceptions changes only the order of their rulings" 
   expect commission.assess(proposal)
     == Assessment { ..original, rulings: original.rulings.reversed() }
 }
+
+// Plans for one region and its criteria. Each is an earlier one, perhaps with two areas swapped or
+// its exceptions dropped, so that many are close or tie.
+fn rivals(seed: Int) -> List<Model> {
+  var models: List<Model> = [random_model(seed)], rng = random.new(seed)
+  for _ in 0..rng.below(9) {
+    var model = pick(edit rng, models)
+    ids = rng.sample(model.home.keys(), 2)
+    (first, second) = (model.home[ids[0]], model.home[ids[1]])
+    model.home[ids[0]] = second
+    model.home[ids[1]] = first
+    if rng.chance(0.2) { model.stated.clear() }
+    models.push(model)
+  }
+
+  models
+}
+
+test "places, and what each plan is behind on, are the model's" {
+  set_time_limit(120s)
+  var deciders = Set<Text>()
+  for seed in 0..150 {
+    models = rivals(seed)
+    expected = standings(models.map(model => model.comparisons()))
+    rows = commission_of(models[0]).rank(models.map(model => proposal_of(model)))
+    expect rows.map(row => row.proposal)
+      == List.filled_by(models.size, at => at).sorted_by(at => expected[at].0)
+    for row in rows {
+      (place, behind) = expected[row.proposal]
+      expect row.place == place
+      expect row.behind.map(each => "{each.criterion} {each.on.name}") == behind
+      if behind is some(label) { deciders.add(label) }
+    }
+  }
+
+  for name in ["Equal", "Connected", "Compact", "Undivided"] {
+    expect deciders.has("{name} misses")
+  }
+
+  expect deciders.has("Compact figure") and deciders.has("Undivided figure")
+}
+
+test "a row agrees with its plan's report, and two plans compare as they would alone" (
+  seed: Int,
+  damages: List<Damage>,
+) {
+  models = rivals(seed)
+  commission = commission_of(models[0])
+  var proposals = models.map(model => proposal_of(model)), rng = random.new(seed)
+  for kind in damages.first_items(2) {
+    at = rng.below(proposals.size)
+    damage(edit proposals[at].districts, kind, edit rng)
+  }
+
+  rows = commission.rank(proposals)
+  expect rows.map(row => row.proposal).sorted() == List.filled_by(proposals.size, at => at)
+  expect rows.map(row => (row.place is none, row.place else 0, row.proposal)).is_sorted()
+  for row in rows {
+    report = commission.assess(proposals[row.proposal])
+    findings = report.violations.map(each => each.finding) + report.weaknesses
+    expect row.card.verdict == report.verdict
+    expect (row.place is none) == (report.verdict is :invalid)
+    expect row.card.scores.sum(score => score.misses) == findings.size
+    for at, score in row.card.scores {
+      expect score.misses == findings.count(finding => finding.rank == at + 1)
+    }
+
+    other = pick(edit rng, rows)
+    var renamed = Proposal { ..proposals[other.proposal], name: "Other" }
+    rng.shuffle(edit renamed.districts)
+    pair = commission.rank([renamed, proposals[row.proposal]]).sorted_by(each => each.proposal)
+    expect pair.map(each => each.card) == [other.card, row.card]
+    expect lead(pair[0], pair[1]) == lead(other, row)
+    if report.verdict is :complies and other.card.verdict is :violates {
+      expect lead(row, other) == 1
+    }
+  }
+}
+
+// 1 if the first plan is ahead, -1 if it's behind and 0 if they tie.
+fn lead(first: Row, second: Row) -> Int? { ((try second.place) - (try first.place)).sign() }
 
 // Some of these names and ids begin with others, so they sort differently alone and in a sentence.
 fn jumbled_districts(edit rng: Rng, ids: [Text]) -> List<DrawnDistrict> {
