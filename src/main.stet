@@ -6,6 +6,8 @@ import io
 import json { Json }
 import system
 import ./commission { Assessment, Commission, Proposal }
+import ./league { League }
+import ./league_table
 import ./region { Region }
 import ./report
 import ./rulebook { Charter }
@@ -16,6 +18,7 @@ data Options {
   criteria: cli.File,  // the ranked criteria and allowed exceptions
   plans: PlanFiles,    // the proposals
   as_json: Bool,       // print each assessment as one line of JSON
+  rank: Bool,          // print one league table in place of the reports
 }
 
 type PlanFiles = List<cli.File> where it.size > 0
@@ -46,6 +49,10 @@ fn complain(exit_code: u8, message: Str) -> u8 {
 fn main() -> u8 {
   options = cli.read<Options>("districts") catch e { return cli.report(e) }
   commission = convene(options) catch e { return complain(2, e.message) }
+  if options.rank { rank_plans(commission, options) } else { report_on_plans(commission, options) }
+}
+
+fn report_on_plans(commission: Commission, options: Options) -> u8 {
   var exit_code: u8 = 0, separator = ""
   for file in options.plans {
     // One unreadable submission doesn't hold up the others.
@@ -67,6 +74,29 @@ fn main() -> u8 {
 
     separator = "\n"
   }
+
+  exit_code
+}
+
+fn rank_plans(commission: Commission, options: Options) -> u8 {
+  var league = League.new(commission), entered = List<Str>(), unreadable = List<Str>()
+  var exit_code: u8 = 0
+  for file in options.plans {
+    proposal = load(file, source => Proposal.read(source)) catch e {
+      exit_code = complain(2, e.message)
+      unreadable.push(file.text())
+      continue
+    }
+
+    league.enter(proposal)
+    entered.push(file.text())
+  }
+
+  rows = league.rows()
+  if rows.any(row => row.card.verdict is not :complies) { exit_code = max(exit_code, 1) }
+  lines = league_table.list_lines(rows, entered, unreadable)
+  output = league_table.render(commission.rules.criteria, lines)
+  io.write_stdout(output) catch e { return complain(3, "the output is incomplete: {e}") }
 
   exit_code
 }

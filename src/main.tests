@@ -1,7 +1,14 @@
 // These tests run the real main on a simulated machine.
 import shlex
 import server/scenarios { CommandResult, run_command, start_command, write_file }
+import ./criteria { CommunitiesTest, DistrictCount, Percent, Test }
 import ./plan { DrawnDistrict }
+import ./region { ListedArea, ListedBorder, Listing, Population }
+import ./rulebook { Criterion }
+import ./samples {
+  advisory, allowing, compact, connected, equal_population, proposed, undivided, with_community,
+  with_ferry,
+}
 
 const sample_region: Str = embed "../sample/region.json"
 const sample_criteria: Str = embed "../sample/criteria.json"
@@ -76,7 +83,12 @@ test "a fault in the commission's own files stops the run" with scenarios {
 }
 
 test "the exit code is 3 if the output is lost, whatever the verdict" with scenarios {
-  arguments = each("region lenient plan", "region criteria plan", "--json region lenient plan")
+  arguments = each(
+    "region lenient plan",
+    "region criteria plan",
+    "--json region lenient plan",
+    "--rank region lenient plan",
+  )
   with_tool(() => {
     tool = start_command(arguments)
     tool.close_output()
@@ -323,5 +335,248 @@ test "--json lists only the first 100 defects too" with scenarios {
       == ["The plan has 3 districts, and needs 2."]
         + unknown_areas("C", 99)
         + ["And 1,002 more defects."]
+  })
+}
+
+// Areas a to d lie above e to h. Areas b and g touch at a corner.
+fn two_rows(populations: [Population] = [100; 8]) -> Listing {
+  areas =
+    List.filled_by(8, at => ListedArea { id: "{Char(u8('a' + at))}", population: populations[at] })
+  borders = "ab bc cd ef fg gh ae bf cg dh bg".words().map(pair => ListedBorder {
+    from: pair[..1],
+    to: pair[1..],
+    length: if pair == "bg" { 0 } else { 1 },
+  })
+
+  Listing { areas, borders }
+}
+
+fn joined() -> Criterion {
+  Criterion { ..allowing(connected(), :ferry), name: "Joined" }
+}
+
+fn towns() -> Criterion { Criterion { ..advisory(undivided()), name: "Towns" } }
+fn shape(least: Percent) -> Criterion { Criterion { ..advisory(compact(least)), name: "Shape" } }
+
+fn with_commission(
+  listing: Listing,
+  districts: DistrictCount,
+  criteria: List<Criterion>,
+  scene: fn(),
+) {
+  (region, charter) = (json.encode(listing), json.encode(Charter { districts, criteria }))
+  scenarios.run(main, autostart: false, files: [("region", region), ("criteria", charter)], scene)
+}
+
+// A plan with one exception, which is a criterion, a subject and a ground.
+fn stating(exception: Str, districts: [Str]) -> Text {
+  plan_json("My map", districts).replace("[]", json.encode(proposed("", [exception]).exceptions))
+}
+
+test "--rank prints one table, with invalid and unreadable plans last" with scenarios {
+  listing = with_community(two_rows(), "Ash", "a e")
+  with_commission(listing, 2, [equal_population(5), joined(), towns(), shape(40)], () => {
+    write_file("in/1.json", plan_json("My map", ["A a b c d", "B e f g"]))
+    write_file("in/2.json", plan_json("My map", ["A a b c e f", "B d g h"]))
+    write_file("in/3.json", "\{")
+    write_file("in/4.json", plan_json("My map", ["A a b c d", "B e f g h"]))
+    write_file("in/5.json", plan_json("My map", ["A a b g h", "B c d e f"]))
+    write_file("in/6.json", plan_json("My map", ["A a b e f", "B c d g h"]))
+    result = run_command(
+      "--rank region criteria in/1.json in/2.json in/3.json in/4.json in/5.json in/6.json"
+    )
+    expect result.exit_code == 2
+      and result.stderr == run_command("region criteria in/3.json").stderr
+    expect result.stdout == """
+      6 plans: 2 complying, 2 violating, 1 invalid, 1 unreadable
+      Each criterion shows its misses (and its figure).
+
+      Place  File       Verdict     Equal       Joined  Towns  Shape       Behind on        Cure
+      1      in/6.json  complies    0 (0.00%)   0 (0)   0 (0)  0 (66.66%)  -                -
+      2      in/4.json  complies    0 (0.00%)   0 (0)   1 (1)  0 (42.85%)  Towns (misses)   -
+      3      in/5.json  violates    0 (0.00%)   2 (2)   1 (1)  2 (25.00%)  Joined (misses)  -
+      4      in/2.json  violates    2 (25.00%)  0 (0)   0 (0)  0 (40.00%)  Equal (misses)   c from A to B
+      -      in/1.json  invalid     -           -       -      -           -                -
+      -      in/3.json  unreadable  -           -       -      -           -                -
+
+      """
+  })
+}
+
+test "a plan that complies is ahead, even if an advisory criterion is ranked first" with scenarios {
+  listing = with_community(two_rows(), "Ash", "a b c e f")
+  with_commission(listing, 2, [towns(), equal_population(5), joined()], () => {
+    write_file("keeps.json", plan_json("My map", ["A a b c e f", "B d g h"]))
+    write_file("splits.json", plan_json("My map", ["A a b e f", "B c d g h"]))
+    write_file("corner.json", plan_json("My map", ["A a b g h", "B c d e f"]))
+    write_file("rows.json", plan_json("My map", ["A a b c d", "B e f g h"]))
+    expect run_command("--rank region criteria keeps.json splits.json corner.json rows.json")
+      == CommandResult {
+        exit_code: 1,
+        stdout: """
+          4 plans: 2 complying, 2 violating, 0 invalid, 0 unreadable
+          Each criterion shows its misses (and its figure).
+
+          Place  File         Verdict   Towns  Equal       Joined  Behind on        Cure
+          1      rows.json    complies  1 (1)  0 (0.00%)   0 (0)   -                -
+          1      splits.json  complies  1 (1)  0 (0.00%)   0 (0)   -                -
+          3      corner.json  violates  1 (1)  0 (0.00%)   2 (2)   Joined (misses)  -
+          4      keeps.json   violates  0 (0)  2 (25.00%)  0 (0)   Equal (misses)   c from A to B
+
+          """,
+      }
+  })
+}
+
+test "tied plans are listed by file, and a file named twice gets two rows" with scenarios {
+  with_commission(two_rows(), 2, [equal_population(5), shape(40)], () => {
+    write_file("9.json", plan_json("A", ["A a b e f", "B c d g h"]))
+    write_file("z.json", plan_json("My map", ["A a b c d", "B e f g h"]))
+    write_file("10.json", plan_json("Z", ["X h g d c", "Y f e b a"]))
+    write_file("Z.json", plan_json("My map", ["A e f g h", "B a b c d"]))
+    expect run_command("--rank region criteria 9.json z.json 10.json Z.json 9.json")
+      == CommandResult {
+        exit_code: 0,
+        stdout: """
+          5 plans: 5 complying, 0 violating, 0 invalid, 0 unreadable
+          Each criterion shows its misses (and its figure).
+
+          Place  File     Verdict   Equal      Shape       Behind on       Cure
+          1      10.json  complies  0 (0.00%)  0 (66.66%)  -               -
+          1      9.json   complies  0 (0.00%)  0 (66.66%)  -               -
+          1      9.json   complies  0 (0.00%)  0 (66.66%)  -               -
+          4      Z.json   complies  0 (0.00%)  0 (42.85%)  Shape (figure)  -
+          4      z.json   complies  0 (0.00%)  0 (42.85%)  Shape (figure)  -
+
+          """,
+      }
+  })
+}
+
+test "percentages are compared as they're shown" with scenarios {
+  listing = two_rows([100_002, 100_000, 100_000, 100_000, 100_001, 100_000, 100_060, 100_000])
+  with_commission(listing, 2, [equal_population(5), shape(25)], () => {
+    write_file("rows.json", plan_json("My map", ["A a b c d", "B e f g h"]))
+    write_file("blocks.json", plan_json("My map", ["A a b e f", "B c d g h"]))
+    write_file("hooks.json", plan_json("My map", ["A a b c e", "B d f g h"]))
+    expect run_command("--rank region criteria rows.json blocks.json hooks.json") == CommandResult {
+      exit_code: 0,
+      stdout: """
+        3 plans: 3 complying, 0 violating, 0 invalid, 0 unreadable
+        Each criterion shows its misses (and its figure).
+
+        Place  File         Verdict   Equal      Shape       Behind on       Cure
+        1      blocks.json  complies  0 (0.01%)  0 (66.66%)  -               -
+        2      hooks.json   complies  0 (0.01%)  0 (42.85%)  Shape (figure)  -
+        2      rows.json    complies  0 (0.01%)  0 (42.85%)  Shape (figure)  -
+
+        """,
+    }
+  })
+}
+
+test "an excused district isn't a miss in the table, and is still in its figure" with scenarios {
+  var listing = with_ferry(two_rows(), "h", "i")
+  listing.areas.push(ListedArea { id: "i", population: 320 })
+  with_commission(listing, 3, [allowing(equal_population(10), :island, 25), joined()], () => {
+    write_file("stated.json", stating("Equal C island", ["A a b e f", "B c d g h", "C i"]))
+    write_file("silent.json", plan_json("My map", ["A a b e f", "B c d g h", "C i"]))
+    write_file("wrong.json", stating("Equal A island", ["A a b e f", "B c d g h", "C i"]))
+    write_file("ferry.json", stating("Joined C ferry", ["A a b e f", "B c d g", "C h i"]))
+    expect run_command("--rank region criteria stated.json silent.json wrong.json ferry.json")
+      == CommandResult {
+        exit_code: 1,
+        stdout: """
+          4 plans: 1 complying, 3 violating, 0 invalid, 0 unreadable
+          Each criterion shows its misses (and its figure).
+
+          Place  File         Verdict   Equal       Joined  Behind on       Cure
+          1      stated.json  complies  0 (14.29%)  0 (0)   -               -
+          2      silent.json  violates  1 (14.29%)  0 (0)   Equal (misses)  -
+          2      wrong.json   violates  1 (14.29%)  0 (0)   Equal (misses)  -
+          4      ferry.json   violates  2 (19.65%)  0 (1)   Equal (misses)  -
+
+          """,
+      }
+  })
+}
+
+test "a town's figure counts every split, and a cure has to leave no violation" with scenarios {
+  listing = with_community(with_community(two_rows(), "Ash", "a b c d"), "Bay", "e f")
+  test = Test.communities(CommunitiesTest { max_districts: 2 })
+  halves = Criterion { name: "Towns", mandatory: true, test }
+  with_commission(listing, 4, [equal_population(5), halves], () => {
+    write_file("pairs.json", plan_json("My map", ["A a b", "B c d", "C e f", "D g h"]))
+    write_file("posts.json", plan_json("My map", ["A a e", "B b f", "C c g", "D d h"]))
+    write_file("mixed.json", plan_json("My map", ["A a e", "B b f", "C c d", "D g h"]))
+    write_file("near.json", plan_json("My map", ["A a b c", "B d", "C e f", "D g h"]))
+    write_file("far.json", plan_json("My map", ["A a b c", "B d", "C e f g", "D h"]))
+    expect run_command("--rank region criteria pairs.json posts.json mixed.json near.json far.json")
+      == CommandResult {
+        exit_code: 1,
+        stdout: """
+          5 plans: 1 complying, 4 violating, 0 invalid, 0 unreadable
+          Each criterion shows its misses (and its figure).
+
+          Place  File        Verdict   Equal       Towns  Behind on       Cure
+          1      pairs.json  complies  0 (0.00%)   0 (1)  -               -
+          2      mixed.json  violates  0 (0.00%)   1 (3)  Towns (misses)  -
+          3      posts.json  violates  0 (0.00%)   1 (4)  Towns (figure)  -
+          4      near.json   violates  2 (50.00%)  0 (1)  Equal (misses)  c from A to B
+          5      far.json    violates  4 (50.00%)  0 (1)  Equal (misses)  -
+
+          """,
+      }
+  })
+}
+
+test "one plan can be ranked, and by no criteria" with scenarios {
+  with_commission(two_rows(), 2, [], () => {
+    write_file("only.json", plan_json("My map", ["A a b g h", "B c d e f"]))
+    expect run_command("--rank region criteria only.json") == CommandResult {
+      exit_code: 0,
+      stdout: """
+        1 plan: 1 complying, 0 violating, 0 invalid, 0 unreadable
+        Each criterion shows its misses (and its figure).
+
+        Place  File       Verdict   Behind on  Cure
+        1      only.json  complies  -          -
+
+        """,
+    }
+  })
+}
+
+test "plans with no place are listed together, by file" with scenarios {
+  with_tool(() => {
+    write_file("\u{ff5e}", empty_plan)
+    result = run_command("--rank region lenient \u{1f5fa} \u{ff5e} missing empty absent")
+    expect result.exit_code == 2
+    expect result.stdout.lines()[4..].map(line => line.words().list()[..3].join(" ")) == [
+      "- absent unreadable",
+      "- empty invalid",
+      "- missing unreadable",
+      "- \u{ff5e} invalid",
+      "- \u{1f5fa} unreadable",
+    ]
+    expect run_command("--rank region lenient empty plan").exit_code == 1
+  })
+}
+
+test "no name can forge a row of the table, or leave a space at its end" with scenarios {
+  equal = Criterion { ..equal_population(5), name: "E\t\u{200e}" }
+  file = "x\n1\u{200e}"
+  with_commission(two_rows(), 2, [equal], () => {
+    write_file("good", plan_json("My map", ["A a b c d", "B e f g h"]))
+    write_file(
+      file,
+      plan_json("My map", ["A a b c d e", "B f g h"]).replace(`"B"`, `"B\n\u200e  "`),
+    )
+    table = run_command(shlex.join(["--rank", "region", "criteria", file, "good"])).stdout
+    expect table.replace("\u{fffd}", "?").lines()[3..] == [
+      "Place  File  Verdict   E??         Behind on     Cure",
+      "1      good  complies  0 (0.00%)   -             -",
+      "2      x?1?  violates  2 (25.00%)  E?? (misses)  b from A to B??",
+    ]
   })
 }

@@ -1,0 +1,71 @@
+// Lays a ranking out with its files' names, for people to read.
+import printf
+import unicode
+import ./commission { Verdict }
+import ./league { Row }
+import ./rulebook { Criterion }
+import ./scorecard { Score }
+
+// A plan that couldn't be read was never entered in the league, so it has no row there.
+pub data Line { file: Str, row: read Row? }
+
+// `entered` has the file of each proposal in the rows, and `unreadable` has the other files.
+pub fn list_lines(rows: [Row], entered: [Str], unreadable: [Str]) -> List<Line> {
+  var lines = rows.map(row => Line { file: entered[row.proposal], row })
+    + unreadable.map(file => Line { file, row: none })
+  lines.sort_by(line => (line.place() is none, line.place() else 0, line.file))
+  lines
+}
+
+fn Line.place(self) -> Int? { @row?.place }
+
+fn Line.verdict(self) -> Str {
+  if @row is some(row) { row.card.verdict.name } else { "unreadable" }
+}
+
+const nothing = "-"
+
+pub fn render(criteria: [Criterion], lines: [Line]) -> Text {
+  var heading: List<Text> = ["Place", "File", "Verdict"]
+  for criterion in criteria { heading.push(printf.replace_control_chars(criterion.name)) }
+  heading += ["Behind on", "Cure"]
+
+  var rows: List<List<Text>> = [heading]
+  for line in lines { rows.push(cells(line, criteria.size)) }
+  "{summary(lines)}\nEach criterion shows its misses (and its figure).\n\n"
+    + unicode.format_table(rows, [])
+}
+
+fn summary(lines: [Line]) -> Text {
+  "{lines.size.with_noun("plan", "plans")}: {tally(lines, :complies)} complying, "
+    + "{tally(lines, :violates)} violating, {tally(lines, :invalid)} invalid, "
+    + "{tally(lines, none)} unreadable"
+}
+
+fn tally(lines: [Line], verdict: Verdict?) -> Text {
+  lines.count(line => line.row?.card.verdict == verdict).with_commas()
+}
+
+// Names are cleaned here because format_table drops direction marks, where a report replaces them.
+fn cells(line: Line, criteria_count: Size) -> List<Text> {
+  (file, verdict) = (printf.replace_control_chars(line.file), line.verdict())
+  if line.row is some(row) and row.place is some(place) {
+    behind = row.behind.map(each => "{each.criterion} ({each.on.name})") else nothing
+    cure = row.card.cure.map(each => "{each.area} from {each.from} to {each.to}") else nothing
+    return [place.with_commas(), file, verdict]
+      + row.card.scores.map(score => describe(score))
+      // A district's name may end with a space, and a line mustn't.
+      + [printf.replace_control_chars(behind), printf.replace_control_chars(cure).trim_end()]
+  }
+
+  [nothing, file, verdict] + List<Text>.filled(criteria_count + 2, nothing)
+}
+
+fn describe(score: Score) -> Text {
+  figure = match score.figure {
+    :largest_deviation(percent) | :lowest_score(percent) => "{percent}%"
+    :extra_pieces(count) | :splits(count) => count.with_commas()
+  }
+
+  "{score.misses.with_commas()} ({figure})"
+}
