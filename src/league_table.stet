@@ -1,10 +1,12 @@
-// Lays a ranking out with its files' names, for people to read.
+// Lays a ranking out with its files' names, as a table or as lines of JSON.
+import json { Json }
 import printf
 import unicode
 import ./commission { Verdict }
 import ./league { Row }
+import ./order { Basis }
 import ./rulebook { Criterion }
-import ./scorecard { Score }
+import ./scorecard { Cure, Figure, Score }
 
 // A plan that couldn't be read was never entered in the league, so it has no row there.
 pub data Line { file: Str, row: read Row? }
@@ -68,4 +70,44 @@ fn describe(score: Score) -> Text {
   }
 
   "{score.misses.with_commas()} ({figure})"
+}
+
+data JsonRow {
+  file: Text,
+  place: Int?,
+  verdict: Text,
+  criteria: List<JsonScore>,
+  behind: JsonDifference?,
+  cure: Cure?,
+}
+
+data JsonScore { criterion: Text, misses: Int, figure: json.RawJson }
+data JsonDifference { criterion: Text, on: Basis }
+
+JsonRow is Json { writes_null = true }
+
+pub fn Line.to_json(self, criteria: [Criterion]) -> Text {
+  var scores = List<JsonScore>()
+  if @row is some(row) {
+    for rank, score in row.card.scores {
+      figure = json_figure(score.figure)
+      scores.push(JsonScore { criterion: criteria[rank].name, misses: score.misses, figure })
+    }
+  }
+
+  json.encode(JsonRow {
+    file: @file,
+    place: @place(),
+    verdict: @verdict(),
+    criteria: scores,
+    behind: (@row?.behind).map(each => JsonDifference { criterion: each.criterion, on: each.on }),
+    cure: @row?.card.cure,
+  })
+}
+
+fn json_figure(figure: Figure) -> json.RawJson {
+  match figure {
+    :largest_deviation(percent) | :lowest_score(percent) => json.encode_raw(percent)
+    :extra_pieces(count) | :splits(count) => json.encode_raw(count)
+  }
 }

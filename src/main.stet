@@ -17,7 +17,7 @@ data Options {
   region: cli.File,    // the areas, borders and ferries
   criteria: cli.File,  // the ranked criteria and allowed exceptions
   plans: PlanFiles,    // the proposals
-  as_json: Bool,       // print each assessment as one line of JSON
+  as_json: Bool,       // print each assessment, or each row, as one line of JSON
   rank: Bool,          // print one league table in place of the reports
 }
 
@@ -95,7 +95,13 @@ fn rank_plans(commission: Commission, options: Options) -> u8 {
   rows = league.rows()
   if rows.any(row => row.card.verdict is not :complies) { exit_code = max(exit_code, 1) }
   lines = league_table.list_lines(rows, entered, unreadable)
-  output = league_table.render(commission.rules.criteria, lines)
+  criteria = commission.rules.criteria
+  output = if options.as_json {
+    lines.map(line => "{line.to_json(criteria)}\n").join("")
+  } else {
+    league_table.render(criteria, lines)
+  }
+
   io.write_stdout(output) catch e { return complain(3, "the output is incomplete: {e}") }
 
   exit_code

@@ -88,6 +88,7 @@ test "the exit code is 3 if the output is lost, whatever the verdict" with scena
     "region criteria plan",
     "--json region lenient plan",
     "--rank region lenient plan",
+    "--rank --json region lenient plan",
   )
   with_tool(() => {
     tool = start_command(arguments)
@@ -578,5 +579,42 @@ test "no name can forge a row of the table, or leave a space at its end" with sc
       "1      good  complies  0 (0.00%)   -             -",
       "2      x?1?  violates  2 (25.00%)  E?? (misses)  b from A to B??",
     ]
+  })
+}
+
+test "--rank --json prints only the rows" with scenarios {
+  listing = with_community(two_rows(), "Ash", "a e")
+  with_commission(listing, 2, [equal_population(5), joined(), towns()], () => {
+    write_file("in/1.json", plan_json("My map", ["A a b c d", "B e f g"]))
+    write_file("in/2.json", plan_json("My map", ["A a b c e f", "B d g h"]))
+    write_file("in/3.json", "\{")
+    write_file("in/4.json", plan_json("My map", ["A a b c d", "B e f g h"]))
+    result = run_command("--rank --json region criteria in/1.json in/2.json in/3.json in/4.json")
+    expect result.exit_code == 2 and result.stderr.starts_with("districts: in/3.json: ")
+    expect result.stdout.split('\n').list() == [
+      `{"file":"in/4.json","place":1,"verdict":"complies","criteria":[`
+        + `{"criterion":"Equal","misses":0,"figure":0.00},`
+        + `{"criterion":"Joined","misses":0,"figure":0},`
+        + `{"criterion":"Towns","misses":1,"figure":1}],"behind":null,"cure":null}`,
+      `{"file":"in/2.json","place":2,"verdict":"violates","criteria":[`
+        + `{"criterion":"Equal","misses":2,"figure":25.00},`
+        + `{"criterion":"Joined","misses":0,"figure":0},`
+        + `{"criterion":"Towns","misses":0,"figure":0}],`
+        + `"behind":{"criterion":"Equal","on":"misses"},"cure":{"area":"c","from":"A","to":"B"}}`,
+      `{"file":"in/1.json","place":null,"verdict":"invalid","criteria":[],"behind":null,"cure":null}`,
+      `{"file":"in/3.json","place":null,"verdict":"unreadable","criteria":[],"behind":null,"cure":null}`,
+      "",
+    ]
+  })
+}
+
+test "--rank --json keeps names as they're written" with scenarios {
+  file = "\"x\"\n\u{200e}"
+  with_commission(two_rows(), 2, [equal_population(5)], () => {
+    write_file(file, plan_json("My map", ["A a b c d e", "B f g h"]).replace(`"B"`, `"B\n "`))
+    output = run_command(shlex.join(["--rank", "--json", "region", "criteria", file])).stdout
+    row = json.parse(output)
+    expect output.lines().size == 1
+    expect row.at("file").text() == file and row.at("cure").at("to").text() == "B\n "
   })
 }
