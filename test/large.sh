@@ -64,3 +64,10 @@ expect_text 'No single transfer cures this'
 assess 10000 'int(row / 5) * 100 + int(column / 5) + (row == 0 && column == 4)'
 expect_text "plan.json: doesn't comply (2 violations, 1 weakness)"
 expect_text 'Move 0-4 (100 people) from D1 to D0.'
+
+# That plan is ranked too.
+code=0
+"$PROGRAM" --rank region.json criteria.json plan.json plan.json > out || code=$?
+[ "$code" = 1 ] || { echo "expected exit code 1, but got $code"; exit 1; }
+expect_text '2 plans: 0 complying, 2 violating'
+expect_text '2 (4.00%)  0 (0)      1 (1)  0 (66.66%)  -          0-4 from D1 to D0'
