@@ -33,6 +33,14 @@ internal spec fn Assessment.has_true_verdict(self, case: Case) -> Bool {
   (@verdict is :complies) == every requirement: Requirement { not case.violates(requirement) }
 }
 
+// Violations are under mandatory criteria and weaknesses aren't, and the verdict goes by the first.
+internal spec fn Assessment.is_graded_by(self, criteria: [Criterion]) -> Bool {
+  @verdict is :invalid
+    or ((@verdict is :complies) == @violations.is_empty()
+      and (every each in @violations { criteria.get(each.finding.rank - 1)?.mandatory == true })
+      and every each in @weaknesses { criteria.get(each.rank - 1)?.mandatory == false })
+}
+
 // Every violation is reported, and nothing else is reported as one.
 pub spec fn lists_violations(violations: [Violation], case: Case, names: [Text]) -> Bool {
   (every requirement: Requirement {

@@ -4,13 +4,13 @@ import ./criteria { Hundredths }
 import ./exceptions { Reading, Ruling, StatedException, interpret, rule_on }
 import ./forecast { Forecast, Transfer }
 import ./layout { Layout }
-import ./league { League, Row }
+import ./league { League, Row, are_true_places, has_one_row_each, puts_compliance_first }
 import ./merits { Case }
 import ./plan { DrawnDistrict, Plan, accounts_for, defect_count, draws, is_valid, list_defects }
 import ./reasons
 import ./region { Length, Name, Population, Region }
 import ./review { Requirement, Review }
-import ./rulebook { Charter, CharterError, Rulebook }
+import ./rulebook { Charter, CharterError, Criterion, Rulebook }
 import ./rulings { Plea }
 import ./scorecard { Scorecard }
 import ./transfers { Remedy, find_remedies }
@@ -115,13 +115,35 @@ pub fn Commission.assess(self, proposal: Proposal) -> Assessment {
 
 // A row for each proposal, best first. If they're too many to hold at once, use a League.
 pub fn Commission.rank(self, proposals: [Proposal]) -> List<Row> {
+  // Every proposal has one row, whose verdict and misses are those of its own assessment.
+  claim has_one_row_each(result, proposals.size) and every row in result {
+    row.card.agrees_with(@assess(proposals[row.proposal]), @rules.criteria)
+  }
+
+  // Nothing but the proposal goes into its scorecard, and the scorecards decide the places.
+  claim every row in result { row.card == @score(proposals[row.proposal]) }
+  claim are_true_places(result, @rules.criteria) and puts_compliance_first(result)
+
   var league = League.new(self)
-  for proposal in proposals { league.enter(proposal) }
+  for at, proposal in proposals {
+    invariant identical(league.commission, self) and league.cards.size == at
+    invariant every done, card in league.cards {
+      card == @score(proposals[done])
+        and card.agrees_with(@assess(proposals[done]), @rules.criteria)
+    }
+
+    league.enter(proposal)
+  }
+
   league.rows()
 }
 
 internal fn Commission.score(self, proposal: Proposal) -> Scorecard {
+  claim result.agrees_with(@assess(proposal), @rules.criteria) and result.suits(@rules.criteria)
+
   examined = @examine(proposal)
+  prove examined.assessment == @assess(proposal)
+  prove examined.assessment.is_graded_by(@rules.criteria)
   Scorecard.new(@rules.criteria, examined.assessment, examined.splits)
 }
 

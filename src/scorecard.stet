@@ -1,5 +1,5 @@
 // Boils an assessment down to what plans are ranked by, which is small enough to keep for each one.
-import ./commission { Assessment, Verdict, Violation }
+import ./commission { Assessment, Finding, Verdict, Violation }
 import ./criteria { Hundredths, Test }
 import ./rulebook { Criterion }
 
@@ -19,21 +19,68 @@ pub type Figure =
 // The best suggested transfer that cures all of a plan's violations at once.
 pub data Cure { area: Text, from: Text, to: Text }
 
+// Whether the verdict is the report's, and so is the number of misses under each criterion.
+pub spec fn Scorecard.agrees_with(self, report: Assessment, criteria: [Criterion]) -> Bool {
+  @verdict == report.verdict
+    and @scores.size == (if @verdict is :invalid { 0 } else { criteria.size })
+    and every at, score in @scores {
+      score.misses == listed_under(at + 1, report.violations, report.weaknesses)
+    }
+}
+
+spec fn listed_under(rank: Int, violations: [Violation], weaknesses: [Finding]) -> Int {
+  violations.count(each => each.finding.rank == rank) + weaknesses.count(each => each.rank == rank)
+}
+
+// Whether a valid plan has a score for each criterion, and complies just if it misses no mandatory
+// one.
+pub spec fn Scorecard.suits(self, criteria: [Criterion]) -> Bool {
+  @verdict is :invalid
+    or @scores.size == criteria.size
+      and (every score in @scores { score.misses >= 0 })
+      and (@verdict is :complies)
+        == every at, score in @scores { score.misses == 0 or not criteria[at].mandatory }
+}
+
 // `splits` is the figure for communities, which an assessment doesn't show.
 internal fn Scorecard.new(criteria: [Criterion], assessment: Assessment, splits: Int) -> Scorecard {
+  claim result.agrees_with(assessment, criteria)
+  claim if assessment.is_graded_by(criteria) { result.suits(criteria) }
+
   verdict = assessment.verdict
   if verdict is :invalid { return Scorecard { verdict, scores: [], cure: none } }
 
-  var misses = List.filled(criteria.size, 0)
-  for violation in assessment.violations { misses[violation.finding.rank - 1] += 1 }
-  for weakness in assessment.weaknesses { misses[weakness.rank - 1] += 1 }
-
+  misses = count_misses(assessment, criteria.size)
   scores = List.filled_by(criteria.size, rank => Score {
     misses: misses[rank],
     figure: figure(criteria[rank].test, assessment, splits),
   })
 
   Scorecard { verdict, scores, cure: full_cure(assessment.violations) }
+}
+
+fn count_misses(report: Assessment, criteria_count: Size) -> List<Int> {
+  claim result.size == criteria_count and every at, count in result {
+    count == listed_under(at + 1, report.violations, report.weaknesses)
+  }
+
+  var misses = List.filled(criteria_count, 0)
+  for done, violation in report.violations {
+    invariant misses.size == criteria_count
+      and every at, count in misses { count == listed_under(at + 1, report.violations[..done], []) }
+
+    misses[violation.finding.rank - 1] += 1
+  }
+
+  for done, weakness in report.weaknesses {
+    invariant misses.size == criteria_count and every at, count in misses {
+      count == listed_under(at + 1, report.violations, report.weaknesses[..done])
+    }
+
+    misses[weakness.rank - 1] += 1
+  }
+
+  misses
 }
 
 fn figure(test: Test, assessment: Assessment, splits: Int) -> Figure {

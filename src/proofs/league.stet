@@ -1,0 +1,80 @@
+// Lemmas that take a sorted list of plans to their places.
+part of league
+
+spec fn is_best_first(order: Order, cards: [Scorecard], ranked: [Size]) -> Bool {
+  (every proposal in ranked { proposal < cards.size }) and every later in 0..ranked.size {
+    every earlier in 0..later {
+      not outranks(order.criteria, cards[ranked[later]].scores, cards[ranked[earlier]].scores)
+    }
+  }
+}
+
+// Whether the plans that outrank the one at `at` are just the first `place - 1`.
+spec fn is_place_of(order: Order, field: [Scorecard], at: Int, place: Int) -> Bool {
+  1 <= place <= at + 1 <= field.size and every other, card in field {
+    (other < place - 1) == outranks(order.criteria, card.scores, field[at].scores)
+  }
+}
+
+proof fn next_place(order: Order, field: [Scorecard], at: Int, place: Int) {
+  require 0 < at < field.size and is_place_of(order, field, at - 1, place)
+  require every later in 0..field.size {
+    every earlier in 0..later {
+      not outranks(order.criteria, field[later].scores, field[earlier].scores)
+    }
+  }
+
+  spec (last, next) = (field[at - 1].scores, field[at].scores)
+  spec own = if outranks(order.criteria, last, next) { at + 1 } else { place }
+
+  claim is_place_of(order, field, at, own)
+
+  prove every other, card in field {
+    (other < own - 1) == outranks(order.criteria, card.scores, next)
+  } by {
+    outranking_is_an_order(order, last, card.scores, next)
+    outranking_is_an_order(order, card.scores, last, next)
+    outranking_is_an_order(order, card.scores, next, last)
+    outranking_is_an_order(order, next, next, next)
+  }
+}
+
+proof fn positions_give_places(order: Order, placed: [Row], unplaced: [Row]) {
+  spec field = placed.map(row => row.card)
+  spec criteria = order.criteria
+
+  require every at, row in placed {
+    row.card.verdict is not :invalid
+      and row.place is some(place)
+      and is_place_of(order, field, at, place)
+  }
+
+  require every row in unplaced { row.card.verdict is :invalid and row.place is none }
+
+  claim are_true_places(placed + unplaced, criteria)
+
+  prove every row in placed {
+    row.place == 1 + (placed + unplaced).count(other => other.is_ahead_of(row, criteria))
+  } by {
+    if row.place is some(place) {
+      prove every at, other in placed { other.is_ahead_of(row, criteria) == (at < place - 1) }
+      prove placed[..place - 1].count(other => other.is_ahead_of(row, criteria)) == place - 1
+      prove placed[place - 1..].count(other => other.is_ahead_of(row, criteria)) == 0
+      prove unplaced.count(other => other.is_ahead_of(row, criteria)) == 0
+    }
+  }
+
+  prove every i, a in placed {
+    every j, b in placed {
+      if a.place is some(first) and b.place is some(second) {
+        (first < second) == outranks(criteria, a.card.scores, b.card.scores)
+      }
+    }
+  } by {
+    if a.place is some(first) and b.place is some(second) {
+      prove is_place_of(order, field, i, first) and is_place_of(order, field, j, second)
+      prove (i < second - 1) == outranks(criteria, field[i].scores, field[j].scores)
+      outranking_is_an_order(order, field[first - 1].scores, a.card.scores, b.card.scores)
+    }
+  }
+}
