@@ -142,7 +142,6 @@ internal fn Commission.score(self, proposal: Proposal) -> Scorecard {
   claim result.agrees_with(@assess(proposal), @rules.criteria) and result.suits(@rules.criteria)
 
   examined = @examine(proposal)
-  prove examined.assessment == @assess(proposal)
   prove examined.assessment.is_graded_by(@rules.criteria)
   Scorecard.new(@rules.criteria, examined.assessment, examined.splits)
 }

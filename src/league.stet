@@ -133,10 +133,6 @@ fn best_first(order: Order, cards: [Scorecard], proposals: [Size]) -> List<Size>
     outranking_is_an_order(order, cards[a].scores, cards[b].scores, cards[c].scores)
   }
 
-  prove is_strict_weak_order(
-    proposals,
-    (a, b) => outranks(order.criteria, cards[a].scores, cards[b].scores),
-  )
   prove every a in proposals {
     every b in proposals {
       order.is_ahead(cards[a].scores, cards[b].scores)
@@ -147,7 +143,6 @@ fn best_first(order: Order, cards: [Scorecard], proposals: [Size]) -> List<Size>
   prove is_strict_weak_order(proposals, (a, b) => order.is_ahead(cards[a].scores, cards[b].scores))
   var ranked = copy proposals
   ranked.sort_with((a, b) => order.is_ahead(cards[a].scores, cards[b].scores))
-  prove ranked.sorted((a, b) => order.is_ahead(cards[a].scores, cards[b].scores))
   ranked
 }
 

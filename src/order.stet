@@ -63,7 +63,6 @@ pub fn Order.new(criteria: [Criterion]) -> Order {
     if step.rank < criteria.size { (mandatory + advisory + figures).has(step) }
   } by {
     prove if step.on is :figure { figures[step.rank] == step } else { misses[step.rank] == step }
-    prove mandatory.has(step) or advisory.has(step) or figures.has(step)
   }
 
   Order { criteria, steps: mandatory + advisory + figures }

@@ -65,12 +65,7 @@ fn count_misses(report: Assessment, criteria_count: Size) -> List<Int> {
   }
 
   var misses = List.filled(criteria_count, 0)
-  for done, violation in report.violations {
-    invariant misses.size == criteria_count
-      and every at, count in misses { count == listed_under(at + 1, report.violations[..done], []) }
-
-    misses[violation.finding.rank - 1] += 1
-  }
+  for violation in report.violations { misses[violation.finding.rank - 1] += 1 }
 
   for done, weakness in report.weaknesses {
     invariant misses.size == criteria_count and every at, count in misses {

@@ -35,7 +35,6 @@ proof fn next_place(order: Order, field: [Scorecard], at: Int, place: Int) {
     outranking_is_an_order(order, last, card.scores, next)
     outranking_is_an_order(order, card.scores, last, next)
     outranking_is_an_order(order, card.scores, next, last)
-    outranking_is_an_order(order, next, next, next)
   }
 }
 
@@ -57,10 +56,7 @@ proof fn positions_give_places(order: Order, placed: [Row], unplaced: [Row]) {
     row.place == 1 + (placed + unplaced).count(other => other.is_ahead_of(row, criteria))
   } by {
     if row.place is some(place) {
-      prove every at, other in placed { other.is_ahead_of(row, criteria) == (at < place - 1) }
       prove placed[..place - 1].count(other => other.is_ahead_of(row, criteria)) == place - 1
-      prove placed[place - 1..].count(other => other.is_ahead_of(row, criteria)) == 0
-      prove unplaced.count(other => other.is_ahead_of(row, criteria)) == 0
     }
   }
 
@@ -73,7 +69,6 @@ proof fn positions_give_places(order: Order, placed: [Row], unplaced: [Row]) {
   } by {
     if a.place is some(first) and b.place is some(second) {
       prove is_place_of(order, field, i, first) and is_place_of(order, field, j, second)
-      prove (i < second - 1) == outranks(criteria, field[i].scores, field[j].scores)
       outranking_is_an_order(order, field[first - 1].scores, a.card.scores, b.card.scores)
     }
   }

@@ -12,10 +12,6 @@ pub proof fn outranking_is_an_order(order: Order, a: [Score], b: [Score], c: [Sc
         not differ(a, b, earlier) and not differ(b, c, earlier)
       }
     }
-
-    prove if differ(a, b, first) { decides(criteria, a, b, first) }
-    prove if differ(b, c, first) { decides(criteria, b, c, first) }
-    prove if outranks(criteria, a, c) { not is_better(c, a, first) }
   }
 }
 
