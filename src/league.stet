@@ -86,27 +86,9 @@ pub fn League.rows(self) -> List<Row> {
     invalid.map(proposal => Row { proposal, card: @cards[proposal], place: none, behind: none })
 
   proof {
-    prove valid.size + invalid.size == entries.size
-    prove ranked.size == valid.size
-    prove (placed + unplaced).map(row => row.proposal) == ranked + invalid
-    prove every proposal in 0..@cards.size {
-      (placed + unplaced).count(row => row.proposal == proposal) == 1
-    } by {
-      prove entries.count_of(proposal) == 1
-      prove valid.count_of(proposal) + invalid.count_of(proposal) == 1
-      prove (ranked + invalid).count_of(proposal) == 1
-    }
-
+    none_is_lost(@cards, entries, ranked, placed + unplaced)
     positions_give_places(order, placed, unplaced)
-    prove every a in placed {
-      every b in placed {
-        if a.card.verdict is :complies and b.card.verdict is not :complies {
-          outranks(order.criteria, a.card.scores, b.card.scores)
-        }
-      }
-    } by {
-      compliance_outranks(order, a.card, b.card)
-    }
+    compliance_comes_first(order, placed + unplaced)
   }
 
   placed + unplaced
@@ -119,28 +101,7 @@ fn best_first(order: Order, cards: [Scorecard], proposals: [Size]) -> List<Size>
 
   claim is_permutation(result, proposals) and is_best_first(order, cards, result)
 
-  prove every a in proposals {
-    every b in proposals {
-      every c in proposals {
-        spec (x, y, z) = (cards[a].scores, cards[b].scores, cards[c].scores)
-        not (outranks(order.criteria, x, y) and outranks(order.criteria, y, x))
-          and if outranks(order.criteria, x, z) {
-            outranks(order.criteria, x, y) or outranks(order.criteria, y, z)
-          }
-      }
-    }
-  } by {
-    outranking_is_an_order(order, cards[a].scores, cards[b].scores, cards[c].scores)
-  }
-
-  prove every a in proposals {
-    every b in proposals {
-      order.is_ahead(cards[a].scores, cards[b].scores)
-        == outranks(order.criteria, cards[a].scores, cards[b].scores)
-    }
-  }
-
-  prove is_strict_weak_order(proposals, (a, b) => order.is_ahead(cards[a].scores, cards[b].scores))
+  proof can_be_sorted(order, cards, proposals)
   var ranked = copy proposals
   ranked.sort_with((a, b) => order.is_ahead(cards[a].scores, cards[b].scores))
   ranked

@@ -9,6 +9,33 @@ spec fn is_best_first(order: Order, cards: [Scorecard], ranked: [Size]) -> Bool 
   }
 }
 
+proof fn can_be_sorted(order: Order, cards: [Scorecard], proposals: [Size]) {
+  require every proposal in proposals { cards.get(proposal)?.scores.size == order.criteria.size }
+
+  claim is_strict_weak_order(proposals, (a, b) => order.is_ahead(cards[a].scores, cards[b].scores))
+
+  prove every a in proposals {
+    every b in proposals {
+      every c in proposals {
+        spec (x, y, z) = (cards[a].scores, cards[b].scores, cards[c].scores)
+        not (outranks(order.criteria, x, y) and outranks(order.criteria, y, x))
+          and if outranks(order.criteria, x, z) {
+            outranks(order.criteria, x, y) or outranks(order.criteria, y, z)
+          }
+      }
+    }
+  } by {
+    outranking_is_an_order(order, cards[a].scores, cards[b].scores, cards[c].scores)
+  }
+
+  prove every a in proposals {
+    every b in proposals {
+      order.is_ahead(cards[a].scores, cards[b].scores)
+        == outranks(order.criteria, cards[a].scores, cards[b].scores)
+    }
+  }
+}
+
 // Whether the plans that outrank the one at `at` are just the first `place - 1`.
 spec fn is_place_of(order: Order, field: [Scorecard], at: Int, place: Int) -> Bool {
   1 <= place <= at + 1 <= field.size and every other, card in field {
@@ -71,5 +98,41 @@ proof fn positions_give_places(order: Order, placed: [Row], unplaced: [Row]) {
       prove is_place_of(order, field, i, first) and is_place_of(order, field, j, second)
       outranking_is_an_order(order, field[first - 1].scores, a.card.scores, b.card.scores)
     }
+  }
+}
+
+proof fn compliance_comes_first(order: Order, rows: [Row]) {
+  require are_true_places(rows, order.criteria)
+    and every row in rows { row.card.suits(order.criteria) }
+
+  claim puts_compliance_first(rows)
+
+  prove every a in rows {
+    every b in rows {
+      if a.card.verdict is :complies and b.card.verdict is :violates {
+        outranks(order.criteria, a.card.scores, b.card.scores)
+      }
+    }
+  } by {
+    compliance_outranks(order, a.card, b.card)
+  }
+}
+
+proof fn none_is_lost(cards: [Scorecard], entries: [Size], ranked: [Size], rows: [Row]) {
+  require entries.size == cards.size and every at, proposal in entries { proposal == at }
+
+  spec valid = entries.filter(proposal => cards[proposal].verdict is not :invalid)
+  spec invalid = entries.filter(proposal => cards[proposal].verdict is :invalid)
+
+  require is_permutation(ranked, valid) and rows.map(row => row.proposal) == ranked + invalid
+
+  claim has_one_row_each(rows, cards.size)
+
+  prove valid.size + invalid.size == entries.size
+  prove ranked.size == valid.size
+  prove every proposal in 0..cards.size { rows.count(row => row.proposal == proposal) == 1 } by {
+    prove entries.count_of(proposal) == 1
+    prove valid.count_of(proposal) + invalid.count_of(proposal) == 1
+    prove (ranked + invalid).count_of(proposal) == 1
   }
 }
