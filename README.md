@@ -3,7 +3,7 @@
 A library, with a small command, that assesses proposed electoral districts for a boundary
 commission. It tests each plan for equal population, connectedness, compact shape and divided
 communities, rules on the exceptions that the plan states, and suggests single-area transfers that
-would cure a violation.
+would cure a violation. It can also rank the plans in one league table.
 
     stet build -o tmp/districts
     tmp/districts sample/region.json sample/criteria.json sample/plan.json
@@ -25,13 +25,21 @@ DIR is this folder. [districts.stet](districts.stet) lists what it offers.
 
 ```stet
 import io
-import commission/districts { Charter, Commission, Proposal, Region }
+import commission/districts { Charter, Commission, League, Proposal, Region }
 
 fn main() {
   region = Region.read(io.read("sample/region.json"))
   commission = Commission.new(region, Charter.read(io.read("sample/criteria.json")))
-  assessment = commission.assess(Proposal.read(io.read("sample/plan.json")))
+  proposal = Proposal.read(io.read("sample/plan.json"))
+  assessment = commission.assess(proposal)
   for violation in assessment.violations { Console.print(violation.finding.reason) }
+
+  // A league keeps only a scorecard for each proposal. For a list, call commission.rank(proposals).
+  var league = League.new(commission)
+  league.enter(proposal)
+  for row in league.rows() {
+    if row.place is some(place) { Console.print("Proposal {row.proposal} has place {place}.") }
+  }
 }
 ```
 
@@ -84,6 +92,48 @@ the fewest weaknesses, each in order of rank, and then moves the fewest people.
 
 Transfers are alternatives. After making one, assess the plan again before making another.
 
+## Ranking
+`--rank` prints one league table in place of the reports, with the same exit codes.
+
+    4 plans: 2 complying, 1 violating, 1 invalid, 0 unreadable
+    Each criterion shows its misses (and its figure).
+
+    Place  File    Verdict   Equal       Towns  Behind on       Cure
+    1      d.json  complies  0 (0.00%)   0 (0)  -               -
+    2      c.json  complies  0 (0.00%)   1 (1)  Towns (misses)  -
+    3      b.json  violates  2 (25.00%)  0 (0)  Equal (misses)  c from A to B
+    -      a.json  invalid   -           -      -               -
+
+A plan's *misses* are the violations or weaknesses that its report lists under a criterion, so
+excused ones don't count. Its *figure* covers every district or community, excused or not.
+Percentages are rounded as in reports, and compared as shown.
+
+| Test | Figure | Better if |
+|-|-|-|
+| `population` | the largest deviation, without its sign | lower |
+| `connected` | each district's pieces less one, summed, with ferries if they count | lower |
+| `compact` | the lowest score | higher |
+| `communities` | each community's number of districts less one, summed | lower |
+
+Between two valid plans, the first difference decides:
+1. Fewer misses, on each mandatory criterion in order of rank.
+2. Fewer misses, on each advisory criterion in order of rank.
+3. The better figure, on every criterion in order of rank.
+
+A plan's place is one more than the number of plans ahead of it, so a tie gives 1, 1, 3. Invalid and
+unreadable plans have no place, and come last. Tied plans, and those with no place, are listed by
+file name, in code point order. A file named twice gets two rows, and an unreadable one is also
+reported on standard error.
+
+**Behind on** is the difference that put the plan behind the nearest better place. **Cure** is the
+best suggested transfer that cures all the plan's violations at once, and doesn't affect the order.
+
+`--rank --json` prints only the rows, one on each line, with the fields `file`, `place`, `verdict`,
+`criteria` (`criterion`, `misses`, `figure`), `behind` (`criterion`, `on`) and `cure` (`area`,
+`from`, `to`). What's missing is null, and a plan with no place has an empty list of criteria.
+
+In the library, a row's `proposal` is its position among those given, counting from 0.
+
 ## Limits of the rules
 - **Compactness** uses only border lengths. It's higher where areas are smaller, so choose its limit
   with your own areas in mind. It barely notices a tail: a square of 20 by 20 areas scores 97%, and
@@ -120,15 +170,24 @@ These are proved of the assessment that `Commission.assess` returns:
 It's also proved that a region has just the areas, populations, borders, lengths, ferries and
 communities of its listing, and that rounding a deviation or a score never takes it across a limit.
 
+These are proved of the rows that `Commission.rank` returns. The command uses the same League.
+- Every proposal has exactly one row, whose verdict and misses are those of its own assessment.
+- A plan that complies is ahead of every one that doesn't, and just the valid plans have places.
+- Of two plans, the one with the better place is the one that the first difference favors. That goes
+  by their own misses and figures alone, and those by nothing but the proposal and the commission.
+  That the figures are right, and that no name changes them, is only tested.
+- A plan's place is one more than the number of plans ahead of it.
+
 The claims rest on short definitions that the program never runs. src/layout.stet defines each
 measure, src/merits.stet a violation and a safe transfer, and src/accuracy.stet a true assessment.
 `is_connected` is in src/pieces.stet, `is_valid` in src/plan.stet, and `defect_count` in
-src/defects.stet. src/proofs/ has only lemmas.
+src/defects.stet. `outranks` is in src/order.stet, and `are_true_places` in src/league.stet.
+src/proofs/ has only lemmas and their terms.
 
-The proofs start once the JSON has been read, and stop before the assessment is printed. They're
-about calls that finish, so they don't rule out a panic or an endless loop. They take it as given
-that `judge`, `Region.find_community` and `spelling.key` return, and leave it to the last of
-those to say which names are the same.
+The proofs start once the JSON has been read, and stop before the assessment or the table is printed.
+They're about calls that finish, so they don't rule out a panic or an endless loop. They take it as
+given that `Commission.assess`, `Commission.score`, `judge`, `Region.find_community` and
+`spelling.key` return, and leave it to the last of those to say which names are the same.
 
 Only tested:
 - That no transfer is overlooked, that none deepens a violation or swaps too many people for too
@@ -141,9 +200,13 @@ Only tested:
   counted. The slow model checks these too.
 - Which spellings count as the same name, and that changing one for another changes no finding.
 - That a long text in a plan isn't repeated throughout its assessment.
+- A ranking's figures and cures, what each plan is behind on, and the order of the rows. The slow
+  model checks these too.
+- Matching rows to files, the rows of unreadable plans, and the league table's text and JSON.
 - Reading the files, which regions and criteria are refused, the wording and figures of reasons, the
   deviations and scores that are shown, the report and the exit codes.
 
 Memory is only measured by hand. A 3 MB plan of a million empty ids takes 29 MB, as reading it does.
+Ranking takes as long as assessing, and about 1 KB more memory for each row of four criteria.
 
 Checked at run time: the ranges of numbers as they're read, and any index or sum that isn't proved.

@@ -13,4 +13,5 @@ stet run > out
 diff - out <<'TEXT'
 District East has 3,550 people, 11.25% below the ideal. The limit of 5% means at least 3,800.
 District North has 4,400 people, 10% above the ideal. The limit of 5% means at most 4,200.
+Proposal 0 has place 1.
 TEXT
