@@ -184,9 +184,9 @@ measure, src/merits.stet a violation and a safe transfer, and src/accuracy.stet 
 src/defects.stet. `outranks` is in src/order.stet, and `are_true_places` in src/league.stet.
 src/proofs/ has only lemmas and their terms.
 
-The proofs start once the JSON has been read, and stop before the assessment or the table is printed.
-They're about calls that finish, so they don't rule out a panic or an endless loop. They take it as
-given that `Commission.assess`, `Commission.score`, `judge`, `Region.find_community` and
+The proofs start once the JSON has been read, and stop before anything is printed. They're about
+calls that finish, so they don't rule out a panic or an endless loop. They take it as given
+that `Commission.assess`, `Commission.score`, `judge`, `Region.find_community` and
 `spelling.key` return, and leave it to the last of those to say which names are the same.
 
 Only tested:
