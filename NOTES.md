@@ -1,7 +1,14 @@
 # Notes
 
 ## Open questions about the spec
-None.
+- **Where should an empty area go if it borders no area that the plan lists?** It may be an island,
+  touch only at corners, or lie inside a park that was left out too. The ticket for
+  `place_empty_areas` says that leaving it out isn't a defect, but gives it no district, and rule 1
+  needs one. So it's still a defect, "Area x is in no district.", and is listed with any others.
+- **Should the text report say where areas were placed?** A suggested transfer is safe with the
+  placed areas staying where they are (rule 12). Someone who makes it in a file that still leaves
+  them out has them placed afresh, perhaps elsewhere, and that plan may have a new violation. Only
+  the JSON and the library give the districts to list them in.
 
 ## Rules that must always hold
 1. A valid plan places every area in exactly one district.
@@ -21,6 +28,10 @@ None.
 10. Which of two plans is ahead, or whether they tie, depends on those two alone, and never on their
     names, their files' names, the order they're given in or the other plans.
 11. Every plan given has exactly one row, whose verdict and misses agree with its own report.
+12. Apart from saying what was placed, a plan whose empty areas were placed for it is assessed and
+    ranked just as if it had listed those areas in those districts.
+13. An area where somebody lives is never placed for a plan, and an area that the plan lists stays
+    where the plan put it.
 
 ## Other rules
 - Compactness is the share of a district's borders that lie inside it.
@@ -37,8 +48,13 @@ None.
   character of its own are ignored. Any other difference makes another name, as in "StIves".
 - A region or criteria file is refused if that leaves one of those names blank.
 - A community is shown as the region first spells it, without the spaces around it.
-- An area may be in several communities. An area where nobody lives still has to be placed, and can
-  still divide a community.
+- An area may be in several communities. An area where nobody lives can still divide a community,
+  and a plan has to list it unless the criteria say `place_empty_areas`.
+- With that setting, an empty area that's left out goes to the district whose listed areas share the
+  most border with it. On a tie, the region's first area that it borders in a tied district decides.
+  Corners, ferries and other placed areas don't count.
+- An invalid plan has nothing placed. Leaving out an empty area that borders any area it lists, even
+  a repeated one, isn't among its defects.
 - Ferries add nothing to compactness, and coasts and the region's edge take nothing from it. A
   district of one area, or with no borders at all, scores 100%.
 - Percentages run from 0 to 100, with at most two decimal places. A figure exactly at a limit passes.
