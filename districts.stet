@@ -58,6 +58,7 @@ pub type Suggestion = commission.Suggestion
 pub type Mention = commission.Mention
 pub type Ruling = exceptions.Ruling
 pub type Judgment = rulings.Judgment
+pub type Placement = plan.Placement
 
 // How plans compare.
 pub type League = league.League

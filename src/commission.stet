@@ -6,7 +6,9 @@ import ./forecast { Forecast, Transfer }
 import ./layout { Layout }
 import ./league { League, Row, are_true_places, has_one_row_each, puts_compliance_first }
 import ./merits { Case }
-import ./plan { DrawnDistrict, Plan, accounts_for, defect_count, draws, is_valid, list_defects }
+import ./plan {
+  DrawnDistrict, Placement, Plan, accounts_for, defect_count, draws, is_valid, list_defects,
+}
 import ./reasons
 import ./region { Length, Name, Population, Region }
 import ./review { Requirement, Review }
@@ -42,6 +44,9 @@ pub data Assessment {
   weaknesses: List<Finding> = [],
   excused: List<Finding> = [],
   rulings: List<Ruling> = [],  // one for each stated exception
+  // The empty areas that were placed, in the region's order. It's never an empty list, so that JSON
+  // leaves the field out if there are none.
+  placed: List<Placement>? = none,
 }
 
 pub data Measures {
@@ -88,13 +93,13 @@ pub fn Commission.new(take region: Region, charter: Charter) -> Commission fails
 pub fn Commission.assess(self, proposal: Proposal) -> Assessment {
   // A good plan is never called invalid, and any other always is, with a reason.
   claim (result.verdict is :invalid)
-    == not is_valid(@region, proposal.districts, @rules.quota.districts)
+    == not is_valid(@region, proposal.districts, @rules.quota.districts, @rules.place_empty_areas)
   claim (result.verdict is :invalid) == (result.defects.size > 0)
 
   // The list of defects is short, and those listed and counted add up to all that the plan has.
   claim accounts_for(
     result.defects,
-    defect_count(@region, proposal.districts, @rules.quota.districts),
+    defect_count(@region, proposal.districts, @rules.quota.districts, @rules.place_empty_areas),
   )
 
   // The populations that are reported sum to the exact total.
@@ -103,10 +108,12 @@ pub fn Commission.assess(self, proposal: Proposal) -> Assessment {
       == @region.areas.sum(area => area.population)
   }
 
-  // The verdict, findings, rulings and suggested transfers are true of the plan that was drawn.
+  // The verdict, findings, rulings and suggested transfers are true of the plan that was drawn,
+  // as if it had listed the placed areas too.
   claim result.verdict is :invalid or any case: Case {
     any names: List<Text> {
-      @hears(proposal, case, names) and result.is_true_of(proposal, case, names)
+      @hears(proposal, result.placed else [], case, names)
+        and result.is_true_of(proposal, case, names)
     }
   }
 
@@ -150,7 +157,8 @@ internal fn Commission.score(self, proposal: Proposal) -> Scorecard {
 data Examined { assessment: Assessment, splits: Int = 0 }
 
 fn Commission.examine(self, proposal: Proposal) -> Examined {
-  defects = list_defects(@region, proposal.districts, @rules.quota.districts)
+  defects =
+    list_defects(@region, proposal.districts, @rules.quota.districts, @rules.place_empty_areas)
   if not defects.is_empty() {
     return Examined { assessment: Assessment { plan: proposal.name, verdict: :invalid, defects } }
   }
@@ -161,7 +169,7 @@ fn Commission.examine(self, proposal: Proposal) -> Examined {
   plan = Plan.build(@region, districts)
   readings = proposal.exceptions.map(stated => interpret(@region, @rules, plan, stated))
   review = Review.new(@region, @rules, plan, pleas_in(readings))
-  prove @hears(proposal, review.case(), review.plan.names)
+  prove @hears(proposal, review.plan.placed, review.case(), review.plan.names)
   Examined {
     assessment: write_up(review, proposal, readings),
     splits: review.survey.communities.sum(facts => facts.district_count - 1),
@@ -209,6 +217,7 @@ fn write_up(review: Review, proposal: Proposal, readings: [Reading]) -> Assessme
       readings.size,
       at => rule_on(review, proposal.exceptions[at], readings[at]),
     ),
+    placed: if review.plan.placed.is_empty() { none } else { review.plan.placed },
   }
 }
 

@@ -32,12 +32,18 @@ Defect is Shown {
 }
 
 // A plan has a defect for the wrong number of districts, for each district that has an earlier
-// one's name or no areas, for each listing of an unknown id, and for each area not listed just
-// once.
-pub spec fn defect_count(region: Region, districts: [DrawnDistrict], required: Int) -> Int {
+// one's name or no areas, for each listing of an unknown id, and for each area that doesn't have
+// one place.
+pub spec fn defect_count(
+  region: Region,
+  districts: [DrawnDistrict],
+  required: Int,
+  place_empty_areas: Bool,
+) -> Int {
   Int(districts.size != required)
     + range_list(0, districts.size).sum(at => defects_of_district(region, districts, at))
-    + region.areas.count(area => mentions(districts, area.id) != 1)
+    + range_list(0, region.areas.size)
+      .count(area => not has_one_place(region, districts, area, place_empty_areas))
 }
 
 spec fn defects_of_district(region: Region, districts: [DrawnDistrict], at: Int) -> Int {
@@ -57,10 +63,15 @@ pub spec fn accounts_for(entries: [Text], count: Int) -> Bool {
 
 // The number of districts comes first, then the districts' own defects, sorted, and then the
 // areas', in the region's order. So the order that the author chose makes no difference.
-pub fn list_defects(region: Region, districts: [DrawnDistrict], required: Int) -> List<Text> {
+pub fn list_defects(
+  region: Region,
+  districts: [DrawnDistrict],
+  required: Int,
+  place_empty_areas: Bool = false,
+) -> List<Text> {
   // Every good plan is accepted, and any other is told why not.
-  claim result.is_empty() == is_valid(region, districts, required)
-  claim accounts_for(result, defect_count(region, districts, required))
+  claim result.is_empty() == is_valid(region, districts, required, place_empty_areas)
+  claim accounts_for(result, defect_count(region, districts, required, place_empty_areas))
 
   var entries = List<Text>()
   if districts.size != required {
@@ -68,7 +79,7 @@ pub fn list_defects(region: Region, districts: [DrawnDistrict], required: Int) -
   }
 
   of_districts = district_defects(region, districts)
-  misplaced = misplaced_areas(region, districts)
+  misplaced = misplaced_areas(region, districts, place_empty_areas)
   count = entries.size + of_districts.count + misplaced.size
   entries += of_districts.first
   entries += area_defects(region, districts, misplaced.first_items(defects_listed))
@@ -111,9 +122,14 @@ fn district_defects(region: Region, districts: [DrawnDistrict]) -> Shortlist {
   defects
 }
 
-// The areas that aren't listed exactly once.
-fn misplaced_areas(region: Region, districts: [DrawnDistrict]) -> List<Size> {
-  claim result.size == region.areas.count(area => mentions(districts, area.id) != 1)
+// The areas that aren't listed exactly once, and can't be placed.
+fn misplaced_areas(
+  region: Region,
+  districts: [DrawnDistrict],
+  place_empty_areas: Bool,
+) -> List<Size> {
+  claim result.size == range_list(0, region.areas.size)
+    .count(area => not has_one_place(region, districts, area, place_empty_areas))
 
   var counts = List.filled(region.areas.size, 0)
   for number, district in districts {
@@ -130,10 +146,14 @@ fn misplaced_areas(region: Region, districts: [DrawnDistrict]) -> List<Size> {
 
   var misplaced = List<Size>()
   for area, count in counts {
-    invariant misplaced.size
-      == region.areas[..area].count(each => mentions(districts, each.id) != 1)
+    invariant misplaced.size == range_list(0, area)
+      .count(each => not has_one_place(region, districts, each, place_empty_areas))
 
-    if count != 1 { misplaced.push(area) }
+    can_be_placed = place_empty_areas
+      and count == 0
+      and region.areas[area].population == 0
+      and region.borders[area].any(border => counts[border.neighbor] > 0)
+    if count != 1 and not can_be_placed { misplaced.push(area) }
   }
 
   misplaced

@@ -1,10 +1,10 @@
 // Turns the districts that someone drew into a valid plan, or says all that's wrong with them.
 import json { Json }
 import ./layout { Layout }
-import ./region { Name, Population, Region }
+import ./region { Border, Name, Population, Region }
 import ./shortlist { Shortlist }
 
-part defects
+part defects, placement
 
 // An assessment repeats a district's name for each transfer. With no limit, one small submission
 // could use up all the memory.
@@ -15,7 +15,11 @@ pub data DrawnDistrict { name: DistrictName, areas: List<Text> }
 pub DrawnDistrict is Json
 
 // Districts are numbered in the order that they were given.
-pub type Plan { pub readonly names: List<Text>, pub readonly district_of: List<Size> }
+pub type Plan {
+  pub readonly names: List<Text>,
+  pub readonly district_of: List<Size>,
+  pub readonly placed: List<Placement>,  // the areas that were left out, in the region's order
+}
   claim every district in @district_of { district < @names.size }
   claim @names.all_distinct(name => name)
 
@@ -27,10 +31,34 @@ pub spec fn is_only_in(districts: [DrawnDistrict], id: Str, home: Int) -> Bool {
 }
 
 // Whether there are the right number of districts, each with its own name and some areas, and they
-// list every area of the region once and no others.
-pub spec fn is_valid(region: Region, districts: [DrawnDistrict], required: Int) -> Bool {
-  are_well_formed(region, districts, required)
-    and every area in region.areas { mentions(districts, area.id) == 1 }
+// list only areas of the region, and each of those has one place.
+pub spec fn is_valid(
+  region: Region,
+  districts: [DrawnDistrict],
+  required: Int,
+  place_empty_areas: Bool,
+) -> Bool {
+  are_well_formed(region, districts, required) and every area in 0..region.areas.size {
+    has_one_place(region, districts, area, place_empty_areas)
+  }
+}
+
+// Whether the area is listed once, or may be placed. For that it has to be left out, be empty and
+// border an area that is listed.
+spec fn has_one_place(
+  region: Region,
+  districts: [DrawnDistrict],
+  number: Int,
+  place_empty_areas: Bool,
+) -> Bool {
+  area = region.areas.get(number) else return false
+  mentions(districts, area.id) == 1
+    or place_empty_areas
+      and mentions(districts, area.id) == 0
+      and area.population == 0
+      and any border in region.borders[number] {
+        mentions(districts, region.areas[border.neighbor].id) > 0
+      }
 }
 
 spec fn are_well_formed(region: Region, districts: [DrawnDistrict], required: Int) -> Bool {
@@ -49,52 +77,77 @@ spec fn mentions(districts: [DrawnDistrict], id: Str) -> Int {
   districts.sum(district => district.areas.count_of(id))
 }
 
-// Whether the layout has these districts, by their names, each with just the areas that it lists.
-pub spec fn draws(districts: [DrawnDistrict], layout: Layout, names: [Text]) -> Bool {
+// Whether the layout has these districts, by their names, each with just the areas that it lists
+// and those that were placed in it.
+pub spec fn draws(
+  districts: [DrawnDistrict],
+  placed: [Placement],
+  layout: Layout,
+  names: [Text],
+) -> Bool {
   layout.is_complete()
     and names.size == layout.district_count == districts.size
     and names.all_distinct(name => name)
     and every district in districts {
       any number in 0..names.size {
-        names[number] == district.name and is_drawn_as(district, layout, number)
+        names[number] == district.name and is_drawn_as(district, placed, layout, number)
       }
     }
 }
 
-spec fn is_drawn_as(district: DrawnDistrict, layout: Layout, number: Int) -> Bool {
-  every at, area in layout.region.areas { district.areas.has(area.id) == layout.is_in(at, number) }
+spec fn is_drawn_as(
+  district: DrawnDistrict,
+  placed: [Placement],
+  layout: Layout,
+  number: Int,
+) -> Bool {
+  every at, area in layout.region.areas {
+    layout.is_in(at, number)
+      == (district.areas.has(area.id)
+        or any each in placed { each.area == area.id and each.district == district.name })
+  }
 }
 
-// The districts have to be ones in which `list_defects` finds nothing.
+// The districts have to be ones in which `list_defects` finds nothing. Any area that they leave out
+// is placed.
 pub fn Plan.build(region: Region, districts: [DrawnDistrict]) -> Plan {
-  proved require is_valid(region, districts, districts.size)
+  proved require is_valid(region, districts, districts.size, place_empty_areas: true)
 
   claim result.names == districts.map(district => district.name)
-  claim draws(districts, Layout.of_plan(region, result), result.names)
+  claim draws(districts, result.placed, Layout.of_plan(region, result), result.names)
 
-  // A valid plan places every area in exactly one district.
+  // A valid plan places every area in exactly one district, and one that it lists stays there.
   claim result.names.size == districts.size and result.district_of.size == region.areas.size
   claim every number, area in region.areas {
-    is_only_in(districts, area.id, result.district_of[number])
+    mentions(districts, area.id) == 0 or is_only_in(districts, area.id, result.district_of[number])
   }
 
-  var district_of = List<Size>.filled(region.areas.size, 0)
-  for number, district in districts {
-    invariant every area, home in district_of {
-      every earlier in 0..number {
-        if districts[earlier].areas.has(region.areas[area].id) {
-          districts[home].areas.has(region.areas[area].id)
-        }
-      }
+  listed_in = listed_districts(region, districts)
+  var district_of = List<Size>(), placed = List<Placement>()
+  for area, listed in listed_in {
+    home = listed
+      else district_with_most_border(region.borders[area], listed_in)
+      else panic("a valid plan leaves out only areas that border one that it lists")
+    district_of.push(home)
+    if listed is none {
+      placed.push(Placement { area: region.areas[area].id, district: districts[home].name })
     }
+  }
 
+  Plan { names: districts.map(district => district.name), district_of, placed }
+}
+
+// The district that lists each area, if any does.
+fn listed_districts(region: Region, districts: [DrawnDistrict]) -> List<Size?> {
+  var listed_in = List<Size?>.filled(region.areas.size, none)
+  for number, district in districts {
     for id in district.areas {
       area = region.find_area(id) else panic("a valid plan lists only real areas")
-      district_of[area] = number
+      listed_in[area] = number
     }
   }
 
-  Plan { names: districts.map(district => district.name), district_of }
+  listed_in
 }
 
 pub fn Plan.populations(self, region: Region) -> List<Population> {

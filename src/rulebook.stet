@@ -5,7 +5,12 @@ import ./region { Name, Population, Region }
 import ./spelling
 
 // The criteria as the commission supplies them, most important first.
-pub data Charter { districts: DistrictCount, criteria: List<Criterion> }
+pub data Charter {
+  districts: DistrictCount,
+  place_empty_areas: Bool = false,  // for a plan that leaves them out
+  criteria: List<Criterion>,
+}
+
 pub data Criterion { name: Name, mandatory: Bool, test: Test, exceptions: List<Allowance> = [] }
 
 // `limit` is a looser percentage that an excepted district still has to meet.
@@ -69,6 +74,7 @@ CharterError is Shown {
 pub type Rulebook {
   pub readonly criteria: List<Criterion>,
   pub readonly quota: Quota,
+  pub readonly place_empty_areas: Bool,
   // The most people that the mandatory criteria let a district have, if they set a limit.
   pub readonly capacity: i128?,
 }
@@ -82,6 +88,7 @@ pub fn Rulebook.new(charter: Charter, region: Region) -> Rulebook {
     result.criteria == charter.criteria
       and result.quota.people == region.population
       and result.quota.districts == charter.districts
+      and result.place_empty_areas == charter.place_empty_areas
   }
 
   // The capacity is the largest population that no mandatory criterion finds too large.
@@ -112,7 +119,12 @@ pub fn Rulebook.new(charter: Charter, region: Region) -> Rulebook {
     criterion.check_exceptions(has_capacity: capacity is not none)
   }
 
-  Rulebook { criteria: charter.criteria, quota, capacity }
+  Rulebook {
+    criteria: charter.criteria,
+    quota,
+    place_empty_areas: charter.place_empty_areas,
+    capacity,
+  }
 }
 
 pub spec fn Rulebook.is_called(self, rank: Size, name: Str) -> Bool {

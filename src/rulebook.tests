@@ -81,3 +81,11 @@ test "criteria are refused if stray characters are all of a name, or all that te
   ]) fails :repeated_criterion(_)
   expect rulebook([towns, Criterion { ..towns, name: "\u{ad} " }]) fails :blank_criterion(2)
 }
+
+test "place_empty_areas is true or false, and false if it's missing" {
+  source = `{"districts": 2, "place_empty_areas": true, "criteria": []}`
+  expect Charter.read(source).place_empty_areas
+  expect not Charter.read(source.replace("true", "false")).place_empty_areas
+  expect not Charter.read(`{"districts": 2, "criteria": []}`).place_empty_areas
+  expect Charter.read(source.replace("true", each("null", "1", `"true"`))) fails json.Error { .. }
+}
