@@ -364,8 +364,10 @@ fn with_commission(
   districts: DistrictCount,
   criteria: List<Criterion>,
   scene: fn(),
+  place_empty_areas: Bool = false,
 ) {
-  (region, charter) = (json.encode(listing), json.encode(Charter { districts, criteria }))
+  region = json.encode(listing)
+  charter = json.encode(Charter { districts, place_empty_areas, criteria })
   scenarios.run(main, autostart: false, files: [("region", region), ("criteria", charter)], scene)
 }
 
@@ -616,5 +618,191 @@ test "--rank --json keeps names as they're written" with scenarios {
     row = json.parse(output)
     expect output.lines().size == 1
     expect row.at("file").text() == file and row.at("cure").at("to").text() == "B\n "
+  })
+}
+
+// Each area is an id and its people, as in "a 50", and each border two ids and a length.
+fn region_of(areas: Str, borders: Str) -> Listing {
+  Listing {
+    areas: areas.split(',').map(line => {
+      [id, people] = line.words().list() else panic("an area has two words")
+      ListedArea { id, population: people.to_int() else panic("people are a number") }
+    }),
+    borders: borders.split(',').map(line => {
+      [from, to, length] = line.words().list() else panic("a border has three words")
+      ListedBorder { from, to, length: length.to_int() else panic("a length is a number") }
+    }),
+  }
+}
+
+// The criteria are Equal, Joined and any others.
+fn with_placing(listing: Listing, districts: DistrictCount, others: [Criterion], scene: fn()) {
+  criteria = [equal_population(5), joined()] + others
+  with_commission(listing, districts, criteria, scene, place_empty_areas: true)
+}
+
+fn lakeside() -> Listing {
+  region_of("c 100, a 50, b 50, lake 0", "a b 4, b c 2, a lake 3, lake b 3, lake c 5")
+}
+
+test "the report counts the empty areas that were placed, if any were" with scenarios {
+  with_placing(lakeside(), 2, [], () => {
+    write_file("left.json", plan_json("Forgot the lake", ["A a b", "B c"]))
+    write_file("listed.json", plan_json("Lake in B", ["A a b", "B c lake"]))
+    stdout = """
+      left.json: complies (0 weaknesses)
+      Plan name: Forgot the lake
+      Empty areas placed: 1
+
+      District  Areas  People  Deviation  Compactness  Pieces
+      A             3     100      0.00%       58.82%  1
+      B             1     100      0.00%      100.00%  1
+
+      listed.json: complies (0 weaknesses)
+      Plan name: Lake in B
+
+      District  Areas  People  Deviation  Compactness  Pieces
+      A             2     100      0.00%       33.33%  1
+      B             2     100      0.00%       38.46%  1
+
+      """
+    expect run_command("region criteria left.json listed.json")
+      == CommandResult { exit_code: 0, stdout }
+  })
+}
+
+test "nothing is placed if the setting is false" with scenarios {
+  with_commission(lakeside(), 2, [equal_population(5), joined()], () => {
+    write_file("left.json", plan_json("Forgot the lake", ["A a b", "B c"]))
+    expect run_command("region criteria left.json") == CommandResult {
+      exit_code: 1,
+      stdout: "left.json: isn't a valid plan\nPlan name: Forgot the lake\n"
+        + "  Area lake is in no district.\n",
+    }
+  })
+}
+
+// A district of 100 people in one piece.
+fn district_json(name: Str, areas: Int, compactness: Str) -> Text {
+  `{"name":`
+    + "\"{name}\",\"areas\":{areas},\"population\":100,\"deviation\":0.00,"
+    + "\"compactness\":{compactness},"
+    + `"pieces_by_land":1,"pieces_with_ferries":1}`
+}
+
+// The line of a plan with no findings, up to where its placed areas would be.
+fn compliant_json(file: Str, name: Str, districts: [Text]) -> Text {
+  `{"file":`
+    + "\"{file}\",\"plan\":\"{name}\","
+    + `"verdict":"complies","defects":[],"districts":[`
+    + districts.join(",")
+    + `],"violations":[],"weaknesses":[],"excused":[],"rulings":[]`
+}
+
+test "--json ends with the placed areas in the region's order, if there are any" with scenarios {
+  listing = region_of(
+    "a 100, yard 0, b 100, lake 0",
+    "a b 1, lake a 3, lake b 2, yard b 2, yard a 1, lake yard 50",
+  )
+  with_placing(with_ferry(listing, "lake", "b"), 2, [], () => {
+    write_file("plan.json", plan_json("Two left out", ["A a", "B b"]))
+    write_file("listed.json", plan_json("None left out", ["A a lake", "B b yard"]))
+    districts = [district_json("A", 2, "5.26"), district_json("B", 2, "3.57")]
+    expect run_command("--json region criteria plan.json listed.json") == CommandResult {
+      exit_code: 0,
+      stdout: compliant_json("plan.json", "Two left out", districts)
+        + `,"placed":[{"area":"yard","district":"B"},{"area":"lake","district":"A"}]}`
+        + "\n"
+        + compliant_json("listed.json", "None left out", districts)
+        + "}\n",
+    }
+  })
+}
+
+test "a tie isn't decided by a corner, or by a district that isn't in it" with scenarios {
+  listing = region_of(
+    "w 100, x 50, y 50, z 50, v 50, park 0",
+    "w park 1, x park 0, z park 4, y park 4, x z 2, y v 2, w x 1, w v 1",
+  )
+  with_placing(listing, 3, [], () => {
+    write_file("plan.json", plan_json("A tie", ["A x z", "B y v", "C w"]))
+    districts = [
+      district_json("A", 2, "28.57"),
+      district_json("B", 3, "50.00"),
+      district_json("C", 1, "100.00"),
+    ]
+    expect run_command("--json region criteria plan.json") == CommandResult {
+      exit_code: 0,
+      stdout: compliant_json("plan.json", "A tie", districts)
+        + `,"placed":[{"area":"park","district":"B"}]}`
+        + "\n",
+    }
+  })
+}
+
+test "a placed area can divide a community, and be transferred" with scenarios {
+  listing = region_of("a 100, b 100, lake 0", "a b 1, a lake 5, b lake 2")
+  criterion = Criterion { ..undivided(), name: "Towns" }
+  with_placing(with_community(listing, "Bay", "b lake"), 2, [criterion], () => {
+    write_file("plan.json", plan_json("The lake is in Bay", ["A a", "B b"]))
+    stdout = """
+      plan.json: doesn't comply (1 violation, 0 weaknesses)
+      Plan name: The lake is in Bay
+      Empty areas placed: 1
+
+      District  Areas  People  Deviation  Compactness  Pieces
+      A             2     100      0.00%       62.50%  1
+      B             1     100      0.00%      100.00%  1
+
+      Violations
+        [3] Towns: Community Bay is in 2 districts, and should be in at most 1: A and B.
+            Move lake (0 people) from A to B.
+
+      """
+    expect run_command("region criteria plan.json") == CommandResult { exit_code: 1, stdout }
+  })
+}
+
+test "an invalid plan's report and JSON say nothing of placing" with scenarios {
+  listing = region_of("a 100, b 100, farm 1, lake 0", "a b 1, farm a 2, lake a 3, lake b 1")
+  with_placing(listing, 2, [], () => {
+    write_file("farm.json", plan_json("No farm", ["A a", "B b"]))
+    write_file("twice.json", plan_json("Lake twice", ["A a farm lake", "B b lake"]))
+    stdout = """
+      farm.json: isn't a valid plan
+      Plan name: No farm
+        Area farm is in no district.
+
+      twice.json: isn't a valid plan
+      Plan name: Lake twice
+        Area lake is listed more than once: in A and in B.
+
+      """
+    expect run_command("region criteria farm.json twice.json")
+      == CommandResult { exit_code: 1, stdout }
+    expect run_command("--json region criteria farm.json").stdout.ends_with("\"rulings\":[]}\n")
+  })
+}
+
+test "a plan ties with one that lists its placed areas in the same districts" with scenarios {
+  listing = region_of("a 50, river 0, b 50, c 100", "a river 3, river b 3, river c 4, a c 1, b c 1")
+  with_placing(listing, 2, [shape(0)], () => {
+    write_file("left.json", plan_json("No river", ["A a b", "B c"]))
+    write_file("in-a.json", plan_json("River in A", ["A a b river", "B c"]))
+    write_file("in-b.json", plan_json("River in B", ["A a b", "B c river"]))
+    stdout = """
+      3 plans: 2 complying, 1 violating, 0 invalid, 0 unreadable
+      Each criterion shows its misses (and its figure).
+
+      Place  File       Verdict   Equal      Joined  Shape       Behind on        Cure
+      1      in-a.json  complies  0 (0.00%)  0 (0)   0 (50.00%)  -                -
+      1      left.json  complies  0 (0.00%)  0 (0)   0 (50.00%)  -                -
+      3      in-b.json  violates  0 (0.00%)  1 (1)   0 (0.00%)   Joined (misses)  river from B to A
+
+      """
+    expect run_command("--rank region criteria left.json in-a.json in-b.json")
+      == CommandResult { exit_code: 1, stdout }
+    expect run_command("--rank --json region criteria left.json").stdout.replace("left", "in-a")
+      == run_command("--rank --json region criteria in-a.json").stdout
   })
 }

@@ -13,6 +13,10 @@ pub fn render(file: Str, assessment: Assessment) -> Text {
   var out = ""
   add_line(edit out, "{file}: {summary(assessment)}")
   add_line(edit out, "Plan name: {assessment.plan}")
+  if assessment.placed is some(placed) {
+    add_line(edit out, "Empty areas placed: {placed.size.with_commas()}")
+  }
+
   for defect in assessment.defects { add_line(edit out, "  {defect}") }
   if not assessment.districts.is_empty() { out.add("\n{measures_table(assessment.districts)}") }
   add_violations(edit out, assessment.violations)

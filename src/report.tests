@@ -1,6 +1,7 @@
 import json
 import ./commission { Commission, Proposal }
 import ./exceptions { StatedException }
+import ./plan { Placement }
 import ./region { Region }
 import ./rulebook { Charter }
 import ./samples { advisory, assess, drawn, equal_population, grid, undivided, with_community }
@@ -68,4 +69,10 @@ test "no long text in a plan is repeated for each area, district or transfer" {
   assessment = commission.assess(Proposal.read(source) catch _ { return })
   expect render("plan", assessment).size < 5 * source.size
   expect json.encode(assessment).size < 5 * source.size
+}
+
+test "the count of placed areas has commas, and follows the plan's name" {
+  placed = List.filled(1234, Placement { area: "lake", district: "A" })
+  expect render("plan", Assessment { plan: "Test", verdict: :complies, placed })
+    == "plan: complies (0 weaknesses)\nPlan name: Test\nEmpty areas placed: 1,234\n"
 }
