@@ -287,8 +287,14 @@ fn is_no_worse(now: Outcome, was: Outcome) -> Bool {
     and now.miss.size * was.miss.per <= was.miss.size * now.miss.per
 }
 
-// Writes out every defect of a plan, and only then shortens the list. `ids` are the region's.
-pub fn listed_defects(ids: [Text], districts: [DrawnDistrict], required: Int) -> List<Text> {
+// Writes out every defect of a plan, and only then shortens the list. `ids` are the region's,
+// and `placed` are those that may be left out.
+pub fn listed_defects(
+  ids: [Text],
+  districts: [DrawnDistrict],
+  required: Int,
+  placed: [Text] = [],
+) -> List<Text> {
   var all = List<Text>()
   for at, district in districts {
     name = district.name
@@ -311,7 +317,7 @@ pub fn listed_defects(ids: [Text], districts: [DrawnDistrict], required: Int) ->
     homes = districts
       .flat_map(each => each.areas.filter(area => area == id).map(_ => "in {each.name}"))
       .sorted()
-    if homes.is_empty() { all.push("Area {id} is in no district.") }
+    if homes.is_empty() and not placed.has(id) { all.push("Area {id} is in no district.") }
     if homes.size > 1 {
       others = if homes.size > 5 { ", and {(homes.size - 5).with_noun("more time")}" } else { "" }
       all.push("Area {id} is listed more than once: {homes.first_items(5).join(" and ")}{others}.")
@@ -323,4 +329,31 @@ pub fn listed_defects(ids: [Text], districts: [DrawnDistrict], required: Int) ->
   } else {
     all[..100] + ["And {(all.size - 100).with_noun("more defect")}."]
   }
+}
+
+// Each empty area that the districts leave out and that has a neighboring district, with the name
+// of the one that gets it.
+pub fn placements(listing: Listing, districts: [DrawnDistrict]) -> List<(Text, Text)> {
+  var placed = List<(Text, Text)>()
+  for area in listing.areas {
+    if area.population > 0 or districts.any(each => each.areas.has(area.id)) { continue }
+    lengths = districts.map(each => each.areas.sum(id => shared_length(listing, area.id, id)))
+    tied = districts.filter(
+      each => each.areas.sum(id => shared_length(listing, area.id, id)) == lengths.max()
+    )
+    for other in listing.areas {
+      if shared_length(listing, area.id, other.id) == 0 { continue }
+      district = tied.first_where(each => each.areas.has(other.id)) else continue
+      placed.push((area.id, district.name))
+      break
+    }
+  }
+
+  placed
+}
+
+fn shared_length(listing: Listing, a: Str, b: Str) -> Int {
+  listing.borders
+    .filter(each => each.from == a and each.to == b or each.from == b and each.to == a)
+    .sum(each => each.length)
 }

@@ -4,7 +4,7 @@ import ./commission { Assessment, Commission, Finding, Mention, Proposal }
 import ./criteria { CommunitiesTest, Percent }
 import ./exceptions { StatedException }
 import ./league { Row }
-import ./model { Model, listed_defects, standings }
+import ./model { Model, listed_defects, placements, standings }
 import ./plan { DistrictName, DrawnDistrict }
 import ./region { Listing, Region }
 import ./rulebook { Charter, Criterion }
@@ -411,4 +411,83 @@ test "spellings that count as the same change nothing that's found, wherever the
   }
 
   expect outline(commission_of(model).assess(proposal_of(model))) == outline(original)
+}
+
+// A model with more empty areas, in any order, whose commission places them.
+fn placing_model(seed: Int) -> Model {
+  var model = random_model(seed), rng = random.new(seed)
+  model.charter.place_empty_areas = true
+  for edit area in model.listing.areas[1..] {
+    if rng.chance(0.25) { area.population = 0 }
+  }
+
+  rng.shuffle(edit model.listing.areas)
+  model
+}
+
+// The model's plan, without most of its empty areas.
+fn forgetful_proposal(model: Model, edit rng: Rng) -> Proposal {
+  var proposal = proposal_of(model)
+  for area in model.listing.areas {
+    if area.population > 0 or rng.chance(0.3) { continue }
+    for edit district in proposal.districts { district.areas.retain(id => id != area.id) }
+  }
+
+  proposal
+}
+
+test "areas are placed as the model says, and then count as if the plan had listed them" {
+  set_time_limit(120s)
+  var placed_count = 0, invalid_count = 0
+  for seed in 0..400 {
+    var model = placing_model(seed), rng = random.new(seed)
+    commission = commission_of(model)
+    proposal = forgetful_proposal(model, edit rng)
+    assessment = commission.assess(proposal)
+    placed = placements(model.listing, proposal.districts)
+    ids = model.listing.areas.map(area => "{area.id}")
+    expect assessment.defects == listed_defects(
+      ids,
+      proposal.districts,
+      model.charter.districts,
+      placed.map(each => each.0),
+    )
+    if assessment.verdict is :invalid {
+      invalid_count += 1
+      continue
+    }
+
+    expect (assessment.placed else []).map(each => (each.area, each.district)) == placed
+    placed_count += placed.size
+
+    for (id, name) in placed { model.home[id] = name }
+    model.charter.place_empty_areas = false
+    expect Assessment { ..assessment, placed: none } == expect_agreement(model)
+    rows = commission.rank([proposal, proposal_of(model)])
+    expect rows[0].card == rows[1].card and rows[0].place == rows[1].place
+  }
+
+  expect placed_count >= 300 and invalid_count >= 20
+}
+
+test "a plan that leaves out empty areas has just its other defects, in any order of its lists" (
+  seed: Int,
+  damages: List<Damage>,
+) {
+  model = placing_model(seed)
+  commission = commission_of(model)
+  var rng = random.new(seed)
+  var proposal = forgetful_proposal(model, edit rng)
+  for kind in damages.first_items(rng.below(4)) { damage(edit proposal.districts, kind, edit rng) }
+
+  original = commission.assess(proposal)
+  ids = model.listing.areas.map(area => "{area.id}")
+  placed = placements(model.listing, proposal.districts).map(each => each.0)
+  expect original.defects
+    == listed_defects(ids, proposal.districts, model.charter.districts, placed)
+  expect (original.placed is none) == (original.verdict is :invalid or placed.is_empty())
+
+  rng.shuffle(edit proposal.districts)
+  for edit district in proposal.districts { rng.shuffle(edit district.areas) }
+  expect commission.assess(proposal) == original
 }
