@@ -7,7 +7,8 @@ import ./layout { Layout }
 import ./league { League, Row, are_true_places, has_one_row_each, puts_compliance_first }
 import ./merits { Case }
 import ./plan {
-  DrawnDistrict, Placement, Plan, accounts_for, defect_count, draws, is_valid, list_defects,
+  DrawnDistrict, Placement, Plan, accounts_for, are_empty_and_unlisted, only_the_empty_are_placed,
+  order_sways_no_placement, are_true_placements, defect_count, draws, is_valid, list_defects,
 }
 import ./reasons
 import ./region { Length, Name, Population, Region }
@@ -117,6 +118,18 @@ pub fn Commission.assess(self, proposal: Proposal) -> Assessment {
     }
   }
 
+  // A valid plan has just the areas that it left out placed, each where it has the most border.
+  claim result.verdict is :invalid
+    or are_true_placements(result.placed else [], @region, proposal.districts)
+
+  // Nothing is placed unasked or for an invalid plan, and never an area with people or a listing.
+  claim if result.placed is some(placed) {
+    @rules.place_empty_areas
+      and result.verdict is not :invalid
+      and placed.size > 0
+      and are_empty_and_unlisted(placed, @region, proposal.districts)
+  }
+
   @examine(proposal).assessment
 }
 
@@ -167,6 +180,13 @@ fn Commission.examine(self, proposal: Proposal) -> Examined {
   // it waits until they're known to be no longer than the region's.
   districts = proposal.districts.sorted_by(district => district.name[..])
   plan = Plan.build(@region, districts)
+  proof {
+    order_sways_no_placement(plan.placed, @region, districts, proposal.districts)
+    only_the_empty_are_placed(
+      plan.placed, @region, proposal.districts, @rules.quota.districts, @rules.place_empty_areas,
+    )
+  }
+
   readings = proposal.exceptions.map(stated => interpret(@region, @rules, plan, stated))
   review = Review.new(@region, @rules, plan, pleas_in(readings))
   prove @hears(proposal, review.plan.placed, review.case(), review.plan.names)
@@ -198,6 +218,8 @@ fn write_up(review: Review, proposal: Proposal, readings: [Reading]) -> Assessme
   claim result.verdict is not :invalid and result.defects.is_empty()
   claim result.districts.sum(district => district.population)
     == review.survey.districts.sum(facts => facts.population)
+  claim (result.placed else []) == review.plan.placed
+  claim (result.placed is none) == review.plan.placed.is_empty()
   claim result.has_true_verdict(case)
   claim are_true_measures(result.districts, case.layout, names)
   claim lists_violations(result.violations, case, names)

@@ -4,7 +4,7 @@ import ./layout { Layout }
 import ./region { Border, Name, Population, Region }
 import ./shortlist { Shortlist }
 
-part defects, placement
+part defects, placement, proofs/placement
 
 // An assessment repeats a district's name for each transfer. With no limit, one small submission
 // could use up all the memory.
@@ -115,6 +115,7 @@ pub fn Plan.build(region: Region, districts: [DrawnDistrict]) -> Plan {
 
   claim result.names == districts.map(district => district.name)
   claim draws(districts, result.placed, Layout.of_plan(region, result), result.names)
+  claim are_true_placements(result.placed, region, districts)
 
   // A valid plan places every area in exactly one district, and one that it lists stays there.
   claim result.names.size == districts.size and result.district_of.size == region.areas.size
@@ -125,11 +126,35 @@ pub fn Plan.build(region: Region, districts: [DrawnDistrict]) -> Plan {
   listed_in = listed_districts(region, districts)
   var district_of = List<Size>(), placed = List<Placement>()
   for area, listed in listed_in {
+    invariant district_of.size == area and every done, home in district_of {
+      home < districts.size and (listed_in[done] is none or listed_in[done] == home)
+    }
+
+    invariant placed.map(each => each.area)
+      == region.areas[..area].filter(each => mentions(districts, each.id) == 0).map(each => each.id)
+    invariant every each in placed { each.is_right(region, districts) }
+    invariant every each in placed {
+      any done in 0..area {
+        listed_in[done] is none
+          and each.area == region.areas[done].id
+          and each.district == districts[district_of[done]].name
+      }
+    }
+
+    invariant every done in 0..area {
+      if listed_in[done] is none {
+        any each in placed {
+          each.area == region.areas[done].id and each.district == districts[district_of[done]].name
+        }
+      }
+    }
+
     home = listed
       else district_with_most_border(region.borders[area], listed_in)
       else panic("a valid plan leaves out only areas that border one that it lists")
     district_of.push(home)
     if listed is none {
+      proof winner_has_most_border(region, districts, listed_in, area, home)
       placed.push(Placement { area: region.areas[area].id, district: districts[home].name })
     }
   }
@@ -139,9 +164,31 @@ pub fn Plan.build(region: Region, districts: [DrawnDistrict]) -> Plan {
 
 // The district that lists each area, if any does.
 fn listed_districts(region: Region, districts: [DrawnDistrict]) -> List<Size?> {
+  proved require every area in region.areas { mentions(districts, area.id) <= 1 }
+
+  claim are_listings(result, region, districts)
+
   var listed_in = List<Size?>.filled(region.areas.size, none)
   for number, district in districts {
-    for id in district.areas {
+    invariant listed_in.size == region.areas.size and every area, listed in listed_in {
+      if listed is some(home) {
+        home < number and districts[home].areas.has(region.areas[area].id)
+      } else {
+        every earlier in 0..number { not districts[earlier].areas.has(region.areas[area].id) }
+      }
+    }
+
+    for at, id in district.areas {
+      invariant listed_in.size == region.areas.size and every area, listed in listed_in {
+        if listed is some(home) {
+          home <= number and districts[home].areas.has(region.areas[area].id)
+        } else {
+          not district.areas[..at].has(region.areas[area].id) and every earlier in 0..number {
+            not districts[earlier].areas.has(region.areas[area].id)
+          }
+        }
+      }
+
       area = region.find_area(id) else panic("a valid plan lists only real areas")
       listed_in[area] = number
     }

@@ -1,0 +1,96 @@
+// Lemmas that take the choice of a district for an empty area back to the plan's own lists.
+part of plan
+
+// Whether `listed_in` gives each area the one district that lists it, or none if it's left out.
+spec fn are_listings(listed_in: [Size?], region: Region, districts: [DrawnDistrict]) -> Bool {
+  listed_in.size == region.areas.size and every area, listed in listed_in {
+    (listed is none) == (mentions(districts, region.areas[area].id) == 0)
+      and (if listed is some(home) { home < districts.size })
+      and every number, district in districts {
+        district.areas.has(region.areas[area].id) == (listed == number)
+      }
+  }
+}
+
+spec fn length_to(district: Int, borders: [Border], listed_in: [Size?]) -> Int {
+  borders.sum(border => if listed_in.get(border.neighbor) is some(some(home)) and home == district {
+    border.length
+  } else {
+    0
+  })
+}
+
+spec fn is_winner(home: Size, borders: [Border], listed_in: [Size?]) -> Bool {
+  (every border in borders { border.neighbor < listed_in.size }) and any decider in borders {
+    listed_in[decider.neighbor] == home and every border in borders {
+      if listed_in[border.neighbor] is some(other) {
+        (own, theirs) = (length_to(home, borders, listed_in), length_to(other, borders, listed_in))
+        theirs < own or theirs == own and decider.neighbor <= border.neighbor
+      }
+    }
+  }
+}
+
+proof fn winner_has_most_border(
+  region: Region,
+  districts: [DrawnDistrict],
+  listed_in: [Size?],
+  area: Size,
+  home: Size,
+) {
+  require are_listings(listed_in, region, districts) and area < region.areas.size
+  require is_winner(home, region.borders[area], listed_in)
+
+  claim home < districts.size and has_most_border(districts[home], region, area, districts)
+
+  prove every number, district in districts {
+    district.length_along(region, region.borders[area])
+      == length_to(number, region.borders[area], listed_in)
+  }
+}
+
+pub proof fn order_sways_no_placement(
+  placed: [Placement],
+  region: Region,
+  sorted: [DrawnDistrict],
+  districts: [DrawnDistrict],
+) {
+  require is_permutation(sorted, districts) and are_true_placements(placed, region, sorted)
+
+  claim are_true_placements(placed, region, districts)
+
+  prove every area in region.areas { mentions(sorted, area.id) == mentions(districts, area.id) }
+
+  filter_same(
+    region.areas,
+    area => mentions(sorted, area.id) == 0,
+    area => mentions(districts, area.id) == 0,
+  )
+  prove every district in sorted { districts.has(district) }
+  prove every district in districts { sorted.has(district) }
+}
+
+pub proof fn only_the_empty_are_placed(
+  placed: [Placement],
+  region: Region,
+  districts: [DrawnDistrict],
+  required: Int,
+  place_empty_areas: Bool,
+) {
+  require is_valid(region, districts, required, place_empty_areas)
+  require are_true_placements(placed, region, districts)
+
+  claim place_empty_areas or placed.is_empty()
+  claim are_empty_and_unlisted(placed, region, districts)
+
+  spec left_out = region.areas.filter(area => mentions(districts, area.id) == 0)
+  prove every at, each in placed {
+    each.area == left_out[at].id and mentions(districts, each.area) == 0
+  }
+
+  prove every number, area in region.areas {
+    if mentions(districts, area.id) == 0 { place_empty_areas and area.population == 0 }
+  } by {
+    prove has_one_place(region, districts, number, place_empty_areas)
+  }
+}
