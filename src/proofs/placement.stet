@@ -42,11 +42,6 @@ proof fn winner_has_most_border(
   require is_winner(home, region.borders[area], listed_in)
 
   claim home < districts.size and has_most_border(districts[home], region, area, districts)
-
-  prove every number, district in districts {
-    district.length_along(region, region.borders[area])
-      == length_to(number, region.borders[area], listed_in)
-  }
 }
 
 pub proof fn order_sways_no_placement(
@@ -59,15 +54,11 @@ pub proof fn order_sways_no_placement(
 
   claim are_true_placements(placed, region, districts)
 
-  prove every area in region.areas { mentions(sorted, area.id) == mentions(districts, area.id) }
-
   filter_same(
     region.areas,
     area => mentions(sorted, area.id) == 0,
     area => mentions(districts, area.id) == 0,
   )
-  prove every district in sorted { districts.has(district) }
-  prove every district in districts { sorted.has(district) }
 }
 
 pub proof fn only_the_empty_are_placed(
@@ -86,11 +77,5 @@ pub proof fn only_the_empty_are_placed(
   spec left_out = region.areas.filter(area => mentions(districts, area.id) == 0)
   prove every at, each in placed {
     each.area == left_out[at].id and mentions(districts, each.area) == 0
-  }
-
-  prove every number, area in region.areas {
-    if mentions(districts, area.id) == 0 { place_empty_areas and area.population == 0 }
-  } by {
-    prove has_one_place(region, districts, number, place_empty_areas)
   }
 }
