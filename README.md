@@ -54,7 +54,8 @@ without regard to capitals, stray spaces and four invisible characters, which NO
 **The criteria** give the number of `districts`, and the `criteria`, most important first. Each has
 a `name`, is `mandatory` or not, and applies a `test`. Missing a mandatory criterion is a
 *violation*, and missing any other is a *weakness*. A test can be used twice, as for a firm limit of
-5% and an aim of 2%.
+5% and an aim of 2%. Beside `districts`, `place_empty_areas` may be true or false, and is false
+by default.
 
 | Test's `type` | Setting | Passes if |
 |-|-|-|
@@ -76,13 +77,28 @@ have a `limit`, which is a looser percentage that the excepted district still ha
 **A plan** has a `name`, `districts` (`name`, `areas`) and optional `exceptions` (`criterion`,
 `subject`, `ground`). The subject is a district, or a community for a `communities` test. A plan is
 invalid, and gets only a list of its defects, unless it has the right number of districts, each with
-its own name and some areas, and lists every area of the region once and no others. A district's
-name can have up to 200 characters.
+its own name and some areas, and lists every area of the region once and no others, apart from any
+empty areas that are placed for it. A district's name can have up to 200 characters.
 
 The text, the JSON and the library list the first 100 defects. If there are others, the list ends
 with an entry such as "And 999,900 more defects." A repeated area's defect names its first five
 listings, and counts the rest. So a plan that is full of defects gets a short report, and needs
 little more memory than reading its file does.
+
+## Empty areas
+If the criteria say `"place_empty_areas": true`, a plan may leave out an area whose population is 0.
+It's put in the district with which it shares the most border, counting only the areas that the plan
+itself lists, and no corners or ferries. On a tie, look at the areas that it borders in the tied
+districts. The one that the region lists first decides. The plan is then assessed and ranked just as
+if it had listed the area there.
+
+An empty area that borders no listed area has no district to go to, so leaving it out is still a
+defect. That includes an island, and a pond inside a park that was left out too.
+
+The report has a line such as `Empty areas placed: 2` after the plan's name. The JSON ends with
+`"placed":[{"area":"lake","district":"A"},…]`, in the region's order, and the library has that list
+in `assessment.placed`. If nothing was placed, as for any invalid plan, the line and the field are
+left out, and `assessment.placed` is none.
 
 ## Transfers
 A transfer moves one area to a district that it has a border or a ferry with, and never empties a
@@ -91,6 +107,9 @@ plan's exceptions are judged again for each one. The best is the one that cures 
 the fewest weaknesses, each in order of rank, and then moves the fewest people.
 
 Transfers are alternatives. After making one, assess the plan again before making another.
+
+A transfer leaves the other placed areas where they are. So list them in the plan before making it,
+or they're placed afresh, and perhaps elsewhere.
 
 ## Ranking
 `--rank` prints one league table in place of the reports, with the same exit codes.
@@ -155,6 +174,11 @@ These are proved of the assessment that `Commission.assess` returns:
   every area in exactly one district, and a good plan is never turned away.
 - The list of defects has as many entries as the plan has defects, up to 100, and then one that
   gives the exact number of any others. What the first 100 say is only tested.
+- Just the areas that a valid plan leaves out are placed, in the region's order, and each in the
+  district that the rule above gives it. Nothing is placed unless the criteria ask for it, or for an
+  invalid plan, and never an area that has people or that the plan lists.
+- Each district has just the areas that the plan lists in it and those that were placed in it. The
+  rest of this list is about those districts.
 - Each district is shown with the people of its own areas, and they sum to the exact total.
 - A plan complies exactly if it's valid and meets, or is excused from, every mandatory criterion.
   Every violation, weakness and excused miss is listed as what it is, and nothing else is listed.
@@ -181,8 +205,8 @@ These are proved of the rows that `Commission.rank` returns. The command uses th
 The claims rest on short definitions that the program never runs. src/layout.stet defines each
 measure, src/merits.stet a violation and a safe transfer, and src/accuracy.stet a true assessment.
 `is_connected` is in src/pieces.stet, `is_valid` in src/plan.stet, and `defect_count` in
-src/defects.stet. `outranks` is in src/order.stet, and `are_true_places` in src/league.stet.
-src/proofs/ has only lemmas and their terms.
+src/defects.stet. `are_true_placements` is in src/placement.stet, `outranks` in src/order.stet, and
+`are_true_places` in src/league.stet. src/proofs/ has only lemmas and their terms.
 
 The proofs start once the JSON has been read, and stop before anything is printed. They're about
 calls that finish, so they don't rule out a panic or an endless loop. They take it as given
@@ -198,6 +222,8 @@ Only tested:
   assessment, and that no finding is listed twice.
 - Which defects are listed, in what order, and which listings of a repeated area are named or
   counted. The slow model checks these too.
+- That a plan with placed areas gets exactly the assessment and the row of one that lists them, down
+  to the wording and the order of transfers.
 - Which spellings count as the same name, and that changing one for another changes no finding.
 - That a long text in a plan isn't repeated throughout its assessment.
 - A ranking's figures and cures, what each plan is behind on, and the order of the rows. The slow
