@@ -7,8 +7,8 @@ import ./layout { Layout }
 import ./league { League, Row, are_true_places, has_one_row_each, puts_compliance_first }
 import ./merits { Case }
 import ./plan {
-  DrawnDistrict, Placement, Plan, accounts_for, are_empty_and_unlisted, only_the_empty_are_placed,
-  order_sways_no_placement, are_true_placements, defect_count, draws, is_valid, list_defects,
+  DrawnDistrict, Placement, Plan, accounts_for, are_empty_and_unlisted, are_true_placements,
+  defect_count, draws, is_valid, list_defects, only_the_empty_are_placed, order_sways_no_placement,
 }
 import ./reasons
 import ./region { Length, Name, Population, Region }
@@ -122,7 +122,7 @@ pub fn Commission.assess(self, proposal: Proposal) -> Assessment {
   claim result.verdict is :invalid
     or are_true_placements(result.placed else [], @region, proposal.districts)
 
-  // Nothing is placed unasked or for an invalid plan, and never an area with people or a listing.
+  // Nothing is placed unasked or for an invalid plan, and no placed area has people or is listed.
   claim if result.placed is some(placed) {
     @rules.place_empty_areas
       and result.verdict is not :invalid
