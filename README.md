@@ -174,22 +174,24 @@ These are proved of the assessment that `Commission.assess` returns:
   every area in exactly one district, and a good plan is never turned away.
 - The list of defects has as many entries as the plan has defects, up to 100, and then one that
   gives the exact number of any others. What the first 100 say is only tested.
-- Just the areas that a valid plan leaves out are placed, in the region's order, and each in the
-  district that the rule above gives it. Nothing is placed unless the criteria ask for it, or for an
-  invalid plan, and never an area that has people or that the plan lists.
+- Every area that a valid plan leaves out is placed by the rule under "Empty areas", and they're
+  listed in the region's order. An area that has people, or that the plan lists, is never placed.
+  Nothing is placed for an invalid plan, or with the setting off.
 - Each district has just the areas that the plan lists in it and those that were placed in it. The
-  rest of this list is about those districts.
+  rules below count both.
 - Each district is shown with the people of its own areas, and they sum to the exact total.
 - A plan complies exactly if it's valid and meets, or is excused from, every mandatory criterion.
   Every violation, weakness and excused miss is listed as what it is, and nothing else is listed.
   That covers all four tests, with no rounding.
 - A corner never connects. A district is in one piece exactly if borders that have a length hold it
-  together, with its own ferries where those count or a `ferry` exception is stated.
+  together. Ferries between its own areas help only if the criterion counts them, or if it allows a
+  `ferry` exception and the plan states one.
 - An exception is supported exactly if it's needed, allowed, true by the table of grounds above and
   within its limit. It excuses only the criterion and the subject that it names.
-- Each suggested transfer goes to a neighboring district and empties none. In the plan that the move
-  really gives, the violation that it's listed under is gone, and no district or community violates
-  a criterion that it didn't before.
+- Each suggested transfer goes to a neighboring district and empties none. It cures the violation
+  that it's listed under, and no district or community violates a criterion that it didn't before.
+  That's proved with every other area staying where it is, so add any placed areas to the plan's
+  file first. Otherwise the move can create a violation, or make the plan invalid.
 
 It's also proved that a region has just the areas, populations, borders, lengths, ferries and
 communities of its listing, and that rounding a deviation or a score never takes it across a limit.
@@ -197,10 +199,12 @@ communities of its listing, and that rounding a deviation or a score never takes
 These are proved of the rows that `Commission.rank` returns. The command uses the same League.
 - Every proposal has exactly one row, whose verdict and misses are those of its own assessment.
 - A plan that complies is ahead of every one that doesn't, and just the valid plans have places.
-- Of two plans, the one with the better place is the one that the first difference favors. That goes
-  by their own misses and figures alone, and those by nothing but the proposal and the commission.
-  That the figures are right, and that no name changes them, is only tested.
+- Which of two plans is ahead follows the three steps under "Ranking", and never depends on the
+  other plans. That the figures being compared are right is only tested.
 - A plan's place is one more than the number of plans ahead of it.
+
+Which spellings count as the same name is only tested, and every rule about a community depends on
+it. If two spellings of a town are taken for two towns, a plan can divide it and still comply.
 
 The claims rest on short definitions that the program never runs. src/layout.stet defines each
 measure, src/merits.stet a violation and a safe transfer, and src/accuracy.stet a true assessment.
@@ -208,10 +212,9 @@ measure, src/merits.stet a violation and a safe transfer, and src/accuracy.stet 
 src/defects.stet. `are_true_placements` is in src/placement.stet, `outranks` in src/order.stet, and
 `are_true_places` in src/league.stet. src/proofs/ has only lemmas and their terms.
 
-The proofs start once the JSON has been read, and stop before anything is printed. They're about
-calls that finish, so they don't rule out a panic or an endless loop. They take it as given
-that `Commission.assess`, `Commission.score`, `judge`, `Region.find_community` and
-`spelling.key` return, and leave it to the last of those to say which names are the same.
+The proofs start once the JSON has been read, and stop before anything is printed. They don't rule
+out a panic or an endless loop. Some claims call `Commission.assess`, `Commission.score`, `judge`,
+`Region.find_community` or `spelling.key`, and assume that those calls finish.
 
 Only tested:
 - That no transfer is overlooked, that none deepens a violation or swaps too many people for too
@@ -219,12 +222,13 @@ Only tested:
   of pieces when it's more than one. A separate slow model checks all of these on hundreds of random
   plans.
 - That a plan's name, its file's name and the order of its lists change nothing else in an
-  assessment, and that no finding is listed twice.
+  assessment or a ranking's figures, and that no finding is listed twice.
 - Which defects are listed, in what order, and which listings of a repeated area are named or
   counted. The slow model checks these too.
 - That a plan with placed areas gets exactly the assessment and the row of one that lists them, down
   to the wording and the order of transfers.
-- Which spellings count as the same name, and that changing one for another changes no finding.
+- That swapping a name for a spelling that counts as the same changes no finding.
+- The reason given when an exception isn't supported, such as "not needed".
 - That a long text in a plan isn't repeated throughout its assessment.
 - A ranking's figures and cures, what each plan is behind on, and the order of the rows. The slow
   model checks these too.
