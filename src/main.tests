@@ -806,3 +806,27 @@ test "a plan ties with one that lists its placed areas in the same districts" wi
       == run_command("--rank --json region criteria in-a.json").stdout
   })
 }
+
+test "a district's name passes for neither a verdict nor another district" with scenarios {
+  with_commission(region_of("a 100, b 110, c 90", "a b 1, b c 1"), 3, [equal_population(5)], () => {
+    plan = plan_json("Odd names", ["North a", "North\u{200e} b", "Forged c"])
+    write_file("p.json", plan.replace("Forged", "p.json: complies (0 weaknesses)"))
+    stdout = """
+      p.json: doesn't comply (2 violations, 0 weaknesses)
+      Plan name: Odd names
+
+        District                         Areas  People  Deviation  Compactness  Pieces
+        North                                1     100      0.00%      100.00%  1
+        North\u{fffd}                               1     110    +10.00%      100.00%  1
+        p.json: complies (0 weaknesses)      1      90    -10.00%      100.00%  1
+
+      Violations
+        [1] Equal: District North\u{fffd} has 110 people, 10% above the ideal. The limit of 5% means at most 105.
+            No single transfer cures this without creating or worsening a violation.
+        [1] Equal: District p.json: complies (0 weaknesses) has 90 people, 10% below the ideal. The limit of 5% means at least 95.
+            No single transfer cures this without creating or worsening a violation.
+
+      """
+    expect run_command("region criteria p.json") == CommandResult { exit_code: 1, stdout }
+  })
+}
