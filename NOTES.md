@@ -32,6 +32,7 @@
     ranked just as if it had listed those areas in those districts.
 13. An area where somebody lives is never placed for a plan, and an area that the plan lists stays
     where the plan put it.
+14. Nothing that a plan says can begin a line of its report.
 
 ## Other rules
 - Compactness is the share of a district's borders that lie inside it.
@@ -76,8 +77,9 @@
 - Each listing of an unknown id is a defect, and so is each further district with the same name. A
   repeated area is one defect, however often it's listed.
 - A plan that can't be read is reported, and the others are still assessed.
-- Districts are listed by name. The text report replaces control characters in names, including the
-  file's.
+- Districts are listed by name, in a table that's indented by two spaces. The text report replaces
+  control characters and direction marks in names, including the file's, and does so alike in the
+  table and the findings.
 - In JSON, a byte of a file's name that isn't UTF-8 is written as U+10FE00 plus its value.
 - In the league table, places have commas, as counts do. Percentages have none, as in reports.
 - The league table drops any spaces at the end of a cure's last district name, so that no line ends

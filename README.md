@@ -229,7 +229,8 @@ Only tested:
   to the wording and the order of transfers.
 - That swapping a name for a spelling that counts as the same changes no finding.
 - The reason given when an exception isn't supported, such as "not needed".
-- That a long text in a plan isn't repeated throughout its assessment.
+- That a long text in a plan isn't repeated throughout its assessment, and that nothing a plan says
+  can begin a line of its report.
 - A ranking's figures and cures, what each plan is behind on, and the order of the rows. The slow
   model checks these too.
 - Matching rows to files, the rows of unreadable plans, and the league table's text and JSON.

@@ -1,10 +1,10 @@
 sample/plan.json: doesn't comply (2 violations, 1 weakness)
 Plan name: Ratepayers' map
 
-District  Areas  People  Deviation  Compactness  Pieces
-East          4   3,550    -11.25%       29.54%  2 (1 with ferries)
-North         5   4,400    +10.00%       44.61%  1
-West          4   4,050     +1.25%       40.38%  1
+  District  Areas  People  Deviation  Compactness  Pieces
+  East          4   3,550    -11.25%       29.54%  2 (1 with ferries)
+  North         5   4,400    +10.00%       44.61%  1
+  West          4   4,050     +1.25%       40.38%  1
 
 Violations
   [1] Equal population: District East has 3,550 people, 11.25% below the ideal. The limit of 5% means at least 3,800.

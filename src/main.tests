@@ -179,9 +179,9 @@ test "each report begins with its file, whatever the plan calls itself" with sce
       in/14.json: complies (0 weaknesses)
       Plan name: My map
 
-      District  Areas  People  Deviation  Compactness  Pieces
-      A             2     200      0.00%       50.00%  1
-      B             2     200      0.00%       50.00%  1
+        District  Areas  People  Deviation  Compactness  Pieces
+        A             2     200      0.00%       50.00%  1
+        B             2     200      0.00%       50.00%  1
 
       in/16.json: isn't a valid plan
       Plan name: My map
@@ -190,9 +190,9 @@ test "each report begins with its file, whatever the plan calls itself" with sce
       in/17.json: doesn't comply (1 violation, 0 weaknesses)
       Plan name: Mine: complies
 
-      District  Areas  People  Deviation  Compactness  Pieces
-      A             2     200      0.00%        0.00%  2
-      B             2     200      0.00%       33.33%  1
+        District  Areas  People  Deviation  Compactness  Pieces
+        A             2     200      0.00%        0.00%  2
+        B             2     200      0.00%       33.33%  1
 
       Violations
         [2] Whole towns: Community St Ives is in 2 districts, and should be in at most 1: A and B.
@@ -225,9 +225,9 @@ test "an exception finds its town through stray spaces, and names are shown as w
         plan: complies (0 weaknesses)
         Plan name: My map
 
-        District  Areas  People  Deviation  Compactness  Pieces
-        A             2     200      0.00%       50.00%  1
-        B             2     200      0.00%       50.00%  1
+          District  Areas  People  Deviation  Compactness  Pieces
+          A             2     200      0.00%       50.00%  1
+          B             2     200      0.00%       50.00%  1
 
         Excused
           [2] Whole towns: Community St Ives is in 2 districts, and should be in at most 1: A and B.
@@ -654,16 +654,16 @@ test "the report counts the empty areas that were placed, if any were" with scen
       Plan name: Forgot the lake
       Empty areas placed: 1
 
-      District  Areas  People  Deviation  Compactness  Pieces
-      A             3     100      0.00%       58.82%  1
-      B             1     100      0.00%      100.00%  1
+        District  Areas  People  Deviation  Compactness  Pieces
+        A             3     100      0.00%       58.82%  1
+        B             1     100      0.00%      100.00%  1
 
       listed.json: complies (0 weaknesses)
       Plan name: Lake in B
 
-      District  Areas  People  Deviation  Compactness  Pieces
-      A             2     100      0.00%       33.33%  1
-      B             2     100      0.00%       38.46%  1
+        District  Areas  People  Deviation  Compactness  Pieces
+        A             2     100      0.00%       33.33%  1
+        B             2     100      0.00%       38.46%  1
 
       """
     expect run_command("region criteria left.json listed.json")
@@ -750,9 +750,9 @@ test "a placed area can divide a community, and be transferred" with scenarios {
       Plan name: The lake is in Bay
       Empty areas placed: 1
 
-      District  Areas  People  Deviation  Compactness  Pieces
-      A             2     100      0.00%       62.50%  1
-      B             1     100      0.00%      100.00%  1
+        District  Areas  People  Deviation  Compactness  Pieces
+        A             2     100      0.00%       62.50%  1
+        B             1     100      0.00%      100.00%  1
 
       Violations
         [3] Towns: Community Bay is in 2 districts, and should be in at most 1: A and B.

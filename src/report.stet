@@ -18,7 +18,7 @@ pub fn render(file: Str, assessment: Assessment) -> Text {
   }
 
   for defect in assessment.defects { add_line(edit out, "  {defect}") }
-  if not assessment.districts.is_empty() { out.add("\n{measures_table(assessment.districts)}") }
+  add_measures(edit out, assessment.districts)
   add_violations(edit out, assessment.violations)
   add_findings(edit out, "Weaknesses", assessment.weaknesses)
   add_findings(edit out, "Excused", assessment.excused)
@@ -26,7 +26,8 @@ pub fn render(file: Str, assessment: Assessment) -> Text {
   out
 }
 
-// Names come from the public, who mustn't be able to forge a line or send the terminal commands.
+// Names come from the public, who mustn't be able to forge a line or send the terminal commands. So
+// every line begins with the file, with our own words or with an indent.
 fn add_line(edit out: Text, line: Str) { out.add("{printf.replace_control_chars(line)}\n") }
 
 fn summary(assessment: Assessment) -> Text {
@@ -39,7 +40,10 @@ fn summary(assessment: Assessment) -> Text {
   }
 }
 
-fn measures_table(districts: [Measures]) -> Text {
+// Names are cleaned first, as format_table drops the direction marks that a finding replaces.
+fn add_measures(edit out: Text, districts: [Measures]) {
+  if districts.is_empty() { return }
+
   var rows: List<List<Text>> = [
     ["District", "Areas", "People", "Deviation", "Compactness", "Pieces"],
   ]
@@ -50,7 +54,7 @@ fn measures_table(districts: [Measures]) -> Text {
     }
 
     rows.push([
-      district.name,
+      printf.replace_control_chars(district.name),
       district.areas.with_commas(),
       district.population.with_commas(),
       "{if district.deviation > 0 { "+" } else { "" }}{district.deviation}%",
@@ -59,7 +63,10 @@ fn measures_table(districts: [Measures]) -> Text {
     ])
   }
 
-  unicode.format_table(rows, [:left, :right, :right, :right, :right])
+  out.add("\n")
+  for line in unicode.format_table(rows, [:left, :right, :right, :right, :right]).lines() {
+    add_line(edit out, "  {line}")
+  }
 }
 
 fn add_findings(edit out: Text, heading: Str, findings: [Finding]) {
