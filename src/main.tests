@@ -830,3 +830,33 @@ test "a district's name passes for neither a verdict nor another district" with 
     expect run_command("region criteria p.json") == CommandResult { exit_code: 1, stdout }
   })
 }
+
+test "the report ends by naming the placed areas, under their districts" with scenarios {
+  listing = region_of(
+    "yard 0, w 50, e 50, m 100, s 100, pond 0, lake 0",
+    "w m 1, e m 1, m s 1, lake w 2, lake e 2, lake m 3, yard s 1, pond w 1",
+  )
+  with_placing(listing, 3, [], () => {
+    plan = stating("Joined A ferry", ["C s", "B m", "A w e"])
+    write_file("plan.json", plan.replace("My map", "Across the lake"))
+    stdout = """
+      plan.json: complies (0 weaknesses)
+      Plan name: Across the lake
+      Empty areas placed: 3
+
+        District  Areas  People  Deviation  Compactness  Pieces
+        A             4     100      0.00%       50.00%  1
+        B             1     100      0.00%      100.00%  1
+        C             2     100      0.00%       50.00%  1
+
+      Stated exceptions
+        Joined, A, ferry: not needed. District A meets the criterion without it.
+
+      Placed areas
+        In A: pond, lake
+        In C: yard
+
+      """
+    expect run_command("region criteria plan.json") == CommandResult { exit_code: 0, stdout }
+  })
+}
