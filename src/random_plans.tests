@@ -545,3 +545,44 @@ test "the table shows a district's name just as a finding does" (seed: Int, any_
     .trim_suffix(" has 9 people, 80% above the ideal. The limit of 5% means at most 5.")
   expect lines[4].starts_with("  {in_finding}  ")
 }
+
+// The plan as a reader would complete it, from the last section of its report.
+fn with_placed_listed(take proposal: Proposal, report: Str) -> Proposal {
+  (_, some(section)) = report.cut_text("\n\nPlaced areas\n") else return proposal
+  for line in section.lines() {
+    (name, some(areas)) = line.trim_prefix("  In ").cut_text(": ") else panic("a line has a colon")
+    for edit district in proposal.districts {
+      if district.name == name { district.areas += areas.split_text(", ").map(id => "{id}") }
+    }
+  }
+
+  proposal
+}
+
+test "a report tells its reader the whole plan that was judged, in the table's and region's order" {
+  set_time_limit(120s)
+  var sections = 0
+  for seed in 0..200 {
+    model = placing_model(seed)
+    commission = commission_of(model)
+    var rng = random.new(seed)
+    proposal = forgetful_proposal(model, edit rng)
+    assessment = commission.assess(proposal)
+    if assessment.verdict is :invalid { continue }
+    report = printed.render("plan", assessment)
+    expect commission.assess(with_placed_listed(proposal, report))
+      == Assessment { ..assessment, placed: none }
+
+    placed = placements(model.listing, proposal.districts)
+    lines = assessment.districts.filter_map(district => {
+      areas = placed.filter(each => each.1 == district.name).map(each => each.0)
+      if areas.is_empty() { none } else { "  In {district.name}: {areas.join(", ")}\n" }
+    })
+
+    expect report.cut_text("\n\nPlaced areas\n").1.map(section => "{section}")
+      == if placed.is_empty() { none } else { lines.join("") }
+    if lines.size > 1 { sections += 1 }
+  }
+
+  expect sections >= 20
+}
