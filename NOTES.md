@@ -5,10 +5,6 @@
   touch only at corners, or lie inside a park that was left out too. The ticket for
   `place_empty_areas` says that leaving it out isn't a defect, but gives it no district, and rule 1
   needs one. So it's still a defect, "Area x is in no district.", and is listed with any others.
-- **Should the text report say where areas were placed?** A suggested transfer is safe with the
-  placed areas staying where they are (rule 12). Someone who makes it in a file that still leaves
-  them out has them placed afresh, perhaps elsewhere, and that plan may have a new violation. Only
-  the JSON and the library give the districts to list them in.
 
 ## Rules that must always hold
 1. A valid plan places every area in exactly one district.

@@ -95,10 +95,17 @@ if it had listed the area there.
 An empty area that borders no listed area has no district to go to, so leaving it out is still a
 defect. That includes an island, and a pond inside a park that was left out too.
 
-The report has a line such as `Empty areas placed: 2` after the plan's name. The JSON ends with
-`"placed":[{"area":"lake","district":"A"},…]`, in the region's order, and the library has that list
-in `assessment.placed`. If nothing was placed, as for any invalid plan, the line and the field are
-left out, and `assessment.placed` is none.
+A placed area can decide a verdict, by joining a district or dividing a town. So the report has a
+line such as `Empty areas placed: 3` after the plan's name, and ends by naming them all, with
+districts in the table's order and areas in the region's:
+
+    Placed areas
+      In A: pond, lake
+      In C: yard
+
+The JSON ends with `"placed":[{"area":"lake","district":"A"},…]`, in the region's order, and the
+library has that list in `assessment.placed`. If nothing was placed, as for any invalid plan, the
+line, the section and the field are left out, and `assessment.placed` is none.
 
 ## Transfers
 A transfer moves one area to a district that it has a border or a ferry with, and never empties a
@@ -226,7 +233,7 @@ Only tested:
 - Which defects are listed, in what order, and which listings of a repeated area are named or
   counted. The slow model checks these too.
 - That a plan with placed areas gets exactly the assessment and the row of one that lists them, down
-  to the wording and the order of transfers.
+  to the wording and the order of transfers, and that its report names every placed area.
 - That swapping a name for a spelling that counts as the same changes no finding.
 - The reason given when an exception isn't supported, such as "not needed".
 - That a long text in a plan isn't repeated throughout its assessment, and that nothing a plan says

@@ -658,6 +658,9 @@ test "the report counts the empty areas that were placed, if any were" with scen
         A             3     100      0.00%       58.82%  1
         B             1     100      0.00%      100.00%  1
 
+      Placed areas
+        In A: lake
+
       listed.json: complies (0 weaknesses)
       Plan name: Lake in B
 
@@ -757,6 +760,9 @@ test "a placed area can divide a community, and be transferred" with scenarios {
       Violations
         [3] Towns: Community Bay is in 2 districts, and should be in at most 1: A and B.
             Move lake (0 people) from A to B.
+
+      Placed areas
+        In A: lake
 
       """
     expect run_command("region criteria plan.json") == CommandResult { exit_code: 1, stdout }

@@ -3,6 +3,7 @@ import printf
 import unicode
 import ./commission { Assessment, Finding, Measures, Mention, Suggestion, Violation }
 import ./exceptions { Ruling }
+import ./plan { Placement }
 import ./rulings { Judgment }
 
 // A long border can offer hundreds of transfers. The assessment has them all.
@@ -23,6 +24,7 @@ pub fn render(file: Str, assessment: Assessment) -> Text {
   add_findings(edit out, "Weaknesses", assessment.weaknesses)
   add_findings(edit out, "Excused", assessment.excused)
   add_rulings(edit out, assessment.rulings)
+  if assessment.placed is some(placed) { add_placed(edit out, placed, assessment.districts) }
   out
 }
 
@@ -124,4 +126,13 @@ table outcome(judgment: Judgment) -> Str {
   :supported  => "supported"
   :not_needed => "not needed"
   :not_allowed or :contradicted or :beyond_limit or :unknown_name => "not supported"
+}
+
+fn add_placed(edit out: Text, placed: [Placement], districts: [Measures]) {
+  out.add("\nPlaced areas\n")
+  by_district = placed.group_by(each => each.district)
+  for district in districts {
+    own = by_district.get(district.name) else continue
+    add_line(edit out, "  In {district.name}: {own.map(each => each.area).join(", ")}")
+  }
 }

@@ -1,7 +1,6 @@
 import json
 import ./commission { Commission, Proposal }
 import ./exceptions { StatedException }
-import ./plan { Placement }
 import ./region { Region }
 import ./rulebook { Charter }
 import ./samples { advisory, assess, drawn, equal_population, grid, undivided, with_community }
@@ -71,8 +70,18 @@ test "no long text in a plan is repeated for each area, district or transfer" {
   expect json.encode(assessment).size < 5 * source.size
 }
 
-test "the count of placed areas has commas, and follows the plan's name" {
+test "the count of placed areas has commas and follows the plan's name, and all are named" {
   placed = List.filled(1234, Placement { area: "lake", district: "A" })
-  expect render("plan", Assessment { plan: "Test", verdict: :complies, placed })
-    == "plan: complies (0 weaknesses)\nPlan name: Test\nEmpty areas placed: 1,234\n"
+  expect render("plan", Assessment { ..assess(grid("1"), [], "A"), placed }) == """
+    plan: complies (0 weaknesses)
+    Plan name: Test
+    Empty areas placed: 1,234
+
+      District  Areas  People  Deviation  Compactness  Pieces
+      A             1       1      0.00%      100.00%  1
+
+    Placed areas
+      In A: {"lake, ".repeat(1233)}lake
+
+    """
 }

@@ -41,6 +41,8 @@ expect_text() {
 
 "$PROGRAM" region.json criteria.json plan.json > out
 expect_text 'Empty areas placed: 125,001'
+expect_text '  In D0: pond9, pond8, pond7, pond6, pond5, pond4, pond3, pond2, pond1, pond0'
+expect_text 'pond124991, pond124990, sea'
 
 # Every district ties for the sea, and the region lists the last farm first.
 "$PROGRAM" --json region.json criteria.json plan.json > out
