@@ -866,3 +866,99 @@ test "the report ends by naming the placed areas, under their districts" with sc
     expect run_command("region criteria plan.json") == CommandResult { exit_code: 0, stdout }
   })
 }
+
+// A park is all that joins a1, a2 and x. If it's left out, it goes wherever x is.
+fn with_park(scene: fn()) {
+  listing = region_of("a1 50, a2 50, x 20, b 80, park 0", "a1 park 1, a2 park 1, x park 3, x b 1")
+  with_placing(listing, 2, [], () => {
+    write_file("left.json", plan_json("No park", ["A a1 a2 x", "B b"]))
+    write_file("listed.json", plan_json("Park listed", ["A a1 a2 x park", "B b"]))
+    write_file("done.json", plan_json("Park listed, x moved", ["A a1 a2 park", "B b x"]))
+    write_file("moved.json", plan_json("No park, x moved", ["A a1 a2", "B b x"]))
+    scene()
+  })
+}
+
+test "a transfer says to list the placed areas first, if there are any" with scenarios {
+  with_park(() => {
+    stdout = """
+      left.json: doesn't comply (2 violations, 0 weaknesses)
+      Plan name: No park
+      Empty areas placed: 1
+
+        District  Areas  People  Deviation  Compactness  Pieces
+        A             4     120    +20.00%       83.33%  1
+        B             1      80    -20.00%      100.00%  1
+
+      Violations
+        [1] Equal: District A has 120 people, 20% above the ideal. The limit of 5% means at most 105.
+            Move x (20 people) from A to B, after listing placed areas. Also cures Equal (B).
+        [1] Equal: District B has 80 people, 20% below the ideal. The limit of 5% means at least 95.
+            Move x (20 people) from A to B, after listing placed areas. Also cures Equal (A).
+
+      Placed areas
+        In A: park
+
+      listed.json: doesn't comply (2 violations, 0 weaknesses)
+      Plan name: Park listed
+
+        District  Areas  People  Deviation  Compactness  Pieces
+        A             4     120    +20.00%       83.33%  1
+        B             1      80    -20.00%      100.00%  1
+
+      Violations
+        [1] Equal: District A has 120 people, 20% above the ideal. The limit of 5% means at most 105.
+            Move x (20 people) from A to B. Also cures Equal (B).
+        [1] Equal: District B has 80 people, 20% below the ideal. The limit of 5% means at least 95.
+            Move x (20 people) from A to B. Also cures Equal (A).
+
+      done.json: complies (0 weaknesses)
+      Plan name: Park listed, x moved
+
+        District  Areas  People  Deviation  Compactness  Pieces
+        A             3     100      0.00%       40.00%  1
+        B             2     100      0.00%       25.00%  1
+
+      """
+    expect run_command("region criteria left.json listed.json done.json")
+      == CommandResult { exit_code: 1, stdout }
+  })
+}
+
+test "the league's cure says to list the placed areas first, if there are any" with scenarios {
+  with_park(() => {
+    stdout = """
+      3 plans: 1 complying, 2 violating, 0 invalid, 0 unreadable
+      Each criterion shows its misses (and its figure).
+
+      Place  File         Verdict   Equal       Joined  Behind on       Cure
+      1      done.json    complies  0 (0.00%)   0 (0)   -               -
+      2      left.json    violates  2 (20.00%)  0 (0)   Equal (misses)  x from A to B, after listing placed areas
+      2      listed.json  violates  2 (20.00%)  0 (0)   Equal (misses)  x from A to B
+
+      """
+    expect run_command("--rank region criteria left.json listed.json done.json")
+      == CommandResult { exit_code: 1, stdout }
+  })
+}
+
+test "a cure in JSON ends with after_listing, if there are placed areas" with scenarios {
+  with_park(() => {
+    unequal = `"place":2,"verdict":"violates","criteria":[`
+      + `{"criterion":"Equal","misses":2,"figure":20.00},`
+      + `{"criterion":"Joined","misses":0,"figure":0}],`
+      + `"behind":{"criterion":"Equal","on":"misses"},`
+    lines = [
+      `{"file":"moved.json","place":1,"verdict":"violates","criteria":[`
+        + `{"criterion":"Equal","misses":0,"figure":0.00},`
+        + `{"criterion":"Joined","misses":1,"figure":1}],"behind":null,`
+        + `"cure":{"area":"park","from":"B","to":"A","after_listing":true}}`,
+      `{"file":"left.json",`
+        + unequal
+        + `"cure":{"area":"x","from":"A","to":"B","after_listing":true}}`,
+      `{"file":"listed.json",` + unequal + `"cure":{"area":"x","from":"A","to":"B"}}`,
+    ]
+    expect run_command("--rank --json region criteria left.json listed.json moved.json")
+      == CommandResult { exit_code: 1, stdout: "{lines.join("\n")}\n" }
+  })
+}
