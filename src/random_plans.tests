@@ -1,9 +1,11 @@
 // Compares the library with the model, on small regions that are made up at random.
+import json
 import random { Rng }
 import ./commission { Assessment, Commission, Finding, Mention, Proposal }
 import ./criteria { CommunitiesTest, Percent }
 import ./exceptions { StatedException }
 import ./league { Row }
+import ./league_table
 import ./model { Model, listed_defects, placements, standings }
 import ./plan { DistrictName, DrawnDistrict }
 import ./region { Listing, Region }
@@ -585,4 +587,74 @@ test "a report tells its reader the whole plan that was judged, in the table's a
   }
 
   expect sections >= 20
+}
+
+// A transfer, as its reader understands it.
+data Advice { area: Text, to: Text, after_listing: Bool }
+
+// The text begins with the area, as in "b1 (5 people) from A to B." or "b1 from A to B".
+fn read_advice(text: Str) -> Advice {
+  (_, some(rest)) = text.cut_text(" to ") else panic("a transfer has a destination")
+  after_listing = rest[1..].starts_with(", after listing placed areas")
+  Advice { area: text.cut(' ').0, to: rest[..1], after_listing }
+}
+
+// Each transfer in the plan's report, and its cure in the league's table and JSON.
+fn printed_advice(commission: Commission, proposal: Proposal) -> List<Advice> {
+  var advice = printed.render("plan", commission.assess(proposal))
+    .lines()
+    .filter_map(
+      line => read_advice(
+        try (line.strip_prefix("      Move ") else line.strip_prefix("      Or move "))
+      )
+    )
+
+  (rows, criteria) = (commission.rank([proposal]), commission.rules.criteria)
+  if rows[0].card.cure is none { return advice }
+  lines = league_table.list_lines(rows, ["plan"], [])
+  advice.push(read_advice(league_table.render(criteria, lines).split_text("  ").last() else ""))
+
+  row = json.parse(lines[0].to_json(criteria))
+  cure = row.at("cure")
+  after_listing = cure.at("after_listing").opt_bool() == true
+  advice + [Advice { area: cure.at("area").text(), to: cure.at("to").text(), after_listing }]
+}
+
+// Whether doing just as advised, in the plan as it was submitted, makes it invalid or gives it a
+// new violation.
+fn does_harm(commission: Commission, proposal: Proposal, advice: Advice) -> Bool {
+  before = commission.assess(proposal)
+  var changed = copy proposal
+  if advice.after_listing {
+    changed = with_placed_listed(changed, printed.render("plan", before))
+  }
+
+  for edit district in changed.districts {
+    district.areas.retain(id => id != advice.area)
+    if district.name == advice.to { district.areas.push(advice.area) }
+  }
+
+  after = commission.assess(changed)
+  violated = keys(before.violations.map(each => each.finding))
+  after.verdict is :invalid
+    or keys(after.violations.map(each => each.finding)).any(key => not violated.has(key))
+}
+
+test "following a transfer as it's printed never creates a violation or makes the plan invalid" {
+  set_time_limit(120s)
+  var saved_by_listing = 0
+  for seed in 0..400 {
+    model = placing_model(seed)
+    commission = commission_of(model)
+    var rng = random.new(seed)
+    proposal = forgetful_proposal(model, edit rng)
+    for advice in printed_advice(commission, proposal) {
+      expect not does_harm(commission, proposal, advice)
+      if does_harm(commission, proposal, Advice { ..advice, after_listing: false }) {
+        saved_by_listing += 1
+      }
+    }
+  }
+
+  expect saved_by_listing >= 20
 }
