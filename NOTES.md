@@ -10,8 +10,8 @@
 1. A valid plan places every area in exactly one district.
 2. The districts' populations sum to the exact total.
 3. Touching at a corner never makes a district connected.
-4. A suggested transfer cures a violation, and never creates a new violation of a mandatory
-   criterion.
+4. A suggested transfer cures a violation. Following it as it's printed never creates a new
+   violation of a mandatory criterion, or makes the plan invalid.
 5. A missed mandatory criterion is always a violation, unless the plan states an exception that the
    commission allows and the facts support. A missed advisory criterion never is.
 6. Plans are assessed alike: neither a plan's file name, nor its own name, nor the order of its
@@ -24,8 +24,9 @@
 10. Which of two plans is ahead, or whether they tie, depends on those two alone, and never on their
     names, their files' names, the order they're given in or the other plans.
 11. Every plan given has exactly one row, whose verdict and misses agree with its own report.
-12. Apart from saying what was placed, a plan whose empty areas were placed for it is assessed and
-    ranked just as if it had listed those areas in those districts.
+12. Apart from saying what was placed, and to list it before a transfer, a plan whose empty areas
+    were placed for it is assessed and ranked just as if it had listed those areas in those
+    districts.
 13. An area where somebody lives is never placed for a plan, and an area that the plan lists stays
     where the plan put it.
 14. Nothing that a plan says can begin a line of its report.
@@ -78,7 +79,7 @@
   table and the findings.
 - In JSON, a byte of a file's name that isn't UTF-8 is written as U+10FE00 plus its value.
 - In the league table, places have commas, as counts do. Percentages have none, as in reports.
-- The league table drops any spaces at the end of a cure's last district name, so that no line ends
-  with one. Its JSON keeps every name as it's written.
+- If a district's name ends a line of the league table, any spaces at its end are dropped. They're
+  kept before ", after listing placed areas". The JSON keeps every name as it's written.
 - Rows are listed by their files' names before control characters are replaced.
 - The library has no file names, so it lists tied plans, and invalid ones, in the order given.

@@ -115,8 +115,13 @@ the fewest weaknesses, each in order of rank, and then moves the fewest people.
 
 Transfers are alternatives. After making one, assess the plan again before making another.
 
-A transfer leaves the other placed areas where they are. So list them in the plan before making it,
-or they're placed afresh, and perhaps elsewhere.
+A transfer leaves the other placed areas where they are. So list them all in the plan before making
+it, or they're placed afresh, and perhaps elsewhere. If a plan has any, each transfer in its report
+says so, as does its cure in the league:
+
+    Move x (20 people) from A to B, after listing placed areas. Also cures Equal (B).
+
+In the library and an assessment's JSON, that goes for every transfer of a plan that has `placed`.
 
 ## Ranking
 `--rank` prints one league table in place of the reports, with the same exit codes.
@@ -156,9 +161,11 @@ best suggested transfer that cures all the plan's violations at once, and doesn'
 
 `--rank --json` prints only the rows, one on each line, with the fields `file`, `place`, `verdict`,
 `criteria` (`criterion`, `misses`, `figure`), `behind` (`criterion`, `on`) and `cure` (`area`,
-`from`, `to`). What's missing is null, and a plan with no place has an empty list of criteria.
+`from`, `to`). What's missing is null, and a plan with no place has an empty list of criteria. If
+the plan has placed areas, its cure ends with `"after_listing":true`, which is otherwise left out.
 
-In the library, a row's `proposal` is its position among those given, counting from 0.
+In the library, a row's `proposal` is its position among those given, counting from 0, and a cure's
+`after_listing` is true or false.
 
 ## Limits of the rules
 - **Compactness** uses only border lengths. It's higher where areas are smaller, so choose its limit
@@ -197,14 +204,15 @@ These are proved of the assessment that `Commission.assess` returns:
   within its limit. It excuses only the criterion and the subject that it names.
 - Each suggested transfer goes to a neighboring district and empties none. It cures the violation
   that it's listed under, and no district or community violates a criterion that it didn't before.
-  That's proved with every other area staying where it is, so add any placed areas to the plan's
-  file first. Otherwise the move can create a violation, or make the plan invalid.
+  That's proved with every other area staying where it is, which is why placed areas have to be
+  listed first. Following a transfer as it's printed is only tested.
 
 It's also proved that a region has just the areas, populations, borders, lengths, ferries and
 communities of its listing, and that rounding a deviation or a score never takes it across a limit.
 
 These are proved of the rows that `Commission.rank` returns. The command uses the same League.
 - Every proposal has exactly one row, whose verdict and misses are those of its own assessment.
+- A row's cure has `after_listing` exactly if the plan has placed areas.
 - A plan that complies is ahead of every one that doesn't, and just the valid plans have places.
 - Which of two plans is ahead follows the three steps under "Ranking", and never depends on the
   other plans. That the figures being compared are right is only tested.
@@ -232,8 +240,9 @@ Only tested:
   assessment or a ranking's figures, and that no finding is listed twice.
 - Which defects are listed, in what order, and which listings of a repeated area are named or
   counted. The slow model checks these too.
-- That a plan with placed areas gets exactly the assessment and the row of one that lists them, down
-  to the wording and the order of transfers, and that its report names every placed area.
+- That a plan with placed areas gets the assessment and the row of one that lists them, down to the
+  wording and the order of transfers, apart from saying what was placed and to list it first. Its
+  report names every placed area.
 - That swapping a name for a spelling that counts as the same changes no finding.
 - The reason given when an exception isn't supported, such as "not needed".
 - That a long text in a plan isn't repeated throughout its assessment, and that nothing a plan says

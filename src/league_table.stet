@@ -5,6 +5,7 @@ import unicode
 import ./commission { Verdict }
 import ./league { Row }
 import ./order { Basis }
+import ./report { route }
 import ./rulebook { Criterion }
 import ./scorecard { Cure, Figure, Score }
 
@@ -53,7 +54,8 @@ fn cells(line: Line, criteria_count: Size) -> List<Text> {
   (file, verdict) = (printf.replace_control_chars(line.file), line.verdict())
   if line.row is some(row) and row.place is some(place) {
     behind = row.behind.map(each => "{each.criterion} ({each.on.name})") else nothing
-    cure = row.card.cure.map(each => "{each.area} from {each.from} to {each.to}") else nothing
+    cure = row.card.cure.map(each => "{each.area} {route(each.from, each.to, each.after_listing)}")
+      else nothing
     return [place.with_commas(), file, verdict]
       + row.card.scores.map(score => describe(score))
       // A district's name may end with a space, and a line mustn't.
@@ -78,11 +80,12 @@ data JsonRow {
   verdict: Text,
   criteria: List<JsonScore>,
   behind: JsonDifference?,
-  cure: Cure?,
+  cure: JsonCure?,
 }
 
 data JsonScore { criterion: Text, misses: Int, figure: json.RawJson }
 data JsonDifference { criterion: Text, on: Basis }
+data JsonCure { area: Text, from: Text, to: Text, after_listing: Bool? }  // true, or left out
 
 JsonRow is Json { writes_null = true }
 
@@ -101,8 +104,13 @@ pub fn Line.to_json(self, criteria: [Criterion]) -> Text {
     verdict: @verdict(),
     criteria: scores,
     behind: (@row?.behind).map(each => JsonDifference { criterion: each.criterion, on: each.on }),
-    cure: @row?.card.cure,
+    cure: (@row?.card.cure).map(cure => json_cure(cure)),
   })
+}
+
+fn json_cure(cure: Cure) -> JsonCure {
+  after_listing = if cure.after_listing { true } else { none }
+  JsonCure { area: cure.area, from: cure.from, to: cure.to, after_listing }
 }
 
 fn json_figure(figure: Figure) -> json.RawJson {

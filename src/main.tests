@@ -759,7 +759,7 @@ test "a placed area can divide a community, and be transferred" with scenarios {
 
       Violations
         [3] Towns: Community Bay is in 2 districts, and should be in at most 1: A and B.
-            Move lake (0 people) from A to B.
+            Move lake (0 people) from A to B, after listing placed areas.
 
       Placed areas
         In A: lake

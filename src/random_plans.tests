@@ -15,7 +15,7 @@ import ./samples {
   advisory, allowing, compact, connected, convened, equal_population, grid, proposed, undivided,
   with_community, with_ferry,
 }
-import ./scorecard { Scorecard }
+import ./scorecard { Cure, Scorecard }
 
 fn pick<T: Copy>(edit rng: Rng, items: [T]) -> T { items[rng.below(items.size)] }
 
@@ -467,7 +467,8 @@ test "areas are placed as the model says, and then count as if the plan had list
     model.charter.place_empty_areas = false
     expect Assessment { ..assessment, placed: none } == expect_agreement(model)
     rows = commission.rank([proposal, proposal_of(model)])
-    expect rows[0].card == rows[1].card and rows[0].place == rows[1].place
+    cure = rows[1].card.cure.map(each => Cure { ..each, after_listing: placed.size > 0 })
+    expect rows[0].card == Scorecard { ..rows[1].card, cure } and rows[0].place == rows[1].place
   }
 
   expect placed_count >= 300 and invalid_count >= 20
@@ -643,7 +644,7 @@ fn does_harm(commission: Commission, proposal: Proposal, advice: Advice) -> Bool
 test "following a transfer as it's printed never creates a violation or makes the plan invalid" {
   set_time_limit(120s)
   var saved_by_listing = 0
-  for seed in 0..400 {
+  for seed in 0..3000 {
     model = placing_model(seed)
     commission = commission_of(model)
     var rng = random.new(seed)

@@ -20,7 +20,7 @@ pub fn render(file: Str, assessment: Assessment) -> Text {
 
   for defect in assessment.defects { add_line(edit out, "  {defect}") }
   add_measures(edit out, assessment.districts)
-  add_violations(edit out, assessment.violations)
+  add_violations(edit out, assessment.violations, after_listing: assessment.placed is not none)
   add_findings(edit out, "Weaknesses", assessment.weaknesses)
   add_findings(edit out, "Excused", assessment.excused)
   add_rulings(edit out, assessment.rulings)
@@ -80,7 +80,7 @@ fn add_finding(edit out: Text, finding: Finding) {
   add_line(edit out, "  [{finding.rank}] {finding.criterion}: {finding.reason}")
 }
 
-fn add_violations(edit out: Text, violations: [Violation]) {
+fn add_violations(edit out: Text, violations: [Violation], after_listing: Bool) {
   if not violations.is_empty() { out.add("\nViolations\n") }
   for violation in violations {
     add_finding(edit out, violation.finding)
@@ -90,7 +90,8 @@ fn add_violations(edit out: Text, violations: [Violation]) {
     }
 
     for at, transfer in transfers.first_items(transfers_shown) {
-      add_line(edit out, "      {if at == 0 { "Move" } else { "Or move" }} {describe(transfer)}")
+      verb = if at == 0 { "Move" } else { "Or move" }
+      add_line(edit out, "      {verb} {describe(transfer, after_listing)}")
     }
 
     if transfers.size > transfers_shown {
@@ -101,9 +102,14 @@ fn add_violations(edit out: Text, violations: [Violation]) {
   }
 }
 
-fn describe(transfer: Suggestion) -> Text {
+// A transfer is only safe if the placed areas stay where they are, so its reader has to list them.
+pub fn route(from: Str, to: Str, after_listing: Bool) -> Text {
+  "from {from} to {to}{if after_listing { ", after listing placed areas" } else { "" }}"
+}
+
+fn describe(transfer: Suggestion, after_listing: Bool) -> Text {
   people = transfer.population.with_noun("person", "people")
-  var text = "{transfer.area} ({people}) from {transfer.from} to {transfer.to}."
+  var text = "{transfer.area} ({people}) {route(transfer.from, transfer.to, after_listing)}."
   if not transfer.also_cures.is_empty() { text.add(" Also cures {mentions(transfer.also_cures)}.") }
   if not transfer.weakens.is_empty() { text.add(" Weakens {mentions(transfer.weakens)}.") }
   text

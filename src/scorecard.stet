@@ -17,15 +17,22 @@ pub type Figure =
   | splits(Int)                    // each community's number of districts less one, summed
 
 // The best suggested transfer that cures all of a plan's violations at once.
-pub data Cure { area: Text, from: Text, to: Text }
+pub data Cure {
+  area: Text,
+  from: Text,
+  to: Text,
+  after_listing: Bool = false,  // The plan has placed areas, which it has to list first.
+}
 
-// Whether the verdict is the report's, and so is the number of misses under each criterion.
+// Whether the verdict is the report's, and so is the number of misses under each criterion, and a
+// cure says to list placed areas just if the report has any.
 pub spec fn Scorecard.agrees_with(self, report: Assessment, criteria: [Criterion]) -> Bool {
   @verdict == report.verdict
     and @scores.size == (if @verdict is :invalid { 0 } else { criteria.size })
     and every at, score in @scores {
       score.misses == listed_under(at + 1, report.violations, report.weaknesses)
     }
+    and if @cure is some(cure) { cure.after_listing == (report.placed is not none) }
 }
 
 spec fn listed_under(rank: Int, violations: [Violation], weaknesses: [Finding]) -> Int {
@@ -56,7 +63,7 @@ internal fn Scorecard.new(criteria: [Criterion], assessment: Assessment, splits:
     figure: figure(criteria[rank].test, assessment, splits),
   })
 
-  Scorecard { verdict, scores, cure: full_cure(assessment.violations) }
+  Scorecard { verdict, scores, cure: full_cure(assessment) }
 }
 
 fn count_misses(report: Assessment, criteria_count: Size) -> List<Int> {
@@ -95,8 +102,14 @@ fn figure(test: Test, assessment: Assessment, splits: Int) -> Figure {
 }
 
 // A transfer that cures every violation is listed under each, so the first one's list is enough.
-fn full_cure(violations: [Violation]) -> Cure? {
+fn full_cure(assessment: Assessment) -> Cure? {
+  violations = assessment.violations
   first = try violations.first()
   best = try first.transfers.first_where(each => each.also_cures.size == violations.size - 1)
-  Cure { area: best.area, from: best.from, to: best.to }
+  Cure {
+    area: best.area,
+    from: best.from,
+    to: best.to,
+    after_listing: assessment.placed is not none,
+  }
 }
