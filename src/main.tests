@@ -962,3 +962,44 @@ test "a cure in JSON ends with after_listing, if there are placed areas" with sc
       == CommandResult { exit_code: 1, stdout: "{lines.join("\n")}\n" }
   })
 }
+
+test "a Turkish capital doesn't hide a divided town, though an accent or an apostrophe does"
+    with scenarios {
+  var listing = region_of("a 10, b 10", "a b 1")
+  listing.areas[0].communities = ["Aydın", "Diyarbakır", "İzmir", "İznik", "Αθήνα", "St John's"]
+  listing.areas[1].communities = [
+    "AYDIN",
+    "DİYARBAKIR",
+    "izmir",
+    "I\u{307}ZNIK",
+    "ΑΘΗΝΑ",
+    "St John\u{2019}s",
+  ]
+  with_commission(listing, 2, [Criterion { ..undivided(), name: "Sınır" }], () => {
+    plan = stating("SINIR IZMIR too_large", ["A a", "B b"])
+    write_file("plan.json", plan.replace("My map", "Four towns divided"))
+    stdout = """
+      plan.json: doesn't comply (4 violations, 0 weaknesses)
+      Plan name: Four towns divided
+
+        District  Areas  People  Deviation  Compactness  Pieces
+        A             1      10      0.00%      100.00%  1
+        B             1      10      0.00%      100.00%  1
+
+      Violations
+        [1] Sınır: Community Aydın is in 2 districts, and should be in at most 1: A and B.
+            No single transfer cures this without creating or worsening a violation.
+        [1] Sınır: Community Diyarbakır is in 2 districts, and should be in at most 1: A and B.
+            No single transfer cures this without creating or worsening a violation.
+        [1] Sınır: Community İzmir is in 2 districts, and should be in at most 1: A and B.
+            No single transfer cures this without creating or worsening a violation.
+        [1] Sınır: Community İznik is in 2 districts, and should be in at most 1: A and B.
+            No single transfer cures this without creating or worsening a violation.
+
+      Stated exceptions
+        SINIR, IZMIR, too_large: not supported. The criterion allows no exceptions.
+
+      """
+    expect run_command("region criteria plan.json") == CommandResult { exit_code: 1, stdout }
+  })
+}
