@@ -43,7 +43,9 @@
 - Area ids, district names and grounds must match exactly. To compare community names or criterion
   names, wherever they're written, U+00AD, U+200B, U+2060 and U+FEFF are dropped, and then any run of
   Unicode white space counts as one space. Capitals, surrounding spaces and whether an accent is a
-  character of its own are ignored. Any other difference makes another name, as in "StIves".
+  character of its own are ignored. The letters i, I, ı and İ count as one, with or without accents,
+  and so a dot above that's typed straight onto any of them is ignored. Any other difference makes
+  another name, as in "StIves".
 - A region or criteria file is refused if that leaves one of those names blank.
 - A community is shown as the region first spells it, without the spaces around it.
 - An area may be in several communities. An area where nobody lives can still divide a community,

@@ -49,7 +49,8 @@ Each is JSON, and sample/ has one of each.
 **The region** lists `areas` (`id`, `population`, optional `communities`), `borders` (`from`, `to`,
 `length`) and optional `ferries` (`from`, `to`). Lengths are whole numbers in any one unit, and 0
 means that two areas touch only at a corner. Names of communities and of criteria are compared
-without regard to capitals, stray spaces and four invisible characters, which NOTES.md lists.
+without regard to capitals, stray spaces and four invisible characters, which NOTES.md lists. The
+letters i, I, ı and İ count as one, so "Aydın" and "AYDIN" are the same town.
 
 **The criteria** give the number of `districts`, and the `criteria`, most important first. Each has
 a `name`, is `mandatory` or not, and applies a `test`. Missing a mandatory criterion is a

@@ -44,6 +44,8 @@ test "names still match if Unicode's default rules say so" (choices: [u8]) {
 }
 
 test "only an i's own dot is ignored" {
+  expect key("İ\u{323}") == key("ị") and key("İ\u{301}") == key("í")
+
   (name, other) = each(
     ("ż", "z"),
     ("iż", "iz"),
