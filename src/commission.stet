@@ -72,7 +72,8 @@ pub data Suggestion {
   from: Text,
   to: Text,
   also_cures: List<Mention>,
-  weakens: List<Mention>,  // the weaknesses that it would add
+  weakens: List<Mention>,       // the weaknesses that it would add
+  deepens: List<Mention> = [],  // the weaknesses that it would keep, and make worse
 }
 
 pub data Mention { criterion: Text, subject: Text }

@@ -163,7 +163,8 @@ pub fn Model.outcomes(self, grade: Str) -> List<Outcome> {
   outcomes
 }
 
-// A line for each violation and each transfer that cures it, with what else it cures and weakens.
+// A line for each violation and each transfer that cures it, with what else it cures, weakens and
+// deepens.
 pub fn Model.cures(self) -> List<Text> {
   before = @outcomes("violation")
   weak = @outcomes("weakness").map(each => each.key)
@@ -175,10 +176,12 @@ pub fn Model.cures(self) -> List<Text> {
     after = moved.outcomes("violation")
     if not after.all(now => before.any(was => is_no_worse(now, was))) { continue }
     weakens = moved.outcomes("weakness").map(each => each.key).filter(key => not weak.has(key))
+    deepens = deepened(self, moved).map(each => each.key)
     cured = only_in(before, after).map(each => each.key)
     for key in cured {
       others = cured.filter(other => other != key)
-      cures.push("{key}: {id} {@home[id]} {to} {others.sorted()} {weakens.sorted()}")
+      effects = "{others.sorted()} {weakens.sorted()} {deepens.sorted()}"
+      cures.push("{key}: {id} {@home[id]} {to} {effects}")
     }
   }
 
@@ -192,9 +195,10 @@ pub fn Model.demerits(self, id: Str, to: Str) -> List<Int> {
   cured = only_in(@outcomes("violation"), moved.outcomes("violation"))
   weakened = only_in(moved.outcomes("weakness"), @outcomes("weakness"))
   ranks = @charter.criteria.size
-  var demerits = List.filled(2 * ranks, 0)
+  var demerits = List.filled(3 * ranks, 0)
   for outcome in cured { demerits[outcome.rank] -= 1 }
   for outcome in weakened { demerits[ranks + outcome.rank] += 1 }
+  for outcome in deepened(self, moved) { demerits[2 * ranks + outcome.rank] += 1 }
   demerits + [@people(["{id}"])]
 }
 
@@ -279,6 +283,14 @@ pub fn standings(plans: [List<(Text, Int)>]) -> List<(Int, Text?)> {
 
 fn only_in(these: [Outcome], others: [Outcome]) -> List<Outcome> {
   these.filter(each => not others.any(other => other.key == each.key))
+}
+
+// The weaknesses that both plans have, and that are worse in the second, whichever way they miss.
+fn deepened(before: Model, after: Model) -> List<Outcome> {
+  weak = before.outcomes("weakness")
+  after.outcomes("weakness").filter(now => weak.any(
+    was => now.key == was.key and now.miss.size * was.miss.per > was.miss.size * now.miss.per
+  ))
 }
 
 fn is_no_worse(now: Outcome, was: Outcome) -> Bool {

@@ -119,7 +119,7 @@ fn cures(assessment: Assessment) -> List<Text> {
   var lines = List<Text>()
   for violation in assessment.violations {
     for move in violation.transfers {
-      effects = "{mentioned(move.also_cures)} {mentioned(move.weakens)}"
+      effects = "{mentioned(move.also_cures)} {mentioned(move.weakens)} {mentioned(move.deepens)}"
       lines.push("{keys([violation.finding])[0]}: {move.area} {move.from} {move.to} {effects}")
     }
   }
@@ -171,6 +171,26 @@ test "the random plans reach a cure for each criterion, and support for each gro
 
   expect cured.keys().sorted() == ["Cap", "Compact", "Connected", "Equal", "Undivided"]
   expect supported.keys().sorted() == ["ferry", "island", "too_large", "whole_community"]
+}
+
+test "transfers name just the weaknesses that they add or deepen, under every test" {
+  set_time_limit(120s)
+  var deepened = Set<Text>()
+  for seed in 0..400 {
+    // With few mandatory criteria, more transfers are suggested, and more weaknesses are at stake.
+    var model = random_model(seed)
+    for at, edit criterion in model.charter.criteria {
+      criterion.mandatory = criterion.name == "Cap" or at == seed % 5
+    }
+
+    for move in expect_agreement(model).violations.flat_map(each => each.transfers) {
+      deepened.extend(move.deepens.map(each => each.criterion))
+    }
+
+    expect_scorecard(model, commission_of(model).score(proposal_of(model)))
+  }
+
+  expect deepened.keys().sorted() == ["Compact", "Connected", "Equal", "Undivided"]
 }
 
 fn expect_scorecard(model: Model, card: Scorecard) {
