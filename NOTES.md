@@ -30,6 +30,7 @@
 13. An area where somebody lives is never placed for a plan, and an area that the plan lists stays
     where the plan put it.
 14. Nothing that a plan says can begin a line of its report.
+15. A transfer names every weakness that it adds or deepens, and no others.
 
 ## Other rules
 - Compactness is the share of a district's borders that lie inside it.
@@ -62,7 +63,10 @@
   pass.
 - An exception counts only if the plan states it, and only for the criterion that it names. One that
   isn't supported or isn't needed costs the plan nothing more.
-- Swapping too few people for too many, or the reverse, counts as a new violation.
+- Swapping too few people for too many, or the reverse, counts as a new violation. For a
+  weakness it's never a new one, and deepens it only if the district ends up further from the ideal.
+- A transfer that takes away an exception's support under an advisory criterion adds a weakness,
+  and doesn't deepen one.
 - Bringing a district within a stated exception counts as a cure.
 - A file with an unknown field is refused, so that a misspelling can't change an assessment.
 - A region is refused if it repeats an area or a border (in either direction), links an area to

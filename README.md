@@ -112,7 +112,14 @@ line, the section and the field are left out, and `assessment.placed` is none.
 A transfer moves one area to a district that it has a border or a ferry with, and never empties a
 district. It's suggested if it cures a violation, and leaves no violation that is new or worse. The
 plan's exceptions are judged again for each one. The best is the one that cures the most, then adds
-the fewest weaknesses, each in order of rank, and then moves the fewest people.
+the fewest weaknesses, then deepens the fewest, each in order of rank, and then moves the fewest
+people.
+
+A transfer *deepens* a weakness that the plan has both before and after it, if that's worse after:
+further from the ideal on either side, in more pieces, lower in score, or in more districts, with no
+rounding. It's still suggested. Its line names the weaknesses that it adds after "Weakens", and ends
+with those that it deepens, as in "Deepens Towns (Ash)." In the JSON and the library, those are
+`weakens` and `deepens`.
 
 Transfers are alternatives. After making one, assess the plan again before making another.
 
@@ -234,9 +241,9 @@ out a panic or an endless loop. Some claims call `Commission.assess`, `Commissio
 
 Only tested:
 - That no transfer is overlooked, that none deepens a violation or swaps too many people for too
-  few, what else each is said to cure or weaken, their order, the order of findings, and the number
-  of pieces when it's more than one. A separate slow model checks all of these on hundreds of random
-  plans.
+  few, what else each is said to cure, weaken or deepen, their order, the order of findings, and the
+  number of pieces when it's more than one. A separate slow model checks all of these on hundreds of
+  random plans.
 - That a plan's name, its file's name and the order of its lists change nothing else in an
   assessment or a ranking's figures, and that no finding is listed twice.
 - Which defects are listed, in what order, and which listings of a repeated area are named or

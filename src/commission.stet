@@ -320,6 +320,7 @@ fn suggestion(review: Review, remedy: Remedy, cured: Requirement) -> Suggestion 
     to: review.plan.names[transfer.to],
     also_cures: remedy.cures.filter(other => other != cured).map(other => mention(review, other)),
     weakens: remedy.weakens.map(weakened => mention(review, weakened)),
+    deepens: remedy.deepens.map(deepened => mention(review, deepened)),
   }
 }
 

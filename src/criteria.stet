@@ -31,6 +31,11 @@ pub spec fn Quota.is_within(self, population: Int, limit: Percent) -> Bool {
   -limit.units * @people <= gap * 10_000 <= limit.units * @people
 }
 
+// How far a population is from the ideal, on either side, times the number of districts.
+pub fn Quota.distance(self, population: Population) -> i128 {
+  (i128(population) * i128(@districts) - i128(@people)).abs()
+}
+
 // The smallest population that's allowed.
 pub fn Quota.fewest(self, limit: Percent) -> i128 {
   claim every population: Population {

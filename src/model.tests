@@ -288,9 +288,11 @@ fn only_in(these: [Outcome], others: [Outcome]) -> List<Outcome> {
 // The weaknesses that both plans have, and that are worse in the second, whichever way they miss.
 fn deepened(before: Model, after: Model) -> List<Outcome> {
   weak = before.outcomes("weakness")
-  after.outcomes("weakness").filter(now => weak.any(
-    was => now.key == was.key and now.miss.size * was.miss.per > was.miss.size * now.miss.per
-  ))
+  after.outcomes("weakness").filter(
+    now => weak.any(
+      was => now.key == was.key and now.miss.size * was.miss.per > was.miss.size * now.miss.per
+    )
+  )
 }
 
 fn is_no_worse(now: Outcome, was: Outcome) -> Bool {

@@ -112,6 +112,7 @@ fn describe(transfer: Suggestion, after_listing: Bool) -> Text {
   var text = "{transfer.area} ({people}) {route(transfer.from, transfer.to, after_listing)}."
   if not transfer.also_cures.is_empty() { text.add(" Also cures {mentions(transfer.also_cures)}.") }
   if not transfer.weakens.is_empty() { text.add(" Weakens {mentions(transfer.weakens)}.") }
+  if not transfer.deepens.is_empty() { text.add(" Deepens {mentions(transfer.deepens)}.") }
   text
 }
 

@@ -85,3 +85,12 @@ test "the count of placed areas has commas and follows the plan's name, and all 
 
     """
 }
+
+test "what a transfer deepens is listed last, as its new weaknesses are" {
+  var listing = with_community(grid("1 1 1 1 3"), "Ash", "b1 c1")
+  listing = with_community(with_community(listing, "Bay", "a1 c1 e1"), "Cove", "b1 c1 e1")
+  expect advice(assess(listing, [equal_population(30), advisory(undivided())], "AAABC")) == [
+    "Move c1 (1 person) from A to B. Weakens Ideally Undivided (Ash). "
+      + "Deepens Ideally Undivided (Bay), Ideally Undivided (Cove).",
+  ]
+}

@@ -1,5 +1,5 @@
 // Finds the single-area transfers that cure a violation and do no harm.
-import ./criteria { Shortfall }
+import ./criteria { Quota, Shortfall }
 import ./forecast { Change, Forecast, Transfer, foretell }
 import ./merits { Case, others_are_unaffected }
 import ./review { Requirement, Review }
@@ -19,6 +19,16 @@ fn Shift.is_cure(self) -> Bool { @before is :violation(_) and @after is not :vio
 
 fn Shift.is_new_weakness(self) -> Bool { @before is not :weakness(_) and @after is :weakness(_) }
 
+// Unlike a violation, a weakness is the same one on either side of the ideal population.
+fn Shift.is_deeper_weakness(self, quota: Quota) -> Bool {
+  (:weakness(before), :weakness(after)) = (@before, @after) else return false
+  match (before, after) {
+    (:too_many(was) | :too_few(was), :too_many(now) | :too_few(now)) =>
+      quota.distance(now) > quota.distance(was)
+    else => not is_no_worse(after, before)
+  }
+}
+
 fn Shift.is_harmless(self) -> Bool {
   :violation(after) = @after else return true
   @before is :violation(before) and is_no_worse(after, before)
@@ -36,7 +46,12 @@ fn is_no_worse(after: Shortfall, before: Shortfall) -> Bool {
   }
 }
 
-pub data Remedy { transfer: Transfer, cures: List<Requirement>, weakens: List<Requirement> }
+pub data Remedy {
+  transfer: Transfer,
+  cures: List<Requirement>,
+  weakens: List<Requirement>,
+  deepens: List<Requirement>,
+}
 
 // Whether the plan that the transfer really gives has no new violation, and has these cures.
 pub spec fn Remedy.is_sound(self, case: Case) -> Bool {
@@ -56,7 +71,7 @@ fn try_transfer(review: Review, transfer: Transfer, changes: [Change]) -> Remedy
 
   claim if result is some(remedy) { remedy.transfer == transfer and remedy.is_sound(case) }
 
-  var remedy = Remedy { transfer, cures: [], weakens: [] }
+  var remedy = Remedy { transfer, cures: [], weakens: [], deepens: [] }
   for rank in 0..review.rules.criteria.size {
     invariant every earlier in 0..rank {
       every change in changes { adds_no_violation(case, transfer, earlier, change) }
@@ -70,6 +85,7 @@ fn try_transfer(review: Review, transfer: Transfer, changes: [Change]) -> Remedy
       if not effect.is_harmless() { return none }
       if effect.is_cure() { remedy.cures.push(effect.requirement) }
       if effect.is_new_weakness() { remedy.weakens.push(effect.requirement) }
+      if effect.is_deeper_weakness(review.rules.quota) { remedy.deepens.push(effect.requirement) }
     }
   }
 
@@ -104,13 +120,17 @@ pub fn find_remedies(review: Review, forecast: Forecast) -> List<Remedy> {
   remedies
 }
 
-// Best is what cures the most, then what weakens the least, each in order of rank, and then what
-// moves the fewest people.
-fn preference(review: Review, remedy: Remedy) -> (List<Int>, List<Int>, Int, Size, Size) {
+// Best is what cures the most, then what adds the fewest weaknesses, then what deepens the fewest,
+// each in order of rank, and then what moves the fewest people.
+fn preference(
+  review: Review,
+  remedy: Remedy,
+) -> (List<Int>, List<Int>, List<Int>, Int, Size, Size) {
   ranks = review.rules.criteria.size
   (
     List.filled_by(ranks, rank => -remedy.cures.count(cure => cure.rank == rank)),
     List.filled_by(ranks, rank => remedy.weakens.count(weakness => weakness.rank == rank)),
+    List.filled_by(ranks, rank => remedy.deepens.count(weakness => weakness.rank == rank)),
     review.region.areas[remedy.transfer.area].population,
     remedy.transfer.area,
     remedy.transfer.to,

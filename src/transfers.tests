@@ -85,3 +85,25 @@ test "a cure counts for more than a weakness, whatever their ranks" {
     assess(listing, [advisory(undivided()), equal_population(10), connected()], "AAB/AAB/~B")
   expect moves(assessment) == ["b2 B", "b1 B"]
 }
+
+test "a weakness deepens if it ends up further from the ideal, on either side and by any amount" {
+  // Giving d1 to B is the only way to connect A. Both districts swap sides of the ideal.
+  (moved, is_deeper) = each((3, false), (4, false), (5, true))
+  size = 1_000_000_000_000_000_000
+  listing = grid("{size + 4 - moved} {size} 0 {moved}")
+  assessment = assess(listing, [connected(), advisory(equal_population(0))], "ABBA")
+  transfer = assessment.violations[0].transfers.first_where(each => each.area == "d1")
+    else panic("d1 can move")
+  expect transfer.weakens.is_empty()
+  expect transfer.deepens.map(each => each.subject) == if is_deeper { ["A", "B"] } else { [] }
+}
+
+test "a weakness deepens if its score falls at all, even by too little to be shown" {
+  // A is shown as 33.33%, both before and after c1 moves.
+  (length, is_deeper) = each((20_000_000, false), (20_000_001, true))
+  var listing = grid("1 1 1 1")
+  for at, border in [10_000_000, length, 60_000_000] { listing.borders[at].length = border }
+  assessment = assess(listing, [equal_population(0), advisory(compact(90))], "AAAB")
+  expect assessment.violations[0].transfers[0].deepens.map(each => each.subject)
+    == if is_deeper { ["A"] } else { [] }
+}
