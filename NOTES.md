@@ -1,10 +1,7 @@
 # Notes
 
 ## Open questions about the spec
-- **Where should an empty area go if it borders no area that the plan lists?** It may be an island,
-  touch only at corners, or lie inside a park that was left out too. The ticket for
-  `place_empty_areas` says that leaving it out isn't a defect, but gives it no district, and rule 1
-  needs one. So it's still a defect, "Area x is in no district.", and is listed with any others.
+None.
 
 ## Rules that must always hold
 1. A valid plan places every area in exactly one district.

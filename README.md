@@ -188,6 +188,15 @@ In the library, a row's `proposal` is its position among those given, counting f
   several violations can get fewer suggestions.
 - **An island with no ferry** connects to nothing, so a district that has it and any area off it is
   never connected, whatever `ferries_connect` says.
+- **An empty area that borders no listed area** isn't placed, so leaving it out is a defect.
+- **Accents**, even Greek ones, different apostrophes and invisible characters beyond the four make
+  another name. So "Αθήνα" and "ΑΘΗΝΑ" are two towns, as are "St John's" and "St John’s", and a plan
+  that separates them can comply.
+- **Districts' names** can still look alike in the text, as when they differ only in a last space,
+  or in which control character they have. The JSON gives them exactly.
+- **A valid plan's lists** are never cut short, apart from the three transfers that the text shows.
+  Transfers and findings repeat the districts' names, so long names on 250,000 areas can take
+  gigabytes of memory and of output.
 - **Files** have no size limit, and each is read whole, so a large enough one can use up the memory.
 
 ## What's proved, and what's tested
