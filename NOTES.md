@@ -41,8 +41,8 @@ None.
 - Area ids, district names and grounds must match exactly. To compare community names or criterion
   names, wherever they're written, U+00AD, U+200B, U+2060 and U+FEFF are dropped, and then any run of
   Unicode white space counts as one space. Capitals, surrounding spaces and whether an accent is a
-  character of its own are ignored. The letters i, I, ı and İ count as one, with or without accents,
-  and so a dot above that's typed straight onto any of them is ignored. Any other difference makes
+  character of its own are ignored. The letters i, I, ı and İ count as one, so a dot above (U+0307)
+  on any of them is ignored, unless it's on top of another accent. Any other difference makes
   another name, as in "StIves".
 - A region or criteria file is refused if that leaves one of those names blank.
 - A community is shown as the region first spells it, without the spaces around it.
@@ -60,8 +60,8 @@ None.
   pass.
 - An exception counts only if the plan states it, and only for the criterion that it names. One that
   isn't supported or isn't needed costs the plan nothing more.
-- Swapping too few people for too many, or the reverse, counts as a new violation. For a
-  weakness it's never a new one, and deepens it only if the district ends up further from the ideal.
+- Swapping too few people for too many, or the reverse, counts as a new violation. It's never a new
+  weakness, and deepens one only if the district ends up further from the ideal.
 - A transfer that takes away an exception's support under an advisory criterion adds a weakness,
   and doesn't deepen one.
 - Bringing a district within a stated exception counts as a cure.

@@ -129,7 +129,8 @@ says so, as does its cure in the league:
 
     Move x (20 people) from A to B, after listing placed areas. Also cures Equal (B).
 
-In the library and an assessment's JSON, that goes for every transfer of a plan that has `placed`.
+In the library and an assessment's JSON, transfers have no field for that. If the assessment has
+`placed`, list those areas first.
 
 ## Ranking
 `--rank` prints one league table in place of the reports, with the same exit codes.
