@@ -79,7 +79,8 @@ have a `limit`, which is a looser percentage that the excepted district still ha
 `subject`, `ground`). The subject is a district, or a community for a `communities` test. A plan is
 invalid, and gets only a list of its defects, unless it has the right number of districts, each with
 its own name and some areas, and lists every area of the region once and no others, apart from any
-empty areas that are placed for it. A district's name can have up to 200 characters.
+empty areas that are placed for it. A district's name can have up to 200 characters, and a plan with
+a longer one counts as unreadable. An unreadable plan is reported, and the others are still assessed.
 
 The text, the JSON and the library list the first 100 defects. If there are others, the list ends
 with an entry such as "And 999,900 more defects." A repeated area's defect names its first five
