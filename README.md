@@ -179,13 +179,18 @@ In the library, a row's `proposal` is its position among those given, counting f
 
 ## Limits of the rules
 - **Compactness** uses only border lengths. It's higher where areas are smaller, so choose its limit
-  with your own areas in mind. It barely notices a tail: a square of 20 by 20 areas scores 97%, and
-  still 93% with a tail that is one area wide and 19 long.
+  with your own areas in mind. It barely notices a tail. With another district all around it, a
+  square of 20 by 20 areas scores 90.47%, and still 86.84% with a tail that is one area wide and 19
+  long.
+- **Distance** doesn't count against compactness, since ferries add nothing to the score, and coasts
+  and the region's edge take nothing from it. So a district of a mainland and a far island scores
+  100% if it borders no other.
 - **`too_large`** only counts heads. A town of three areas of 600 people needs three districts of at
   most 1,050, but is refused the exception, since 1,800 would fit in two. A town of 1,080 is granted
   it, even if `whole_community` would let one district hold them all.
-- **`island`** is true of any district that borders no other, even the whole mainland, and excuses
-  too many people as well as too few. Give it a `limit` to bound both.
+- **`island`** is true of any district that borders no other, even the whole mainland, or one that
+  touches another only at a corner. It excuses too many people as well as too few, so give it a
+  `limit` to bound both.
 - **A transfer** that would deepen a violation is withheld, even if it cures another, so a plan with
   several violations can get fewer suggestions.
 - **An island with no ferry** connects to nothing, so a district that has it and any area off it is
