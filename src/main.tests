@@ -2,11 +2,12 @@
 import shlex
 import server/scenarios { CommandResult, run_command, start_command, write_file }
 import ./criteria { CommunitiesTest, DistrictCount, Percent, Test }
+import ./exceptions { StatedException }
 import ./plan { DrawnDistrict }
-import ./region { ListedArea, ListedBorder, Listing, Population }
+import ./region { ListedArea, ListedBorder, Listing, Name, Population }
 import ./rulebook { Criterion }
 import ./samples {
-  advisory, allowing, compact, connected, equal_population, proposed, undivided, with_community,
+  advisory, allowing, compact, connected, equal_population, stating, undivided, with_community,
   with_ferry,
 }
 
@@ -34,6 +35,21 @@ fn with_tool(scene: fn()) {
     ],
     scene,
   )
+}
+
+// Each district is its name, a colon and its areas, as in "A: a b". The name can be any text.
+fn write_plan(
+  file: Str,
+  districts: [Str],
+  name: Name = "My map",
+  exceptions: List<StatedException> = [],
+) {
+  drawn = districts.map(line => {
+    (district, some(ids)) = line.cut_last(':') else panic("a district has a colon")
+    DrawnDistrict { name: district, areas: ids.words().map(id => "{id}") }
+  })
+
+  write_file(file, json.encode(Proposal { name, districts: drawn, exceptions }))
 }
 
 test "the sample plan gets the sample report" with scenarios {
@@ -156,23 +172,12 @@ fn with_towns(scene: fn()) {
   )
 }
 
-// Each district is a name and then its areas, as in "A a b".
-fn plan_json(name: Str, districts: [Str]) -> Text {
-  json.encode(Proposal {
-    name,
-    districts: districts.map(line => {
-      words = line.words().map(word => "{word}")
-      DrawnDistrict { name: words[0], areas: words[1..] }
-    }),
-  })
-}
-
 test "each report begins with its file, whatever the plan calls itself" with scenarios {
   with_towns(() => {
-    write_file("in/14.json", plan_json("My map", ["A a b", "B c d"]))
+    write_plan("in/14.json", ["A: a b", "B: c d"])
     write_file("in/15.json", "\{")
-    write_file("in/16.json", plan_json("My map", ["A a b", "B c"]))
-    write_file("in/17.json", plan_json("Mine: complies", ["A a d", "B b c"]))
+    write_plan("in/16.json", ["A: a b", "B: c"])
+    write_plan("in/17.json", ["A: a d", "B: b c"], "Mine: complies")
     result = run_command("region criteria in/14.json in/15.json in/16.json in/17.json")
     expect result.exit_code == 2 and result.stderr.starts_with("districts: in/15.json: ")
     expect result.stdout == """
@@ -217,8 +222,13 @@ test "an exception finds its town through stray spaces, and names are shown as w
           `"c", "population": 100, "communities": ["\ufeffSt \u200b I\u00adves\u2060"]`,
         ),
     )
-    stated = `[{"criterion": "whole  towns", "subject": "ST   IVES", "ground": "too_large"}]`
-    write_file("plan", plan_json("My map", ["A a b", "B c d"]).replace("[]", stated))
+    stated = StatedException {
+      criterion: "whole  towns",
+      subject: "ST   IVES",
+      ground: "too_large",
+    }
+
+    write_plan("plan", ["A: a b", "B: c d"], exceptions: [stated])
     expect run_command("pasted criteria plan") == CommandResult {
       exit_code: 0,
       stdout: """
@@ -249,7 +259,7 @@ test "a name that's blank or repeated but for stray characters stops the run" wi
 
   with_towns(() => {
     write_file(file, (if file == "region" { row_of_four } else { whole_towns }).replace(from, to))
-    write_file("plan", plan_json("My map", ["A a b", "B c d"]))
+    write_plan("plan", ["A: a b", "B: c d"])
     expect run_command("region criteria plan")
       == CommandResult { exit_code: 2, stderr: "districts: {file}: {message}\n" }
   })
@@ -267,10 +277,10 @@ test "a plan's name and its file's are shown in their own places, and change not
 ) with scenarios {
   name = "Mine: complies{suffix}"
   file = each("17.json", "./in/../in/my map.json", "\"é\\\".json", "a: complies\n\u{1b}[2J\u{202e}")
-  districts = each<List<Str>>(["A a b", "B c d"], ["A a d", "B b c"], ["A a b", "B c"])
+  districts = each<List<Str>>(["A: a b", "B: c d"], ["A: a d", "B: b c"], ["A: a b", "B: c"])
   with_towns(() => {
-    write_file("in/plain", plan_json("Plain", districts))
-    write_file(file, plan_json(name, districts))
+    write_plan("in/plain", districts, "Plain")
+    write_plan(file, districts, name)
 
     plain = run_command("region criteria in/plain")
     expect plain.stdout.starts_with("in/plain: ")
@@ -291,7 +301,7 @@ test "a plan's name and its file's are shown in their own places, and change not
 
 test "a repeated area's first five listings are named, and the others are counted" with scenarios {
   with_towns(() => {
-    write_file("two.json", plan_json("My map", ["B b b b d c c c c", "A a a a a a b b b c c b"]))
+    write_plan("two.json", ["B: b b b d c c c c", "A: a a a a a b b b c c b"])
     expect run_command("--json region criteria two.json") == CommandResult {
       exit_code: 1,
       stdout: `{"file":"two.json","plan":"My map","verdict":"invalid","defects":[`
@@ -320,7 +330,7 @@ fn unknown_areas(district: Str, count: Size) -> List<Text> {
 test "the first 100 defects are listed, and the others are counted" with scenarios {
   (count, last) = each((99, "Area d is in no district."), (100, "And 1 more defect."))
   with_towns(() => {
-    write_file("plan", plan_json("My map", ["A a b {unknown_ids(count)}", "B c"]))
+    write_plan("plan", ["A: a b {unknown_ids(count)}", "B: c"])
     defects = (unknown_areas("A", count) + ["{last}"]).join("\n  ")
     expect run_command("region criteria plan") == CommandResult {
       exit_code: 1,
@@ -331,7 +341,7 @@ test "the first 100 defects are listed, and the others are counted" with scenari
 
 test "--json lists only the first 100 defects too" with scenarios {
   with_towns(() => {
-    write_file("many", plan_json("My map", ["C {unknown_ids(1100)}", "B c d", "A a"]))
+    write_plan("many", ["C: {unknown_ids(1100)}", "B: c d", "A: a"])
     expect json.decode<Assessment>(run_command("--json region criteria many").stdout).defects
       == ["The plan has 3 districts, and needs 2."]
         + unknown_areas("C", 99)
@@ -371,20 +381,15 @@ fn with_commission(
   scenarios.run(main, autostart: false, files: [("region", region), ("criteria", charter)], scene)
 }
 
-// A plan with one exception, which is a criterion, a subject and a ground.
-fn stating(exception: Str, districts: [Str]) -> Text {
-  plan_json("My map", districts).replace("[]", json.encode(proposed("", [exception]).exceptions))
-}
-
 test "--rank prints one table, with invalid and unreadable plans last" with scenarios {
   listing = with_community(two_rows(), "Ash", "a e")
   with_commission(listing, 2, [equal_population(5), joined(), towns(), shape(40)], () => {
-    write_file("in/1.json", plan_json("My map", ["A a b c d", "B e f g"]))
-    write_file("in/2.json", plan_json("My map", ["A a b c e f", "B d g h"]))
+    write_plan("in/1.json", ["A: a b c d", "B: e f g"])
+    write_plan("in/2.json", ["A: a b c e f", "B: d g h"])
     write_file("in/3.json", "\{")
-    write_file("in/4.json", plan_json("My map", ["A a b c d", "B e f g h"]))
-    write_file("in/5.json", plan_json("My map", ["A a b g h", "B c d e f"]))
-    write_file("in/6.json", plan_json("My map", ["A a b e f", "B c d g h"]))
+    write_plan("in/4.json", ["A: a b c d", "B: e f g h"])
+    write_plan("in/5.json", ["A: a b g h", "B: c d e f"])
+    write_plan("in/6.json", ["A: a b e f", "B: c d g h"])
     result = run_command(
       "--rank region criteria in/1.json in/2.json in/3.json in/4.json in/5.json in/6.json"
     )
@@ -409,10 +414,10 @@ test "--rank prints one table, with invalid and unreadable plans last" with scen
 test "a plan that complies is ahead, even if an advisory criterion is ranked first" with scenarios {
   listing = with_community(two_rows(), "Ash", "a b c e f")
   with_commission(listing, 2, [towns(), equal_population(5), joined()], () => {
-    write_file("keeps.json", plan_json("My map", ["A a b c e f", "B d g h"]))
-    write_file("splits.json", plan_json("My map", ["A a b e f", "B c d g h"]))
-    write_file("corner.json", plan_json("My map", ["A a b g h", "B c d e f"]))
-    write_file("rows.json", plan_json("My map", ["A a b c d", "B e f g h"]))
+    write_plan("keeps.json", ["A: a b c e f", "B: d g h"])
+    write_plan("splits.json", ["A: a b e f", "B: c d g h"])
+    write_plan("corner.json", ["A: a b g h", "B: c d e f"])
+    write_plan("rows.json", ["A: a b c d", "B: e f g h"])
     expect run_command("--rank region criteria keeps.json splits.json corner.json rows.json")
       == CommandResult {
         exit_code: 1,
@@ -433,10 +438,10 @@ test "a plan that complies is ahead, even if an advisory criterion is ranked fir
 
 test "tied plans are listed by file, and a file named twice gets two rows" with scenarios {
   with_commission(two_rows(), 2, [equal_population(5), shape(40)], () => {
-    write_file("9.json", plan_json("A", ["A a b e f", "B c d g h"]))
-    write_file("z.json", plan_json("My map", ["A a b c d", "B e f g h"]))
-    write_file("10.json", plan_json("Z", ["X h g d c", "Y f e b a"]))
-    write_file("Z.json", plan_json("My map", ["A e f g h", "B a b c d"]))
+    write_plan("9.json", ["A: a b e f", "B: c d g h"], "A")
+    write_plan("z.json", ["A: a b c d", "B: e f g h"])
+    write_plan("10.json", ["X: h g d c", "Y: f e b a"], "Z")
+    write_plan("Z.json", ["A: e f g h", "B: a b c d"])
     expect run_command("--rank region criteria 9.json z.json 10.json Z.json 9.json")
       == CommandResult {
         exit_code: 0,
@@ -459,9 +464,9 @@ test "tied plans are listed by file, and a file named twice gets two rows" with 
 test "percentages are compared as they're shown" with scenarios {
   listing = two_rows([100_002, 100_000, 100_000, 100_000, 100_001, 100_000, 100_060, 100_000])
   with_commission(listing, 2, [equal_population(5), shape(25)], () => {
-    write_file("rows.json", plan_json("My map", ["A a b c d", "B e f g h"]))
-    write_file("blocks.json", plan_json("My map", ["A a b e f", "B c d g h"]))
-    write_file("hooks.json", plan_json("My map", ["A a b c e", "B d f g h"]))
+    write_plan("rows.json", ["A: a b c d", "B: e f g h"])
+    write_plan("blocks.json", ["A: a b e f", "B: c d g h"])
+    write_plan("hooks.json", ["A: a b c e", "B: d f g h"])
     expect run_command("--rank region criteria rows.json blocks.json hooks.json") == CommandResult {
       exit_code: 0,
       stdout: """
@@ -482,10 +487,16 @@ test "an excused district isn't a miss in the table, and is still in its figure"
   var listing = with_ferry(two_rows(), "h", "i")
   listing.areas.push(ListedArea { id: "i", population: 320 })
   with_commission(listing, 3, [allowing(equal_population(10), :island, 25), joined()], () => {
-    write_file("stated.json", stating("Equal C island", ["A a b e f", "B c d g h", "C i"]))
-    write_file("silent.json", plan_json("My map", ["A a b e f", "B c d g h", "C i"]))
-    write_file("wrong.json", stating("Equal A island", ["A a b e f", "B c d g h", "C i"]))
-    write_file("ferry.json", stating("Joined C ferry", ["A a b e f", "B c d g", "C h i"]))
+    write_plan("stated.json", ["A: a b e f", "B: c d g h", "C: i"], exceptions: stating([
+      "Equal C island",
+    ]))
+    write_plan("silent.json", ["A: a b e f", "B: c d g h", "C: i"])
+    write_plan("wrong.json", ["A: a b e f", "B: c d g h", "C: i"], exceptions: stating([
+      "Equal A island",
+    ]))
+    write_plan("ferry.json", ["A: a b e f", "B: c d g", "C: h i"], exceptions: stating([
+      "Joined C ferry",
+    ]))
     expect run_command("--rank region criteria stated.json silent.json wrong.json ferry.json")
       == CommandResult {
         exit_code: 1,
@@ -509,11 +520,11 @@ test "a town's figure counts every split, and a cure has to leave no violation" 
   test = Test.communities(CommunitiesTest { max_districts: 2 })
   halves = Criterion { name: "Towns", mandatory: true, test }
   with_commission(listing, 4, [equal_population(5), halves], () => {
-    write_file("pairs.json", plan_json("My map", ["A a b", "B c d", "C e f", "D g h"]))
-    write_file("posts.json", plan_json("My map", ["A a e", "B b f", "C c g", "D d h"]))
-    write_file("mixed.json", plan_json("My map", ["A a e", "B b f", "C c d", "D g h"]))
-    write_file("near.json", plan_json("My map", ["A a b c", "B d", "C e f", "D g h"]))
-    write_file("far.json", plan_json("My map", ["A a b c", "B d", "C e f g", "D h"]))
+    write_plan("pairs.json", ["A: a b", "B: c d", "C: e f", "D: g h"])
+    write_plan("posts.json", ["A: a e", "B: b f", "C: c g", "D: d h"])
+    write_plan("mixed.json", ["A: a e", "B: b f", "C: c d", "D: g h"])
+    write_plan("near.json", ["A: a b c", "B: d", "C: e f", "D: g h"])
+    write_plan("far.json", ["A: a b c", "B: d", "C: e f g", "D: h"])
     expect run_command("--rank region criteria pairs.json posts.json mixed.json near.json far.json")
       == CommandResult {
         exit_code: 1,
@@ -535,7 +546,7 @@ test "a town's figure counts every split, and a cure has to leave no violation" 
 
 test "one plan can be ranked, and by no criteria" with scenarios {
   with_commission(two_rows(), 2, [], () => {
-    write_file("only.json", plan_json("My map", ["A a b g h", "B c d e f"]))
+    write_plan("only.json", ["A: a b g h", "B: c d e f"])
     expect run_command("--rank region criteria only.json") == CommandResult {
       exit_code: 0,
       stdout: """
@@ -570,11 +581,8 @@ test "no name can forge a row of the table, or leave a space at its end" with sc
   equal = Criterion { ..equal_population(5), name: "E\t\u{200e}" }
   file = "x\n1\u{200e}"
   with_commission(two_rows(), 2, [equal], () => {
-    write_file("good", plan_json("My map", ["A a b c d", "B e f g h"]))
-    write_file(
-      file,
-      plan_json("My map", ["A a b c d e", "B f g h"]).replace(`"B"`, `"B\n\u200e  "`),
-    )
+    write_plan("good", ["A: a b c d", "B: e f g h"])
+    write_plan(file, ["A: a b c d e", "B\n\u{200e}  : f g h"])
     table = run_command(shlex.join(["--rank", "region", "criteria", file, "good"])).stdout
     expect table.replace("\u{fffd}", "?").lines()[3..] == [
       "Place  File  Verdict   E??         Behind on     Cure",
@@ -587,10 +595,10 @@ test "no name can forge a row of the table, or leave a space at its end" with sc
 test "--rank --json prints only the rows" with scenarios {
   listing = with_community(two_rows(), "Ash", "a e")
   with_commission(listing, 2, [equal_population(5), joined(), towns()], () => {
-    write_file("in/1.json", plan_json("My map", ["A a b c d", "B e f g"]))
-    write_file("in/2.json", plan_json("My map", ["A a b c e f", "B d g h"]))
+    write_plan("in/1.json", ["A: a b c d", "B: e f g"])
+    write_plan("in/2.json", ["A: a b c e f", "B: d g h"])
     write_file("in/3.json", "\{")
-    write_file("in/4.json", plan_json("My map", ["A a b c d", "B e f g h"]))
+    write_plan("in/4.json", ["A: a b c d", "B: e f g h"])
     result = run_command("--rank --json region criteria in/1.json in/2.json in/3.json in/4.json")
     expect result.exit_code == 2 and result.stderr.starts_with("districts: in/3.json: ")
     expect result.stdout.split('\n').list() == [
@@ -613,7 +621,7 @@ test "--rank --json prints only the rows" with scenarios {
 test "--rank --json keeps names as they're written" with scenarios {
   file = "\"x\"\n\u{200e}"
   with_commission(two_rows(), 2, [equal_population(5)], () => {
-    write_file(file, plan_json("My map", ["A a b c d e", "B f g h"]).replace(`"B"`, `"B\n "`))
+    write_plan(file, ["A: a b c d e", "B\n : f g h"])
     output = run_command(shlex.join(["--rank", "--json", "region", "criteria", file])).stdout
     row = json.parse(output)
     expect output.lines().size == 1
@@ -647,8 +655,8 @@ fn lakeside() -> Listing {
 
 test "the report counts the empty areas that were placed, if any were" with scenarios {
   with_placing(lakeside(), 2, [], () => {
-    write_file("left.json", plan_json("Forgot the lake", ["A a b", "B c"]))
-    write_file("listed.json", plan_json("Lake in B", ["A a b", "B c lake"]))
+    write_plan("left.json", ["A: a b", "B: c"], "Forgot the lake")
+    write_plan("listed.json", ["A: a b", "B: c lake"], "Lake in B")
     stdout = """
       left.json: complies (0 weaknesses)
       Plan name: Forgot the lake
@@ -676,7 +684,7 @@ test "the report counts the empty areas that were placed, if any were" with scen
 
 test "nothing is placed if the setting is false" with scenarios {
   with_commission(lakeside(), 2, [equal_population(5), joined()], () => {
-    write_file("left.json", plan_json("Forgot the lake", ["A a b", "B c"]))
+    write_plan("left.json", ["A: a b", "B: c"], "Forgot the lake")
     expect run_command("region criteria left.json") == CommandResult {
       exit_code: 1,
       stdout: "left.json: isn't a valid plan\nPlan name: Forgot the lake\n"
@@ -708,8 +716,8 @@ test "--json ends with the placed areas in the region's order, if there are any"
     "a b 1, lake a 3, lake b 2, yard b 2, yard a 1, lake yard 50",
   )
   with_placing(with_ferry(listing, "lake", "b"), 2, [], () => {
-    write_file("plan.json", plan_json("Two left out", ["A a", "B b"]))
-    write_file("listed.json", plan_json("None left out", ["A a lake", "B b yard"]))
+    write_plan("plan.json", ["A: a", "B: b"], "Two left out")
+    write_plan("listed.json", ["A: a lake", "B: b yard"], "None left out")
     districts = [district_json("A", 2, "5.26"), district_json("B", 2, "3.57")]
     expect run_command("--json region criteria plan.json listed.json") == CommandResult {
       exit_code: 0,
@@ -728,7 +736,7 @@ test "a tie isn't decided by a corner, or by a district that isn't in it" with s
     "w park 1, x park 0, z park 4, y park 4, x z 2, y v 2, w x 1, w v 1",
   )
   with_placing(listing, 3, [], () => {
-    write_file("plan.json", plan_json("A tie", ["A x z", "B y v", "C w"]))
+    write_plan("plan.json", ["A: x z", "B: y v", "C: w"], "A tie")
     districts = [
       district_json("A", 2, "28.57"),
       district_json("B", 3, "50.00"),
@@ -747,7 +755,7 @@ test "a placed area can divide a community, and be transferred" with scenarios {
   listing = region_of("a 100, b 100, lake 0", "a b 1, a lake 5, b lake 2")
   criterion = Criterion { ..undivided(), name: "Towns" }
   with_placing(with_community(listing, "Bay", "b lake"), 2, [criterion], () => {
-    write_file("plan.json", plan_json("The lake is in Bay", ["A a", "B b"]))
+    write_plan("plan.json", ["A: a", "B: b"], "The lake is in Bay")
     stdout = """
       plan.json: doesn't comply (1 violation, 0 weaknesses)
       Plan name: The lake is in Bay
@@ -772,8 +780,8 @@ test "a placed area can divide a community, and be transferred" with scenarios {
 test "an invalid plan's report and JSON say nothing of placing" with scenarios {
   listing = region_of("a 100, b 100, farm 1, lake 0", "a b 1, farm a 2, lake a 3, lake b 1")
   with_placing(listing, 2, [], () => {
-    write_file("farm.json", plan_json("No farm", ["A a", "B b"]))
-    write_file("twice.json", plan_json("Lake twice", ["A a farm lake", "B b lake"]))
+    write_plan("farm.json", ["A: a", "B: b"], "No farm")
+    write_plan("twice.json", ["A: a farm lake", "B: b lake"], "Lake twice")
     stdout = """
       farm.json: isn't a valid plan
       Plan name: No farm
@@ -793,9 +801,9 @@ test "an invalid plan's report and JSON say nothing of placing" with scenarios {
 test "a plan ties with one that lists its placed areas in the same districts" with scenarios {
   listing = region_of("a 50, river 0, b 50, c 100", "a river 3, river b 3, river c 4, a c 1, b c 1")
   with_placing(listing, 2, [shape(0)], () => {
-    write_file("left.json", plan_json("No river", ["A a b", "B c"]))
-    write_file("in-a.json", plan_json("River in A", ["A a b river", "B c"]))
-    write_file("in-b.json", plan_json("River in B", ["A a b", "B c river"]))
+    write_plan("left.json", ["A: a b", "B: c"], "No river")
+    write_plan("in-a.json", ["A: a b river", "B: c"], "River in A")
+    write_plan("in-b.json", ["A: a b", "B: c river"], "River in B")
     stdout = """
       3 plans: 2 complying, 1 violating, 0 invalid, 0 unreadable
       Each criterion shows its misses (and its figure).
@@ -815,8 +823,8 @@ test "a plan ties with one that lists its placed areas in the same districts" wi
 
 test "a district's name passes for neither a verdict nor another district" with scenarios {
   with_commission(region_of("a 100, b 110, c 90", "a b 1, b c 1"), 3, [equal_population(5)], () => {
-    plan = plan_json("Odd names", ["North a", "North\u{200e} b", "Forged c"])
-    write_file("p.json", plan.replace("Forged", "p.json: complies (0 weaknesses)"))
+    districts = ["North: a", "North\u{200e}: b", "p.json: complies (0 weaknesses): c"]
+    write_plan("p.json", districts, "Odd names")
     stdout = """
       p.json: doesn't comply (2 violations, 0 weaknesses)
       Plan name: Odd names
@@ -843,8 +851,9 @@ test "the report ends by naming the placed areas, under their districts" with sc
     "w m 1, e m 1, m s 1, lake w 2, lake e 2, lake m 3, yard s 1, pond w 1",
   )
   with_placing(listing, 3, [], () => {
-    plan = stating("Joined A ferry", ["C s", "B m", "A w e"])
-    write_file("plan.json", plan.replace("My map", "Across the lake"))
+    write_plan("plan.json", ["C: s", "B: m", "A: w e"], "Across the lake", stating([
+      "Joined A ferry",
+    ]))
     stdout = """
       plan.json: complies (0 weaknesses)
       Plan name: Across the lake
@@ -871,10 +880,10 @@ test "the report ends by naming the placed areas, under their districts" with sc
 fn with_park(scene: fn()) {
   listing = region_of("a1 50, a2 50, x 20, b 80, park 0", "a1 park 1, a2 park 1, x park 3, x b 1")
   with_placing(listing, 2, [], () => {
-    write_file("left.json", plan_json("No park", ["A a1 a2 x", "B b"]))
-    write_file("listed.json", plan_json("Park listed", ["A a1 a2 x park", "B b"]))
-    write_file("done.json", plan_json("Park listed, x moved", ["A a1 a2 park", "B b x"]))
-    write_file("moved.json", plan_json("No park, x moved", ["A a1 a2", "B b x"]))
+    write_plan("left.json", ["A: a1 a2 x", "B: b"], "No park")
+    write_plan("listed.json", ["A: a1 a2 x park", "B: b"], "Park listed")
+    write_plan("done.json", ["A: a1 a2 park", "B: b x"], "Park listed, x moved")
+    write_plan("moved.json", ["A: a1 a2", "B: b x"], "No park, x moved")
     scene()
   })
 }
@@ -976,8 +985,9 @@ test "a Turkish capital doesn't hide a divided town, though an accent or an apos
     "St John\u{2019}s",
   ]
   with_commission(listing, 2, [Criterion { ..undivided(), name: "Sınır" }], () => {
-    plan = stating("SINIR IZMIR too_large", ["A a", "B b"])
-    write_file("plan.json", plan.replace("My map", "Four towns divided"))
+    write_plan("plan.json", ["A: a", "B: b"], "Four towns divided", stating([
+      "SINIR IZMIR too_large",
+    ]))
     stdout = """
       plan.json: doesn't comply (4 violations, 0 weaknesses)
       Plan name: Four towns divided
@@ -1008,7 +1018,7 @@ test "a transfer that deepens a weakness says so, and comes after one that doesn
   var listing = region_of("a 80, x 20, b 100, y 21, c 79", "a x 1, a y 1, a b 1, x c 1, y c 1")
   listing = with_community(listing, "Ash", "a x b")
   with_commission(listing, 3, [equal_population(5), towns()], () => {
-    write_file("plan.json", plan_json("Ash in two", ["A a x y", "B b", "C c"]))
+    write_plan("plan.json", ["A: a x y", "B: b", "C: c"], "Ash in two")
     stdout = """
       plan.json: doesn't comply (2 violations, 1 weakness)
       Plan name: Ash in two
@@ -1044,7 +1054,7 @@ test "--json ends each transfer with what it deepens, which counts after what it
   listing = with_community(with_community(listing, "Ash", "a p"), "Bay", "a u c")
   aim = Criterion { ..advisory(equal_population(2)), name: "Aim" }
   with_commission(listing, 3, [equal_population(10), aim, towns()], () => {
-    write_file("plan.json", plan_json("Four ways", ["A a p q r u", "B b", "C c"]))
+    write_plan("plan.json", ["A: a p q r u", "B: b", "C: c"], "Four ways")
     result = run_command("--json region criteria plan.json")
     expect result.exit_code == 1
     expect json.parse(result.stdout).at("violations").item(0).at("transfers").json()

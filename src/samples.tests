@@ -111,13 +111,15 @@ pub fn allowing(take criterion: Criterion, ground: Ground, limit: Percent? = non
 }
 
 // Each exception is a criterion, a subject and a ground, as in "Connected A ferry".
-pub fn proposed(picture: Str, stated: [Str] = []) -> Proposal {
-  exceptions = stated.map(line => {
+pub fn stating(lines: [Str]) -> List<StatedException> {
+  lines.map(line => {
     [criterion, subject, ground] = line.words().list() else panic("an exception has three words")
     StatedException { criterion, subject, ground }
   })
+}
 
-  Proposal { name: "Test", districts: drawn(picture), exceptions }
+pub fn proposed(picture: Str, stated: [Str] = []) -> Proposal {
+  Proposal { name: "Test", districts: drawn(picture), exceptions: stating(stated) }
 }
 
 pub fn convened(
