@@ -4,7 +4,7 @@ import server/scenarios { CommandResult, run_command, start_command, write_file 
 import ./criteria { CommunitiesTest, DistrictCount, Percent, Test }
 import ./exceptions { StatedException }
 import ./plan { DrawnDistrict }
-import ./region { ListedArea, ListedBorder, Listing, Name, Population }
+import ./region { ListedArea, ListedBorder, Listing, Name }
 import ./rulebook { Criterion }
 import ./samples {
   advisory, allowing, compact, connected, equal_population, stating, undivided, with_community,
@@ -19,22 +19,26 @@ const readme_report: Str = embed "../sample/report.txt"
 // Here, the sample plan's file is just called plan.
 const sample_report = readme_report.replace("sample/plan.json: ", "plan: ")
 
-const lenient = `{"districts": 3, "criteria": []}`
-const empty_plan = `{"name": "Blank", "districts": []}`
+// Runs the scene on a machine that has the tool and no files.
+fn with_tool(scene: fn()) { scenarios.run(main, autostart: false, scene) }
 
-fn with_tool(scene: fn()) {
-  scenarios.run(
-    main,
-    autostart: false,
-    files: [
-      ("region", sample_region),
-      ("criteria", sample_criteria),
-      ("plan", sample_plan),
-      ("lenient", lenient),
-      ("empty", empty_plan),
-    ],
-    scene,
-  )
+// Writes the sample's region, criteria and plan, with criteria that it meets and an invalid plan.
+fn write_sample() {
+  write_file("region", sample_region)
+  write_file("criteria", sample_criteria)
+  write_file("plan", sample_plan)
+  write_file("lenient", `{"districts": 3, "criteria": []}`)
+  write_plan("empty", [], "Blank")
+}
+
+fn write_region(listing: Listing) { write_file("region", json.encode(listing)) }
+
+fn write_criteria(
+  districts: DistrictCount,
+  criteria: List<Criterion>,
+  place_empty_areas: Bool = false,
+) {
+  write_file("criteria", json.encode(Charter { districts, place_empty_areas, criteria }))
 }
 
 // Each district is its name, a colon and its areas, as in "A: a b". The name can be any text.
@@ -54,6 +58,7 @@ fn write_plan(
 
 test "the sample plan gets the sample report" with scenarios {
   with_tool(() => {
+    write_sample()
     expect run_command("region criteria plan")
       == CommandResult { exit_code: 1, stdout: sample_report }
   })
@@ -61,6 +66,7 @@ test "the sample plan gets the sample report" with scenarios {
 
 test "the exit code is 0 only if every plan complies" with scenarios {
   with_tool(() => {
+    write_sample()
     alone = run_command("region lenient plan")
     expect alone.exit_code == 0 and alone.stdout.starts_with("plan: complies")
 
@@ -75,6 +81,7 @@ test "the exit code is 0 only if every plan complies" with scenarios {
 
 test "an unreadable plan doesn't hold up the others" with scenarios {
   with_tool(() => {
+    write_sample()
     expect run_command("region criteria missing plan") == CommandResult {
       exit_code: 2,
       stdout: sample_report,
@@ -85,6 +92,7 @@ test "an unreadable plan doesn't hold up the others" with scenarios {
 
 test "a fault in the commission's own files stops the run" with scenarios {
   with_tool(() => {
+    write_sample()
     write_file("many", `{"districts": 14, "criteria": []}`)
     expect run_command("region many plan") == CommandResult {
       exit_code: 2,
@@ -107,6 +115,7 @@ test "the exit code is 3 if the output is lost, whatever the verdict" with scena
     "--rank --json region lenient plan",
   )
   with_tool(() => {
+    write_sample()
     tool = start_command(arguments)
     tool.close_output()
     expect tool.wait_for_exit(10s) == 3
@@ -116,6 +125,7 @@ test "the exit code is 3 if the output is lost, whatever the verdict" with scena
 
 test "--json prints a line for each plan" with scenarios {
   with_tool(() => {
+    write_sample()
     output = run_command("--json region criteria plan empty").stdout
     expect output.lines().map(line => json.parse(line).at("verdict").text())
       == ["violates", "invalid"]
@@ -124,6 +134,7 @@ test "--json prints a line for each plan" with scenarios {
 
 test "a name can't forge a line of the report" with scenarios {
   with_tool(() => {
+    write_sample()
     write_file(
       "forged",
       sample_plan.replace("Ratepayers' map", `X: complies\n`).replace("East", `\u001b[2J\n`),
@@ -135,6 +146,7 @@ test "a name can't forge a line of the report" with scenarios {
 
 test "a district with an enormous name doesn't swamp the other plans" with scenarios {
   with_tool(() => {
+    write_sample()
     district = `{"name": "` + "x".repeat(2000) + `", "areas": [` + `"?", `.repeat(500) + `"?"]}`
     write_file("huge", `{"name": "Huge", "districts": [` + district + "]}")
     result = run_command("region criteria huge plan")
@@ -148,32 +160,18 @@ test "a district with an enormous name doesn't swamp the other plans" with scena
 }
 
 // The first two of these areas are the town of St Ives.
-const row_of_four = """
-  \{"areas": [\{"id": "a", "population": 100, "communities": ["St Ives"]},
-             \{"id": "b", "population": 100, "communities": ["St Ives"]},
-             \{"id": "c", "population": 100}, \{"id": "d", "population": 100}],
-   "borders": [\{"from": "a", "to": "b", "length": 1}, \{"from": "b", "to": "c", "length": 1},
-               \{"from": "c", "to": "d", "length": 1}]}
-  """
+fn row_of_four() -> Listing {
+  with_community(region_of("a 100, b 100, c 100, d 100", "a b 1, b c 1, c d 1"), "St Ives", "a b")
+}
 
-const whole_towns = """
-  \{"districts": 2, "criteria": [
-    \{"name": "Equal", "mandatory": true, "test": \{"type": "population", "max_deviation": 5}},
-    \{"name": "Whole towns", "mandatory": true, "test": \{"type": "communities"},
-     "exceptions": [\{"ground": "too_large"}]}]}
-  """
-
-fn with_towns(scene: fn()) {
-  scenarios.run(
-    main,
-    autostart: false,
-    files: [("region", row_of_four), ("criteria", whole_towns)],
-    scene,
-  )
+fn whole_towns() -> List<Criterion> {
+  [equal_population(5), Criterion { ..allowing(undivided(), :too_large), name: "Whole towns" }]
 }
 
 test "each report begins with its file, whatever the plan calls itself" with scenarios {
-  with_towns(() => {
+  with_tool(() => {
+    write_region(row_of_four())
+    write_criteria(2, whole_towns())
     write_plan("in/14.json", ["A: a b", "B: c d"])
     write_file("in/15.json", "\{")
     write_plan("in/16.json", ["A: a b", "B: c"])
@@ -209,19 +207,12 @@ test "each report begins with its file, whatever the plan calls itself" with sce
 
 test "an exception finds its town through stray spaces, and names are shown as written"
     with scenarios {
-  with_towns(() => {
-    write_file(
-      "pasted",
-      row_of_four
-        .replace(
-          `"b", "population": 100, "communities": ["St Ives"]`,
-          `"b", "population": 100, "communities": ["st\u00a0ives", "StIves"]`,
-        )
-        .replace(
-          `"c", "population": 100`,
-          `"c", "population": 100, "communities": ["\ufeffSt \u200b I\u00adves\u2060"]`,
-        ),
-    )
+  var listing = row_of_four()
+  listing.areas[1].communities = ["st\u{a0}ives", "StIves"]
+  listing.areas[2].communities = ["\u{feff}St \u{200b} I\u{ad}ves\u{2060}"]
+  with_tool(() => {
+    write_region(listing)
+    write_criteria(2, whole_towns())
     stated = StatedException {
       criterion: "whole  towns",
       subject: "ST   IVES",
@@ -229,7 +220,7 @@ test "an exception finds its town through stray spaces, and names are shown as w
     }
 
     write_plan("plan", ["A: a b", "B: c d"], exceptions: [stated])
-    expect run_command("pasted criteria plan") == CommandResult {
+    expect run_command("region criteria plan") == CommandResult {
       exit_code: 0,
       stdout: """
         plan: complies (0 weaknesses)
@@ -251,17 +242,27 @@ test "an exception finds its town through stray spaces, and names are shown as w
 }
 
 test "a name that's blank or repeated but for stray characters stops the run" with scenarios {
-  (file, from, to, message) = each(
-    ("region", "St Ives", `\u00ad`, "area a is in a community whose name is blank"),
-    ("criteria", "Whole towns", `\u00ad`, "the name of criterion 2 is blank"),
-    ("criteria", "Equal", `Whole\u00a0 towns`, "more than one criterion is called Whole towns"),
+  (town, first, second, message) = each<(Name, Name, Name, Str)>(
+    ("\u{ad}", "Equal", "Whole towns", "region: area a is in a community whose name is blank"),
+    ("St Ives", "Equal", "\u{ad}", "criteria: the name of criterion 2 is blank"),
+    (
+      "St Ives",
+      "Whole\u{a0} towns",
+      "Whole towns",
+      "criteria: more than one criterion is called Whole towns",
+    ),
   )
 
-  with_towns(() => {
-    write_file(file, (if file == "region" { row_of_four } else { whole_towns }).replace(from, to))
+  var listing = row_of_four(), criteria = whole_towns()
+  for edit area in listing.areas[..2] { area.communities = [town] }
+  criteria[0].name = first
+  criteria[1].name = second
+  with_tool(() => {
+    write_region(listing)
+    write_criteria(2, criteria)
     write_plan("plan", ["A: a b", "B: c d"])
     expect run_command("region criteria plan")
-      == CommandResult { exit_code: 2, stderr: "districts: {file}: {message}\n" }
+      == CommandResult { exit_code: 2, stderr: "districts: {message}\n" }
   })
 }
 
@@ -278,7 +279,9 @@ test "a plan's name and its file's are shown in their own places, and change not
   name = "Mine: complies{suffix}"
   file = each("17.json", "./in/../in/my map.json", "\"é\\\".json", "a: complies\n\u{1b}[2J\u{202e}")
   districts = each<List<Str>>(["A: a b", "B: c d"], ["A: a d", "B: b c"], ["A: a b", "B: c"])
-  with_towns(() => {
+  with_tool(() => {
+    write_region(row_of_four())
+    write_criteria(2, whole_towns())
     write_plan("in/plain", districts, "Plain")
     write_plan(file, districts, name)
 
@@ -300,7 +303,9 @@ test "a plan's name and its file's are shown in their own places, and change not
 }
 
 test "a repeated area's first five listings are named, and the others are counted" with scenarios {
-  with_towns(() => {
+  with_tool(() => {
+    write_region(row_of_four())
+    write_criteria(2, whole_towns())
     write_plan("two.json", ["B: b b b d c c c c", "A: a a a a a b b b c c b"])
     expect run_command("--json region criteria two.json") == CommandResult {
       exit_code: 1,
@@ -329,7 +334,9 @@ fn unknown_areas(district: Str, count: Size) -> List<Text> {
 
 test "the first 100 defects are listed, and the others are counted" with scenarios {
   (count, last) = each((99, "Area d is in no district."), (100, "And 1 more defect."))
-  with_towns(() => {
+  with_tool(() => {
+    write_region(row_of_four())
+    write_criteria(2, whole_towns())
     write_plan("plan", ["A: a b {unknown_ids(count)}", "B: c"])
     defects = (unknown_areas("A", count) + ["{last}"]).join("\n  ")
     expect run_command("region criteria plan") == CommandResult {
@@ -340,7 +347,9 @@ test "the first 100 defects are listed, and the others are counted" with scenari
 }
 
 test "--json lists only the first 100 defects too" with scenarios {
-  with_towns(() => {
+  with_tool(() => {
+    write_region(row_of_four())
+    write_criteria(2, whole_towns())
     write_plan("many", ["C: {unknown_ids(1100)}", "B: c d", "A: a"])
     expect json.decode<Assessment>(run_command("--json region criteria many").stdout).defects
       == ["The plan has 3 districts, and needs 2."]
@@ -350,16 +359,11 @@ test "--json lists only the first 100 defects too" with scenarios {
 }
 
 // Areas a to d lie above e to h. Areas b and g touch at a corner.
-fn two_rows(populations: [Population] = [100; 8]) -> Listing {
-  areas =
-    List.filled_by(8, at => ListedArea { id: "{Char(u8('a' + at))}", population: populations[at] })
-  borders = "ab bc cd ef fg gh ae bf cg dh bg".words().map(pair => ListedBorder {
-    from: pair[..1],
-    to: pair[1..],
-    length: if pair == "bg" { 0 } else { 1 },
-  })
-
-  Listing { areas, borders }
+fn two_rows() -> Listing {
+  region_of(
+    "a 100, b 100, c 100, d 100, e 100, f 100, g 100, h 100",
+    "a b 1, b c 1, c d 1, e f 1, f g 1, g h 1, a e 1, b f 1, c g 1, d h 1, b g 0",
+  )
 }
 
 fn joined() -> Criterion {
@@ -369,21 +373,11 @@ fn joined() -> Criterion {
 fn towns() -> Criterion { Criterion { ..advisory(undivided()), name: "Towns" } }
 fn shape(least: Percent) -> Criterion { Criterion { ..advisory(compact(least)), name: "Shape" } }
 
-fn with_commission(
-  listing: Listing,
-  districts: DistrictCount,
-  criteria: List<Criterion>,
-  scene: fn(),
-  place_empty_areas: Bool = false,
-) {
-  region = json.encode(listing)
-  charter = json.encode(Charter { districts, place_empty_areas, criteria })
-  scenarios.run(main, autostart: false, files: [("region", region), ("criteria", charter)], scene)
-}
-
 test "--rank prints one table, with invalid and unreadable plans last" with scenarios {
   listing = with_community(two_rows(), "Ash", "a e")
-  with_commission(listing, 2, [equal_population(5), joined(), towns(), shape(40)], () => {
+  with_tool(() => {
+    write_region(listing)
+    write_criteria(2, [equal_population(5), joined(), towns(), shape(40)])
     write_plan("in/1.json", ["A: a b c d", "B: e f g"])
     write_plan("in/2.json", ["A: a b c e f", "B: d g h"])
     write_file("in/3.json", "\{")
@@ -413,7 +407,9 @@ test "--rank prints one table, with invalid and unreadable plans last" with scen
 
 test "a plan that complies is ahead, even if an advisory criterion is ranked first" with scenarios {
   listing = with_community(two_rows(), "Ash", "a b c e f")
-  with_commission(listing, 2, [towns(), equal_population(5), joined()], () => {
+  with_tool(() => {
+    write_region(listing)
+    write_criteria(2, [towns(), equal_population(5), joined()])
     write_plan("keeps.json", ["A: a b c e f", "B: d g h"])
     write_plan("splits.json", ["A: a b e f", "B: c d g h"])
     write_plan("corner.json", ["A: a b g h", "B: c d e f"])
@@ -437,7 +433,9 @@ test "a plan that complies is ahead, even if an advisory criterion is ranked fir
 }
 
 test "tied plans are listed by file, and a file named twice gets two rows" with scenarios {
-  with_commission(two_rows(), 2, [equal_population(5), shape(40)], () => {
+  with_tool(() => {
+    write_region(two_rows())
+    write_criteria(2, [equal_population(5), shape(40)])
     write_plan("9.json", ["A: a b e f", "B: c d g h"], "A")
     write_plan("z.json", ["A: a b c d", "B: e f g h"])
     write_plan("10.json", ["X: h g d c", "Y: f e b a"], "Z")
@@ -462,8 +460,14 @@ test "tied plans are listed by file, and a file named twice gets two rows" with 
 }
 
 test "percentages are compared as they're shown" with scenarios {
-  listing = two_rows([100_002, 100_000, 100_000, 100_000, 100_001, 100_000, 100_060, 100_000])
-  with_commission(listing, 2, [equal_population(5), shape(25)], () => {
+  var listing = two_rows()
+  for at, people in [100_002, 100_000, 100_000, 100_000, 100_001, 100_000, 100_060, 100_000] {
+    listing.areas[at].population = people
+  }
+
+  with_tool(() => {
+    write_region(listing)
+    write_criteria(2, [equal_population(5), shape(25)])
     write_plan("rows.json", ["A: a b c d", "B: e f g h"])
     write_plan("blocks.json", ["A: a b e f", "B: c d g h"])
     write_plan("hooks.json", ["A: a b c e", "B: d f g h"])
@@ -486,7 +490,9 @@ test "percentages are compared as they're shown" with scenarios {
 test "an excused district isn't a miss in the table, and is still in its figure" with scenarios {
   var listing = with_ferry(two_rows(), "h", "i")
   listing.areas.push(ListedArea { id: "i", population: 320 })
-  with_commission(listing, 3, [allowing(equal_population(10), :island, 25), joined()], () => {
+  with_tool(() => {
+    write_region(listing)
+    write_criteria(3, [allowing(equal_population(10), :island, 25), joined()])
     write_plan("stated.json", ["A: a b e f", "B: c d g h", "C: i"], exceptions: stating([
       "Equal C island",
     ]))
@@ -519,7 +525,9 @@ test "a town's figure counts every split, and a cure has to leave no violation" 
   listing = with_community(with_community(two_rows(), "Ash", "a b c d"), "Bay", "e f")
   test = Test.communities(CommunitiesTest { max_districts: 2 })
   halves = Criterion { name: "Towns", mandatory: true, test }
-  with_commission(listing, 4, [equal_population(5), halves], () => {
+  with_tool(() => {
+    write_region(listing)
+    write_criteria(4, [equal_population(5), halves])
     write_plan("pairs.json", ["A: a b", "B: c d", "C: e f", "D: g h"])
     write_plan("posts.json", ["A: a e", "B: b f", "C: c g", "D: d h"])
     write_plan("mixed.json", ["A: a e", "B: b f", "C: c d", "D: g h"])
@@ -545,7 +553,9 @@ test "a town's figure counts every split, and a cure has to leave no violation" 
 }
 
 test "one plan can be ranked, and by no criteria" with scenarios {
-  with_commission(two_rows(), 2, [], () => {
+  with_tool(() => {
+    write_region(two_rows())
+    write_criteria(2, [])
     write_plan("only.json", ["A: a b g h", "B: c d e f"])
     expect run_command("--rank region criteria only.json") == CommandResult {
       exit_code: 0,
@@ -563,7 +573,8 @@ test "one plan can be ranked, and by no criteria" with scenarios {
 
 test "plans with no place are listed together, by file" with scenarios {
   with_tool(() => {
-    write_file("\u{ff5e}", empty_plan)
+    write_sample()
+    write_plan("\u{ff5e}", [])
     result = run_command("--rank region lenient \u{1f5fa} \u{ff5e} missing empty absent")
     expect result.exit_code == 2
     expect result.stdout.lines()[4..].map(line => line.words().list()[..3].join(" ")) == [
@@ -580,7 +591,9 @@ test "plans with no place are listed together, by file" with scenarios {
 test "no name can forge a row of the table, or leave a space at its end" with scenarios {
   equal = Criterion { ..equal_population(5), name: "E\t\u{200e}" }
   file = "x\n1\u{200e}"
-  with_commission(two_rows(), 2, [equal], () => {
+  with_tool(() => {
+    write_region(two_rows())
+    write_criteria(2, [equal])
     write_plan("good", ["A: a b c d", "B: e f g h"])
     write_plan(file, ["A: a b c d e", "B\n\u{200e}  : f g h"])
     table = run_command(shlex.join(["--rank", "region", "criteria", file, "good"])).stdout
@@ -594,7 +607,9 @@ test "no name can forge a row of the table, or leave a space at its end" with sc
 
 test "--rank --json prints only the rows" with scenarios {
   listing = with_community(two_rows(), "Ash", "a e")
-  with_commission(listing, 2, [equal_population(5), joined(), towns()], () => {
+  with_tool(() => {
+    write_region(listing)
+    write_criteria(2, [equal_population(5), joined(), towns()])
     write_plan("in/1.json", ["A: a b c d", "B: e f g"])
     write_plan("in/2.json", ["A: a b c e f", "B: d g h"])
     write_file("in/3.json", "\{")
@@ -620,7 +635,9 @@ test "--rank --json prints only the rows" with scenarios {
 
 test "--rank --json keeps names as they're written" with scenarios {
   file = "\"x\"\n\u{200e}"
-  with_commission(two_rows(), 2, [equal_population(5)], () => {
+  with_tool(() => {
+    write_region(two_rows())
+    write_criteria(2, [equal_population(5)])
     write_plan(file, ["A: a b c d e", "B\n : f g h"])
     output = run_command(shlex.join(["--rank", "--json", "region", "criteria", file])).stdout
     row = json.parse(output)
@@ -643,18 +660,14 @@ fn region_of(areas: Str, borders: Str) -> Listing {
   }
 }
 
-// The criteria are Equal, Joined and any others.
-fn with_placing(listing: Listing, districts: DistrictCount, others: [Criterion], scene: fn()) {
-  criteria = [equal_population(5), joined()] + others
-  with_commission(listing, districts, criteria, scene, place_empty_areas: true)
-}
-
 fn lakeside() -> Listing {
   region_of("c 100, a 50, b 50, lake 0", "a b 4, b c 2, a lake 3, lake b 3, lake c 5")
 }
 
 test "the report counts the empty areas that were placed, if any were" with scenarios {
-  with_placing(lakeside(), 2, [], () => {
+  with_tool(() => {
+    write_region(lakeside())
+    write_criteria(2, [equal_population(5), joined()], place_empty_areas: true)
     write_plan("left.json", ["A: a b", "B: c"], "Forgot the lake")
     write_plan("listed.json", ["A: a b", "B: c lake"], "Lake in B")
     stdout = """
@@ -683,7 +696,9 @@ test "the report counts the empty areas that were placed, if any were" with scen
 }
 
 test "nothing is placed if the setting is false" with scenarios {
-  with_commission(lakeside(), 2, [equal_population(5), joined()], () => {
+  with_tool(() => {
+    write_region(lakeside())
+    write_criteria(2, [equal_population(5), joined()])
     write_plan("left.json", ["A: a b", "B: c"], "Forgot the lake")
     expect run_command("region criteria left.json") == CommandResult {
       exit_code: 1,
@@ -715,7 +730,9 @@ test "--json ends with the placed areas in the region's order, if there are any"
     "a 100, yard 0, b 100, lake 0",
     "a b 1, lake a 3, lake b 2, yard b 2, yard a 1, lake yard 50",
   )
-  with_placing(with_ferry(listing, "lake", "b"), 2, [], () => {
+  with_tool(() => {
+    write_region(with_ferry(listing, "lake", "b"))
+    write_criteria(2, [equal_population(5), joined()], place_empty_areas: true)
     write_plan("plan.json", ["A: a", "B: b"], "Two left out")
     write_plan("listed.json", ["A: a lake", "B: b yard"], "None left out")
     districts = [district_json("A", 2, "5.26"), district_json("B", 2, "3.57")]
@@ -735,7 +752,9 @@ test "a tie isn't decided by a corner, or by a district that isn't in it" with s
     "w 100, x 50, y 50, z 50, v 50, park 0",
     "w park 1, x park 0, z park 4, y park 4, x z 2, y v 2, w x 1, w v 1",
   )
-  with_placing(listing, 3, [], () => {
+  with_tool(() => {
+    write_region(listing)
+    write_criteria(3, [equal_population(5), joined()], place_empty_areas: true)
     write_plan("plan.json", ["A: x z", "B: y v", "C: w"], "A tie")
     districts = [
       district_json("A", 2, "28.57"),
@@ -754,7 +773,9 @@ test "a tie isn't decided by a corner, or by a district that isn't in it" with s
 test "a placed area can divide a community, and be transferred" with scenarios {
   listing = region_of("a 100, b 100, lake 0", "a b 1, a lake 5, b lake 2")
   criterion = Criterion { ..undivided(), name: "Towns" }
-  with_placing(with_community(listing, "Bay", "b lake"), 2, [criterion], () => {
+  with_tool(() => {
+    write_region(with_community(listing, "Bay", "b lake"))
+    write_criteria(2, [equal_population(5), joined(), criterion], place_empty_areas: true)
     write_plan("plan.json", ["A: a", "B: b"], "The lake is in Bay")
     stdout = """
       plan.json: doesn't comply (1 violation, 0 weaknesses)
@@ -779,7 +800,9 @@ test "a placed area can divide a community, and be transferred" with scenarios {
 
 test "an invalid plan's report and JSON say nothing of placing" with scenarios {
   listing = region_of("a 100, b 100, farm 1, lake 0", "a b 1, farm a 2, lake a 3, lake b 1")
-  with_placing(listing, 2, [], () => {
+  with_tool(() => {
+    write_region(listing)
+    write_criteria(2, [equal_population(5), joined()], place_empty_areas: true)
     write_plan("farm.json", ["A: a", "B: b"], "No farm")
     write_plan("twice.json", ["A: a farm lake", "B: b lake"], "Lake twice")
     stdout = """
@@ -800,7 +823,9 @@ test "an invalid plan's report and JSON say nothing of placing" with scenarios {
 
 test "a plan ties with one that lists its placed areas in the same districts" with scenarios {
   listing = region_of("a 50, river 0, b 50, c 100", "a river 3, river b 3, river c 4, a c 1, b c 1")
-  with_placing(listing, 2, [shape(0)], () => {
+  with_tool(() => {
+    write_region(listing)
+    write_criteria(2, [equal_population(5), joined(), shape(0)], place_empty_areas: true)
     write_plan("left.json", ["A: a b", "B: c"], "No river")
     write_plan("in-a.json", ["A: a b river", "B: c"], "River in A")
     write_plan("in-b.json", ["A: a b", "B: c river"], "River in B")
@@ -822,7 +847,9 @@ test "a plan ties with one that lists its placed areas in the same districts" wi
 }
 
 test "a district's name passes for neither a verdict nor another district" with scenarios {
-  with_commission(region_of("a 100, b 110, c 90", "a b 1, b c 1"), 3, [equal_population(5)], () => {
+  with_tool(() => {
+    write_region(region_of("a 100, b 110, c 90", "a b 1, b c 1"))
+    write_criteria(3, [equal_population(5)])
     districts = ["North: a", "North\u{200e}: b", "p.json: complies (0 weaknesses): c"]
     write_plan("p.json", districts, "Odd names")
     stdout = """
@@ -850,7 +877,9 @@ test "the report ends by naming the placed areas, under their districts" with sc
     "yard 0, w 50, e 50, m 100, s 100, pond 0, lake 0",
     "w m 1, e m 1, m s 1, lake w 2, lake e 2, lake m 3, yard s 1, pond w 1",
   )
-  with_placing(listing, 3, [], () => {
+  with_tool(() => {
+    write_region(listing)
+    write_criteria(3, [equal_population(5), joined()], place_empty_areas: true)
     write_plan("plan.json", ["C: s", "B: m", "A: w e"], "Across the lake", stating([
       "Joined A ferry",
     ]))
@@ -877,19 +906,20 @@ test "the report ends by naming the placed areas, under their districts" with sc
 }
 
 // A park is all that joins a1, a2 and x. If it's left out, it goes wherever x is.
-fn with_park(scene: fn()) {
-  listing = region_of("a1 50, a2 50, x 20, b 80, park 0", "a1 park 1, a2 park 1, x park 3, x b 1")
-  with_placing(listing, 2, [], () => {
-    write_plan("left.json", ["A: a1 a2 x", "B: b"], "No park")
-    write_plan("listed.json", ["A: a1 a2 x park", "B: b"], "Park listed")
-    write_plan("done.json", ["A: a1 a2 park", "B: b x"], "Park listed, x moved")
-    write_plan("moved.json", ["A: a1 a2", "B: b x"], "No park, x moved")
-    scene()
-  })
+fn write_park_files() {
+  write_region(
+    region_of("a1 50, a2 50, x 20, b 80, park 0", "a1 park 1, a2 park 1, x park 3, x b 1")
+  )
+  write_criteria(2, [equal_population(5), joined()], place_empty_areas: true)
+  write_plan("left.json", ["A: a1 a2 x", "B: b"], "No park")
+  write_plan("listed.json", ["A: a1 a2 x park", "B: b"], "Park listed")
+  write_plan("done.json", ["A: a1 a2 park", "B: b x"], "Park listed, x moved")
+  write_plan("moved.json", ["A: a1 a2", "B: b x"], "No park, x moved")
 }
 
 test "a transfer says to list the placed areas first, if there are any" with scenarios {
-  with_park(() => {
+  with_tool(() => {
+    write_park_files()
     stdout = """
       left.json: doesn't comply (2 violations, 0 weaknesses)
       Plan name: No park
@@ -935,7 +965,8 @@ test "a transfer says to list the placed areas first, if there are any" with sce
 }
 
 test "the league's cure says to list the placed areas first, if there are any" with scenarios {
-  with_park(() => {
+  with_tool(() => {
+    write_park_files()
     stdout = """
       3 plans: 1 complying, 2 violating, 0 invalid, 0 unreadable
       Each criterion shows its misses (and its figure).
@@ -952,7 +983,8 @@ test "the league's cure says to list the placed areas first, if there are any" w
 }
 
 test "a cure in JSON ends with after_listing, if there are placed areas" with scenarios {
-  with_park(() => {
+  with_tool(() => {
+    write_park_files()
     unequal = `"place":2,"verdict":"violates","criteria":[`
       + `{"criterion":"Equal","misses":2,"figure":20.00},`
       + `{"criterion":"Joined","misses":0,"figure":0}],`
@@ -984,7 +1016,9 @@ test "a Turkish capital doesn't hide a divided town, though an accent or an apos
     "ΑΘΗΝΑ",
     "St John\u{2019}s",
   ]
-  with_commission(listing, 2, [Criterion { ..undivided(), name: "Sınır" }], () => {
+  with_tool(() => {
+    write_region(listing)
+    write_criteria(2, [Criterion { ..undivided(), name: "Sınır" }])
     write_plan("plan.json", ["A: a", "B: b"], "Four towns divided", stating([
       "SINIR IZMIR too_large",
     ]))
@@ -1017,7 +1051,9 @@ test "a Turkish capital doesn't hide a divided town, though an accent or an apos
 test "a transfer that deepens a weakness says so, and comes after one that doesn't" with scenarios {
   var listing = region_of("a 80, x 20, b 100, y 21, c 79", "a x 1, a y 1, a b 1, x c 1, y c 1")
   listing = with_community(listing, "Ash", "a x b")
-  with_commission(listing, 3, [equal_population(5), towns()], () => {
+  with_tool(() => {
+    write_region(listing)
+    write_criteria(3, [equal_population(5), towns()])
     write_plan("plan.json", ["A: a x y", "B: b", "C: c"], "Ash in two")
     stdout = """
       plan.json: doesn't comply (2 violations, 1 weakness)
@@ -1053,7 +1089,9 @@ test "--json ends each transfer with what it deepens, which counts after what it
   )
   listing = with_community(with_community(listing, "Ash", "a p"), "Bay", "a u c")
   aim = Criterion { ..advisory(equal_population(2)), name: "Aim" }
-  with_commission(listing, 3, [equal_population(10), aim, towns()], () => {
+  with_tool(() => {
+    write_region(listing)
+    write_criteria(3, [equal_population(10), aim, towns()])
     write_plan("plan.json", ["A: a p q r u", "B: b", "C: c"], "Four ways")
     result = run_command("--json region criteria plan.json")
     expect result.exit_code == 1
