@@ -1,60 +1,20 @@
 // These tests run the real main on a simulated machine.
 import shlex
 import server/scenarios { CommandResult, run_command, start_command, write_file }
-import ./criteria { CommunitiesTest, DistrictCount, Percent, Test }
+import ./criteria { CommunitiesTest, Test }
+import ./end_to_end/inputs {
+  joined, region_of, row_of_four, sample_plan, sample_region, sample_report, shape, towns,
+  whole_towns, write_criteria, write_plan, write_region, write_sample,
+}
 import ./exceptions { StatedException }
-import ./plan { DrawnDistrict }
-import ./region { ListedArea, ListedBorder, Listing, Name }
+import ./region { ListedArea, Listing, Name }
 import ./rulebook { Criterion }
 import ./samples {
-  advisory, allowing, compact, connected, equal_population, stating, undivided, with_community,
-  with_ferry,
+  advisory, allowing, equal_population, stating, undivided, with_community, with_ferry,
 }
-
-const sample_region: Str = embed "../sample/region.json"
-const sample_criteria: Str = embed "../sample/criteria.json"
-const sample_plan: Str = embed "../sample/plan.json"
-const readme_report: Str = embed "../sample/report.txt"
-
-// Here, the sample plan's file is just called plan.
-const sample_report = readme_report.replace("sample/plan.json: ", "plan: ")
 
 // Runs the scene on a machine that has the tool and no files.
-fn with_tool(scene: fn()) { scenarios.run(main, autostart: false, scene) }
-
-// Writes the sample's region, criteria and plan, with criteria that it meets and an invalid plan.
-fn write_sample() {
-  write_file("region", sample_region)
-  write_file("criteria", sample_criteria)
-  write_file("plan", sample_plan)
-  write_file("lenient", `{"districts": 3, "criteria": []}`)
-  write_plan("empty", [], "Blank")
-}
-
-fn write_region(listing: Listing) { write_file("region", json.encode(listing)) }
-
-fn write_criteria(
-  districts: DistrictCount,
-  criteria: List<Criterion>,
-  place_empty_areas: Bool = false,
-) {
-  write_file("criteria", json.encode(Charter { districts, place_empty_areas, criteria }))
-}
-
-// Each district is its name, a colon and its areas, as in "A: a b". The name can be any text.
-fn write_plan(
-  file: Str,
-  districts: [Str],
-  name: Name = "My map",
-  exceptions: List<StatedException> = [],
-) {
-  drawn = districts.map(line => {
-    (district, some(ids)) = line.cut_last(':') else panic("a district has a colon")
-    DrawnDistrict { name: district, areas: ids.words().map(id => "{id}") }
-  })
-
-  write_file(file, json.encode(Proposal { name, districts: drawn, exceptions }))
-}
+pub fn with_tool(scene: fn()) { scenarios.run(main, autostart: false, scene) }
 
 test "the sample plan gets the sample report" with scenarios {
   with_tool(() => {
@@ -157,15 +117,6 @@ test "a district with an enormous name doesn't swamp the other plans" with scena
       stderr: "districts: huge: \"districts[0].name\": can't be longer than 200 characters\n",
     }
   })
-}
-
-// The first two of these areas are the town of St Ives.
-fn row_of_four() -> Listing {
-  with_community(region_of("a 100, b 100, c 100, d 100", "a b 1, b c 1, c d 1"), "St Ives", "a b")
-}
-
-fn whole_towns() -> List<Criterion> {
-  [equal_population(5), Criterion { ..allowing(undivided(), :too_large), name: "Whole towns" }]
 }
 
 test "each report begins with its file, whatever the plan calls itself" with scenarios {
@@ -302,62 +253,6 @@ test "a plan's name and its file's are shown in their own places, and change not
   })
 }
 
-test "a repeated area's first five listings are named, and the others are counted" with scenarios {
-  with_tool(() => {
-    write_region(row_of_four())
-    write_criteria(2, whole_towns())
-    write_plan("two.json", ["B: b b b d c c c c", "A: a a a a a b b b c c b"])
-    expect run_command("--json region criteria two.json") == CommandResult {
-      exit_code: 1,
-      stdout: `{"file":"two.json","plan":"My map","verdict":"invalid","defects":[`
-        + `"Area a is listed more than once: in A and in A and in A and in A and in A.",`
-        + `"Area b is listed more than once: in A and in A and in A and in A and in B, and 2 more times.",`
-        + `"Area c is listed more than once: in A and in A and in B and in B and in B, and 1 more time."`
-        + `],"districts":[],"violations":[],"weaknesses":[],"excused":[],"rulings":[]}`
-        + "\n",
-    }
-  })
-}
-
-// The ids from x001 up, last first.
-fn unknown_ids(count: Size) -> Text {
-  List.filled_by(count, at => "x{(count - at).zero_pad(3)}").join(" ")
-}
-
-// The defects for the first of those ids.
-fn unknown_areas(district: Str, count: Size) -> List<Text> {
-  List.filled_by(
-    count,
-    at => "District {district} lists x{(at + 1).zero_pad(3)}, which isn't an area.",
-  )
-}
-
-test "the first 100 defects are listed, and the others are counted" with scenarios {
-  (count, last) = each((99, "Area d is in no district."), (100, "And 1 more defect."))
-  with_tool(() => {
-    write_region(row_of_four())
-    write_criteria(2, whole_towns())
-    write_plan("plan", ["A: a b {unknown_ids(count)}", "B: c"])
-    defects = (unknown_areas("A", count) + ["{last}"]).join("\n  ")
-    expect run_command("region criteria plan") == CommandResult {
-      exit_code: 1,
-      stdout: "plan: isn't a valid plan\nPlan name: My map\n  {defects}\n",
-    }
-  })
-}
-
-test "--json lists only the first 100 defects too" with scenarios {
-  with_tool(() => {
-    write_region(row_of_four())
-    write_criteria(2, whole_towns())
-    write_plan("many", ["C: {unknown_ids(1100)}", "B: c d", "A: a"])
-    expect json.decode<Assessment>(run_command("--json region criteria many").stdout).defects
-      == ["The plan has 3 districts, and needs 2."]
-        + unknown_areas("C", 99)
-        + ["And 1,002 more defects."]
-  })
-}
-
 // Areas a to d lie above e to h. Areas b and g touch at a corner.
 fn two_rows() -> Listing {
   region_of(
@@ -365,13 +260,6 @@ fn two_rows() -> Listing {
     "a b 1, b c 1, c d 1, e f 1, f g 1, g h 1, a e 1, b f 1, c g 1, d h 1, b g 0",
   )
 }
-
-fn joined() -> Criterion {
-  Criterion { ..allowing(connected(), :ferry), name: "Joined" }
-}
-
-fn towns() -> Criterion { Criterion { ..advisory(undivided()), name: "Towns" } }
-fn shape(least: Percent) -> Criterion { Criterion { ..advisory(compact(least)), name: "Shape" } }
 
 test "--rank prints one table, with invalid and unreadable plans last" with scenarios {
   listing = with_community(two_rows(), "Ash", "a e")
@@ -644,20 +532,6 @@ test "--rank --json keeps names as they're written" with scenarios {
     expect output.lines().size == 1
     expect row.at("file").text() == file and row.at("cure").at("to").text() == "B\n "
   })
-}
-
-// Each area is an id and its people, as in "a 50", and each border two ids and a length.
-fn region_of(areas: Str, borders: Str) -> Listing {
-  Listing {
-    areas: areas.split(',').map(line => {
-      [id, people] = line.words().list() else panic("an area has two words")
-      ListedArea { id, population: people.to_int() else panic("people are a number") }
-    }),
-    borders: borders.split(',').map(line => {
-      [from, to, length] = line.words().list() else panic("a border has three words")
-      ListedBorder { from, to, length: length.to_int() else panic("a length is a number") }
-    }),
-  }
 }
 
 fn lakeside() -> Listing {
