@@ -1,6 +1,4 @@
 // What the command says of the empty areas that it places for a plan.
-import json
-import shlex
 import server/scenarios { CommandResult, run_command }
 import ../main { with_tool }
 import ../region { Listing }
@@ -211,6 +209,43 @@ test "an invalid plan's report and JSON say nothing of placing" with scenarios {
     expect run_command("region criteria farm.json twice.json")
       == CommandResult { exit_code: 1, stdout }
     expect run_command("--json region criteria farm.json").stdout.ends_with("\"rulings\":[]}\n")
+  })
+}
+
+test "an empty area is placed only if it borders one that the plan lists" with scenarios {
+  listing = region_of("a 100, b 100, park 0, pond 0, rock 0", "a b 1, a park 2, park pond 3")
+  with_tool(() => {
+    write_region(with_ferry(listing, "b", "rock"))
+    write_criteria(2, [equal_population(5)], place_empty_areas: true)
+    write_plan("left.json", ["A: a", "B: b"], "No park, pond or rock")
+    write_plan("twins.json", ["A: a park pond", "A: b rock", "B:"], "Two called A")
+    write_plan("park.json", ["A: a park", "B: b rock"], "No pond")
+    stdout = """
+      left.json: isn't a valid plan
+      Plan name: No park, pond or rock
+        Area pond is in no district.
+        Area rock is in no district.
+
+      twins.json: isn't a valid plan
+      Plan name: Two called A
+        The plan has 3 districts, and needs 2.
+        District B has no areas.
+        More than one district is called A.
+
+      park.json: complies (0 weaknesses)
+      Plan name: No pond
+      Empty areas placed: 1
+
+        District  Areas  People  Deviation  Compactness  Pieces
+        A             3     100      0.00%       83.33%  1
+        B             2     100      0.00%        0.00%  2 (1 with ferries)
+
+      Placed areas
+        In A: pond
+
+      """
+    expect run_command("region criteria left.json twins.json park.json")
+      == CommandResult { exit_code: 1, stdout }
   })
 }
 

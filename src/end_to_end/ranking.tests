@@ -234,6 +234,33 @@ test "plans with no place are listed together, by file" with scenarios {
   })
 }
 
+test "a plan with an unknown field, or a name of over 200 characters, is unreadable"
+    with scenarios {
+  // No Proposal has either fault, so these two are written as JSON.
+  districts = `[{"name": "A", "areas": ["a"]}, {"name": "B", "areas": ["b"]}]`
+  too_long = districts.replace("A", "A".repeat(201))
+  with_tool(() => {
+    write_region(region_of("a 100, b 100", "a b 1"))
+    write_criteria(2, [equal_population(5)])
+    write_file("typo.json", `{"name": "A typo", "districts": ` + districts + `, "exeptions": []}`)
+    write_file("long.json", `{"name": "A long name", "districts": ` + too_long + "}")
+    write_plan("fits.json", ["{"A".repeat(200)}: a", "B: b"], "Just fits")
+    stdout = """
+      3 plans: 1 complying, 0 violating, 0 invalid, 2 unreadable
+      Each criterion shows its misses (and its figure).
+
+      Place  File       Verdict     Equal      Behind on  Cure
+      1      fits.json  complies    0 (0.00%)  -          -
+      -      long.json  unreadable  -          -          -
+      -      typo.json  unreadable  -          -          -
+
+      """
+    result = run_command("--rank region criteria typo.json long.json fits.json")
+    expect result.exit_code == 2 and result.stdout == stdout
+    expect result.stderr.lines().map(line => line.words().list()[1]) == ["typo.json:", "long.json:"]
+  })
+}
+
 test "no name can forge a row of the table, or leave a space at its end" with scenarios {
   equal = Criterion { ..equal_population(5), name: "E\t\u{200e}" }
   file = "x\n1\u{200e}"

@@ -1,11 +1,45 @@
 // How the command shows the transfers that it suggests.
 import json
-import shlex
 import server/scenarios { CommandResult, run_command }
 import ../main { with_tool }
 import ../rulebook { Criterion }
 import ../samples { advisory, equal_population, with_community }
 import ./inputs { region_of, towns, write_criteria, write_plan, write_region }
+
+test "a report shows the best three transfers, and counts the others" with scenarios {
+  var listing = region_of(
+    "a 109, p 1, q 2, r 3, s 4, t 5, b 100",
+    "a p 1, a q 1, a r 1, a s 1, a t 1, b p 1, b q 1, b r 1, b s 1, b t 1",
+  )
+  listing = with_community(with_community(listing, "Ash", "a r s t"), "Bay", "a p")
+  with_tool(() => {
+    write_region(listing)
+    write_criteria(2, [equal_population(10), towns()])
+    write_plan("plan.json", ["A: a p q r s t", "B: b"], "Five ways")
+    stdout = """
+      plan.json: doesn't comply (2 violations, 0 weaknesses)
+      Plan name: Five ways
+
+        District  Areas  People  Deviation  Compactness  Pieces
+        A             6     124    +10.72%       50.00%  1
+        B             1     100    -10.72%      100.00%  1
+
+      Violations
+        [1] Equal: District A has 124 people, 10.72% above the ideal. The limit of 10% means at most 123.
+            Move q (2 people) from A to B. Also cures Equal (B).
+            Or move p (1 person) from A to B. Also cures Equal (B). Weakens Towns (Bay).
+            Or move r (3 people) from A to B. Also cures Equal (B). Weakens Towns (Ash).
+            Or one of 2 more, which --json lists.
+        [1] Equal: District B has 100 people, 10.72% below the ideal. The limit of 10% means at least 101.
+            Move q (2 people) from A to B. Also cures Equal (A).
+            Or move p (1 person) from A to B. Also cures Equal (A). Weakens Towns (Bay).
+            Or move r (3 people) from A to B. Also cures Equal (A). Weakens Towns (Ash).
+            Or one of 2 more, which --json lists.
+
+      """
+    expect run_command("region criteria plan.json") == CommandResult { exit_code: 1, stdout }
+  })
+}
 
 test "a transfer that deepens a weakness says so, and comes after one that doesn't" with scenarios {
   var listing = region_of("a 80, x 20, b 100, y 21, c 79", "a x 1, a y 1, a b 1, x c 1, y c 1")
