@@ -1,15 +1,10 @@
-import ./commission { Assessment, Commission }
+import ./commission { Assessment }
 import ./region { Listing }
-import ./rulebook { Charter }
-import ./samples { grid, proposed, with_ferry }
-
-fn assess(listing: Listing, picture: Str) -> Assessment {
-  charter = Charter { districts: 2, place_empty_areas: true, criteria: [] }
-  Commission.new(Region.new(listing), charter).assess(proposed(picture))
-}
+import ./samples { assess, convened, grid, proposed, with_ferry }
 
 fn placed(listing: Listing, picture: Str) -> List<Text> {
-  (assess(listing, picture).placed else []).map(each => "{each.area} {each.district}")
+  assessment = assess(listing, [], picture, place_empty_areas: true)
+  (assessment.placed else []).map(each => "{each.area} {each.district}")
 }
 
 fn invalid(defects: List<Text>) -> Assessment {
@@ -44,22 +39,26 @@ test "corners, ferries and other placed areas don't count" {
 }
 
 test "an empty area that the plan lists stays there, and counts for its neighbors" {
-  expect assess(grid("1 0 1 1"), "ABAB").placed is none
+  expect assess(grid("1 0 1 1"), [], "ABAB", place_empty_areas: true).placed is none
   expect placed(grid("1 1 0 0"), "ABA~") == ["d1 A"]
 }
 
 test "an empty area that borders no listed area is still a defect" {
-  expect assess(with_ferry(grid("1 1 ~ 0"), "b1", "d1"), "AB")
+  expect assess(with_ferry(grid("1 1 ~ 0"), "b1", "d1"), [], "AB", place_empty_areas: true)
     == invalid(["Area d1 is in no district."])
-  expect assess(grid("1 1 ~/~ ~ 0"), "AB") == invalid(["Area c2 is in no district."])
-  expect assess(grid("1 1 0 0"), "AB") == invalid(["Area d1 is in no district."])
-  expect assess(grid("1 1 1 0"), "AB")
+  expect assess(grid("1 1 ~/~ ~ 0"), [], "AB", place_empty_areas: true)
+    == invalid(["Area c2 is in no district."])
+  expect assess(grid("1 1 0 0"), [], "AB", place_empty_areas: true)
+    == invalid(["Area d1 is in no district."])
+  expect assess(grid("1 1 1 0"), [], "AB", place_empty_areas: true)
     == invalid(["Area c1 is in no district.", "Area d1 is in no district."])
 }
 
 test "a plan with other defects shows just those, and has nothing placed" {
-  expect assess(grid("1 1 0 1"), "AB") == invalid(["Area d1 is in no district."])
-  expect assess(grid("1 1 0"), "AA") == invalid(["The plan has 1 district, and needs 2."])
+  expect assess(grid("1 1 0 1"), [], "AB", place_empty_areas: true)
+    == invalid(["Area d1 is in no district."])
+  expect convened(grid("1 1 0"), [], 2, place_empty_areas: true).assess(proposed("AA"))
+    == invalid(["The plan has 1 district, and needs 2."])
 }
 
 test "the longest borders that a region may have don't overflow" {

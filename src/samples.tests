@@ -126,16 +126,19 @@ pub fn convened(
   listing: Listing,
   criteria: List<Criterion>,
   districts: DistrictCount,
+  place_empty_areas: Bool = false,
 ) -> Commission {
-  Commission.new(Region.new(listing), Charter { districts, criteria })
+  Commission.new(Region.new(listing), Charter { districts, place_empty_areas, criteria })
 }
 
+// The commission asks for as many districts as the picture has.
 pub fn assess(
   listing: Listing,
   criteria: List<Criterion>,
   picture: Str,
   stated: [Str] = [],
+  place_empty_areas: Bool = false,
 ) -> Assessment {
   proposal = proposed(picture, stated)
-  convened(listing, criteria, proposal.districts.size).assess(proposal)
+  convened(listing, criteria, proposal.districts.size, place_empty_areas).assess(proposal)
 }
