@@ -12,10 +12,15 @@ import ./region { Listing, Region }
 import ./report as printed
 import ./rulebook { Charter, Criterion }
 import ./samples {
-  advisory, allowing, compact, connected, convened, equal_population, grid, proposed, undivided,
+  allowing, compact, connected, convened, equal_population, grid, proposed, undivided,
   with_community, with_ferry,
 }
 import ./scorecard { Cure, Scorecard }
+
+// Every random plan uses these names. The communities' differ only in a space, so a respelling that
+// lost it would make them one.
+const district_names: List<Text> = ["A", "B", "C"]
+const community_names: List<Text> = ["St Ives", "StIves"]
 
 fn pick<T: Copy>(edit rng: Rng, items: [T]) -> T { items[rng.below(items.size)] }
 
@@ -35,7 +40,7 @@ fn random_listing(edit rng: Rng) -> Listing {
     listing = with_ferry(listing, ends[0], ends[1])
   }
 
-  for name in ["St Ives", "StIves"] {
+  for name in community_names {
     run = ids[pick(edit rng, [0, rng.below(ids.size)])..].first_items(rng.between(1, 6))
     listing = with_community(listing, name, run.join(" "))
   }
@@ -70,7 +75,7 @@ fn random_criteria(edit rng: Rng) -> List<Criterion> {
 fn random_model(seed: Int) -> Model {
   var rng = random.new(seed)
   listing = random_listing(edit rng)
-  names: List<Text> = copy ["A", "B", "C"][..rng.between(2, 3)].map(name => "{name}")
+  names = district_names[..rng.between(2, 3)]
   var home = Map<Text, Text>()
   for at, area in listing.areas {
     run = at * names.size / listing.areas.size
@@ -80,7 +85,7 @@ fn random_model(seed: Int) -> Model {
   criteria = random_criteria(edit rng)
   var stated = List<StatedException>()
   for criterion in criteria {
-    for subject in ["A", "B", "C", "St Ives", "StIves"] {
+    for subject in district_names + community_names {
       for ground in ["ferry", "island", "whole_community", "too_large"] {
         if rng.chance(0.5) {
           stated.push(StatedException { criterion: criterion.name, subject, ground })
@@ -430,7 +435,9 @@ test "spellings that count as the same change nothing that's found, wherever the
 
   for edit stated in model.stated {
     stated.criterion = respelled(edit rng, "The {stated.criterion}")
-    if stated.subject.starts_with("St") { stated.subject = respelled(edit rng, stated.subject) }
+
+    // A district's name has to match exactly, so only a community's can be respelled.
+    if community_names.has(stated.subject) { stated.subject = respelled(edit rng, stated.subject) }
   }
 
   expect outline(commission_of(model).assess(proposal_of(model))) == outline(original)
@@ -448,24 +455,26 @@ fn placing_model(seed: Int) -> Model {
   model
 }
 
-// The model's plan, without most of its empty areas.
-fn forgetful_proposal(model: Model, edit rng: Rng) -> Proposal {
-  var proposal = proposal_of(model)
+// `proposal` is the model's plan without most of its empty areas, and `commission` places them.
+// `rng` is for any further choices that a test makes.
+data Trial { model: Model, commission: Commission, proposal: Proposal, rng: Rng }
+
+fn forgetful_trial(seed: Int) -> Trial {
+  model = placing_model(seed)
+  var proposal = proposal_of(model), rng = random.new(seed)
   for area in model.listing.areas {
     if area.population > 0 or rng.chance(0.3) { continue }
     for edit district in proposal.districts { district.areas.retain(id => id != area.id) }
   }
 
-  proposal
+  Trial { model, commission: commission_of(model), proposal, rng }
 }
 
 test "areas are placed as the model says, and then count as if the plan had listed them" {
   set_time_limit(120s)
   var placed_count = 0, invalid_count = 0
   for seed in 0..400 {
-    var model = placing_model(seed), rng = random.new(seed)
-    commission = commission_of(model)
-    proposal = forgetful_proposal(model, edit rng)
+    Trial { model, commission, proposal, .. } = forgetful_trial(seed)
     assessment = commission.assess(proposal)
     placed = placements(model.listing, proposal.districts)
     ids = model.listing.areas.map(area => "{area.id}")
@@ -483,10 +492,11 @@ test "areas are placed as the model says, and then count as if the plan had list
     expect (assessment.placed else []).map(each => (each.area, each.district)) == placed
     placed_count += placed.size
 
-    for (id, name) in placed { model.home[id] = name }
-    model.charter.place_empty_areas = false
-    expect Assessment { ..assessment, placed: none } == expect_agreement(model)
-    rows = commission.rank([proposal, proposal_of(model)])
+    var listed = copy model
+    for (id, name) in placed { listed.home[id] = name }
+    listed.charter.place_empty_areas = false
+    expect Assessment { ..assessment, placed: none } == expect_agreement(listed)
+    rows = commission.rank([proposal, proposal_of(listed)])
     cure = rows[1].card.cure.map(each => Cure { ..each, after_listing: placed.size > 0 })
     expect rows[0].card == Scorecard { ..rows[1].card, cure } and rows[0].place == rows[1].place
   }
@@ -498,10 +508,7 @@ test "a plan that leaves out empty areas has just its other defects, in any orde
   seed: Int,
   damages: List<Damage>,
 ) {
-  model = placing_model(seed)
-  commission = commission_of(model)
-  var rng = random.new(seed)
-  var proposal = forgetful_proposal(model, edit rng)
+  var Trial { model, commission, proposal, rng } = forgetful_trial(seed)
   for kind in damages.first_items(rng.below(4)) { damage(edit proposal.districts, kind, edit rng) }
 
   original = commission.assess(proposal)
@@ -528,7 +535,9 @@ fn reworded(take proposal: Proposal, text: Str) -> Proposal {
   proposal.name = "{text}{proposal.name}"
   for edit district in proposal.districts { district.name = "{text}{district.name}" }
   for edit stated in proposal.exceptions {
-    if stated.subject.size == 1 { stated.subject = "{text}{stated.subject}" }
+    // An exception has to follow its district's new name. The region, and not the plan, names the
+    // communities, so those stay as they are.
+    if district_names.has(stated.subject) { stated.subject = "{text}{stated.subject}" }
   }
 
   proposal.exceptions.push(StatedException { criterion: text, subject: text, ground: text })
@@ -547,13 +556,11 @@ test "no wording in a plan changes how a line of its report begins" (
   any_text: Text,
   has_unknown_area: Bool,
 ) {
-  model = placing_model(seed)
-  var rng = random.new(seed)
-  proposal = forgetful_proposal(model, edit rng)
+  var Trial { commission, proposal, rng, .. } = forgetful_trial(seed)
   [plain, odd] = ["plain", odd_text(edit rng, any_text)].map(text => {
     var worded = reworded(proposal, text)
     if has_unknown_area { worded.districts[0].areas.push("{text}?") }
-    printed.render("plan", commission_of(model).assess(worded))
+    printed.render("plan", commission.assess(worded))
   }) else panic("there are two reports")
 
   expect margins(odd) == margins(plain)
@@ -586,10 +593,7 @@ test "a report tells its reader the whole plan that was judged, in the table's a
   set_time_limit(120s)
   var sections = 0
   for seed in 0..200 {
-    model = placing_model(seed)
-    commission = commission_of(model)
-    var rng = random.new(seed)
-    proposal = forgetful_proposal(model, edit rng)
+    Trial { model, commission, proposal, .. } = forgetful_trial(seed)
     assessment = commission.assess(proposal)
     if assessment.verdict is :invalid { continue }
     report = printed.render("plan", assessment)
@@ -665,10 +669,7 @@ test "following a transfer as it's printed never creates a violation or makes th
   set_time_limit(120s)
   var saved_by_listing = 0
   for seed in 0..3000 {
-    model = placing_model(seed)
-    commission = commission_of(model)
-    var rng = random.new(seed)
-    proposal = forgetful_proposal(model, edit rng)
+    Trial { commission, proposal, .. } = forgetful_trial(seed)
     for advice in printed_advice(commission, proposal) {
       expect not does_harm(commission, proposal, advice)
       if does_harm(commission, proposal, Advice { ..advice, after_listing: false }) {
