@@ -3,151 +3,13 @@ import json
 import random { Rng }
 import ./commission { Assessment, Commission, Proposal }
 import ./exceptions { StatedException }
-import ./league { Row }
 import ./league_table
 import ./model { placements }
-import ./random_plans/against_model { expect_agreement, keys }
-import ./random_plans/generators {
-  Damage, Trial, commission_of, community_names, damage, district_names, forgetful_trial, pick,
-  proposal_of, random_model, rivals,
-}
+import ./random_plans/against_model { keys }
+import ./random_plans/generators { Trial, district_names, forgetful_trial, pick }
+import ./random_plans/respelling { invisibles, run_of, spaces }
 import ./report as printed
 import ./samples { convened, equal_population, grid, proposed }
-
-test "a plan's name and the order of its lists don't change its assessment" (
-  seed: Int,
-  damages: List<Damage>,
-  is_damaged: Bool,
-) {
-  model = random_model(seed)
-  commission = commission_of(model)
-  var proposal = proposal_of(model), rng = random.new(seed)
-  if is_damaged {
-    for kind in damages { damage(edit proposal.districts, kind, edit rng) }
-  }
-
-  original = commission.assess(proposal)
-
-  proposal.name = "Other"
-  rng.shuffle(edit proposal.districts)
-  for edit district in proposal.districts { rng.shuffle(edit district.areas) }
-  expect commission.assess(proposal) == Assessment { ..original, plan: "Other" }
-}
-
-test "the order of a plan's exceptions changes only the order of their rulings" (seed: Int) {
-  model = random_model(seed)
-  commission = commission_of(model)
-  var proposal = proposal_of(model)
-  original = commission.assess(proposal)
-
-  proposal.exceptions.reverse()
-  expect commission.assess(proposal)
-    == Assessment { ..original, rulings: original.rulings.reversed() }
-}
-
-test "a row agrees with its plan's report, and two plans compare as they would alone" (
-  seed: Int,
-  damages: List<Damage>,
-) {
-  models = rivals(seed)
-  commission = commission_of(models[0])
-  var proposals = models.map(model => proposal_of(model)), rng = random.new(seed)
-  for kind in damages.first_items(2) {
-    at = rng.below(proposals.size)
-    damage(edit proposals[at].districts, kind, edit rng)
-  }
-
-  rows = commission.rank(proposals)
-  expect rows.map(row => row.proposal).sorted() == List.filled_by(proposals.size, at => at)
-  expect rows.map(row => (row.place is none, row.place else 0, row.proposal)).is_sorted()
-  for row in rows {
-    report = commission.assess(proposals[row.proposal])
-    findings = report.violations.map(each => each.finding) + report.weaknesses
-    expect row.card.verdict == report.verdict
-    expect (row.place is none) == (report.verdict is :invalid)
-    expect row.card.scores.sum(score => score.misses) == findings.size
-    for at, score in row.card.scores {
-      expect score.misses == findings.count(finding => finding.rank == at + 1)
-    }
-
-    other = pick(edit rng, rows)
-    var renamed = Proposal { ..proposals[other.proposal], name: "Other" }
-    rng.shuffle(edit renamed.districts)
-    pair = commission.rank([renamed, proposals[row.proposal]]).sorted_by(each => each.proposal)
-    expect pair.map(each => each.card) == [other.card, row.card]
-    expect lead(pair[0], pair[1]) == lead(other, row)
-    if report.verdict is :complies and other.card.verdict is :violates {
-      expect lead(row, other) == 1
-    }
-  }
-}
-
-// 1 if the first plan is ahead, -1 if it's behind and 0 if they tie.
-fn lead(first: Row, second: Row) -> Int? { ((try second.place) - (try first.place)).sign() }
-
-// All of Unicode's white space.
-const spaces = "\t\n\u{b}\u{c}\r \u{85}\u{a0}\u{1680}\u{2000}\u{2001}\u{2002}\u{2003}\u{2004}"
-  + "\u{2005}\u{2006}\u{2007}\u{2008}\u{2009}\u{200a}\u{2028}\u{2029}\u{202f}\u{205f}\u{3000}"
-
-const invisibles = "\u{ad}\u{200b}\u{2060}\u{feff}"
-
-// From `least` to two of the characters.
-fn run_of(edit rng: Rng, chars: Str, least: Int = 0) -> Text {
-  var run = ""
-  for _ in 0..rng.between(least, 2) { run.push_char(pick(edit rng, chars.char_list())) }
-  run
-}
-
-// Another spelling that counts as the same name.
-fn respelled(edit rng: Rng, name: Str) -> Text {
-  var spelling = run_of(edit rng, spaces + invisibles)
-  for char in name.chars {
-    if char == ' ' {
-      spelling += run_of(edit rng, spaces, 1)
-      spelling += run_of(edit rng, spaces + invisibles)
-    } else {
-      spelling.push_char(if rng.chance(0.3) { char.lower_ascii() } else { char })
-      spelling += run_of(edit rng, invisibles)
-    }
-  }
-
-  spelling + run_of(edit rng, spaces + invisibles)
-}
-
-// What's found, without the names of criteria and communities, which are shown as they're spelled.
-fn outline(assessment: Assessment) -> List<Text> {
-  violations = assessment.violations.map(
-    each => "{each.finding.rank} {each.transfers.map(move => "{move.area} {move.to}")}"
-  )
-  violations + [
-    "{assessment.verdict}",
-    "{assessment.weaknesses.map(each => each.rank)}",
-    "{assessment.excused.map(each => each.rank)}",
-    "{assessment.rulings.map(each => each.judgment)}",
-  ]
-}
-
-test "spellings that count as the same change nothing that's found, wherever they are" (seed: Int) {
-  var model = random_model(seed), rng = random.new(seed)
-  original = expect_agreement(model)
-
-  for edit area in model.listing.areas {
-    for edit name in area.communities { name = respelled(edit rng, name) }
-  }
-
-  for edit criterion in model.charter.criteria {
-    criterion.name = respelled(edit rng, "The {criterion.name}")
-  }
-
-  for edit stated in model.stated {
-    stated.criterion = respelled(edit rng, "The {stated.criterion}")
-
-    // A district's name has to match exactly, so only a community's can be respelled.
-    if community_names.has(stated.subject) { stated.subject = respelled(edit rng, stated.subject) }
-  }
-
-  expect outline(commission_of(model).assess(proposal_of(model))) == outline(original)
-}
 
 // Text that a submitter might use to mislead a reader, or any other.
 fn odd_text(edit rng: Rng, any_text: Str) -> Text {
