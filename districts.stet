@@ -3,12 +3,14 @@
 // and the rules.
 pub module
 
+import ./src/assessment
 import ./src/commission
 import ./src/criteria
 import ./src/exceptions
 import ./src/league
 import ./src/order
 import ./src/plan
+import ./src/proposal
 import ./src/region
 import ./src/rulebook
 import ./src/rulings
@@ -42,20 +44,20 @@ pub type DistrictCount = criteria.DistrictCount
 pub type Percent = criteria.Percent
 
 // A plan, as someone submits it.
-pub type Proposal = commission.Proposal
+pub type Proposal = proposal.Proposal
 pub type DrawnDistrict = plan.DrawnDistrict
 pub type DistrictName = plan.DistrictName
 pub type StatedException = exceptions.StatedException
 
 // What's found.
-pub type Assessment = commission.Assessment
-pub type Verdict = commission.Verdict
-pub type Measures = commission.Measures
+pub type Assessment = assessment.Assessment
+pub type Verdict = assessment.Verdict
+pub type Measures = assessment.Measures
 pub type Hundredths = criteria.Hundredths
-pub type Finding = commission.Finding
-pub type Violation = commission.Violation
-pub type Suggestion = commission.Suggestion
-pub type Mention = commission.Mention
+pub type Finding = assessment.Finding
+pub type Violation = assessment.Violation
+pub type Suggestion = assessment.Suggestion
+pub type Mention = assessment.Mention
 pub type Ruling = exceptions.Ruling
 pub type Judgment = rulings.Judgment
 pub type Placement = plan.Placement

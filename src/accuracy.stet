@@ -1,24 +1,6 @@
 // What it means for an assessment to be true of a proposal. Only claims use these definitions.
 // Throughout, `names` are the districts' names.
-part of commission
-
-// Whether the case has this commission's region and rules, the districts that the proposal draws
-// with the placed areas added, and just the exceptions that it states.
-internal spec fn Commission.hears(
-  self,
-  proposal: Proposal,
-  placed: [Placement],
-  case: Case,
-  names: [Text],
-) -> Bool {
-  identical(case.layout.region, @region)
-    and identical(case.rules, @rules)
-    and draws(proposal.districts, placed, case.layout, names)
-    and every plea: Plea {
-      case.pleas.has(plea)
-        == any stated in proposal.exceptions { stated.states(plea, @region, @rules, names) }
-    }
-}
+part of assessment
 
 internal spec fn Assessment.is_true_of(
   self,

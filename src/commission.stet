@@ -1,84 +1,24 @@
 // The library's entry point. Make one Commission, and have it assess or rank the proposals.
-import json { Json }
-import ./criteria { Hundredths }
-import ./exceptions { Reading, Ruling, StatedException, interpret, rule_on }
-import ./forecast { Forecast, Transfer }
-import ./layout { Layout }
+import ./assessment {
+  Assessment, Finding, Measures, Mention, Suggestion, Violation, are_true_measures,
+  are_true_rulings, lists_excused, lists_violations, lists_weaknesses,
+}
+import ./exceptions { Reading, interpret, rule_on }
+import ./forecast { Forecast }
 import ./league { League, Row, are_true_places, has_one_row_each, puts_compliance_first }
 import ./merits { Case }
 import ./plan {
-  DrawnDistrict, Placement, Plan, accounts_for, are_empty_and_unlisted, are_true_placements,
-  defect_count, draws, is_valid, list_defects, only_the_empty_are_placed, order_sways_no_placement,
+  Placement, Plan, accounts_for, are_empty_and_unlisted, are_true_placements, defect_count, draws,
+  is_valid, list_defects, only_the_empty_are_placed, order_sways_no_placement,
 }
+import ./proposal { Proposal }
 import ./reasons
-import ./region { Length, Name, Population, Region }
+import ./region { Region }
 import ./review { Requirement, Review }
-import ./rulebook { Charter, CharterError, Criterion, Rulebook }
+import ./rulebook { Charter, CharterError, Rulebook }
 import ./rulings { Plea }
 import ./scorecard { Scorecard }
 import ./transfers { Remedy, find_remedies }
-
-part accuracy
-
-pub data Proposal {
-  name: Name,
-  districts: List<DrawnDistrict>,
-  exceptions: List<StatedException> = [],
-}
-
-pub Proposal is Json
-
-pub fn Proposal.read(source: [u8]) -> Proposal fails json.Error {
-  json.decode_strict<Proposal>(source)
-}
-
-pub type Verdict = invalid | violates | complies
-
-// An invalid plan has only defects, since its districts can't be measured fairly. If it has over
-// 100, entry 101 counts those that aren't listed. Findings are in order of rank.
-pub data Assessment {
-  plan: Text,
-  verdict: Verdict,
-  defects: List<Text> = [],
-  districts: List<Measures> = [],
-  violations: List<Violation> = [],
-  weaknesses: List<Finding> = [],
-  excused: List<Finding> = [],
-  rulings: List<Ruling> = [],  // one for each stated exception
-  // The empty areas that were placed, in the region's order. It's never an empty list, so that JSON
-  // leaves the field out if there are none.
-  placed: List<Placement>? = none,
-}
-
-pub data Measures {
-  name: Text,
-  areas: Size,
-  population: Population,
-  deviation: Hundredths,    // percent of the ideal
-  compactness: Hundredths,  // percent
-  pieces_by_land: Size,
-  pieces_with_ferries: Size,
-}
-
-// A criterion that a district or a community misses. Ranks count from 1 here.
-pub data Finding { rank: Int, criterion: Text, subject: Text, reason: Text }
-
-// The transfers are alternatives, best first.
-pub data Violation { finding: Finding, transfers: List<Suggestion> }
-
-pub data Suggestion {
-  area: Text,
-  population: Population,
-  from: Text,
-  to: Text,
-  also_cures: List<Mention>,
-  weakens: List<Mention>,       // the weaknesses that it would add
-  deepens: List<Mention> = [],  // the weaknesses that it would keep, and make worse
-}
-
-pub data Mention { criterion: Text, subject: Text }
-
-pub Assessment is Json
 
 pub type Commission { region: Region, internal readonly rules: Rulebook }
   claim @rules.quota.people == @region.areas.sum(area => area.population)
@@ -90,6 +30,24 @@ pub fn Commission.new(take region: Region, charter: Charter) -> Commission fails
 
   rules = Rulebook.new(charter, region)
   Commission { region, rules }
+}
+
+// Whether the case has this commission's region and rules, the districts that the proposal draws
+// with the placed areas added, and just the exceptions that it states. `names` are the districts'.
+internal spec fn Commission.hears(
+  self,
+  proposal: Proposal,
+  placed: [Placement],
+  case: Case,
+  names: [Text],
+) -> Bool {
+  identical(case.layout.region, @region)
+    and identical(case.rules, @rules)
+    and draws(proposal.districts, placed, case.layout, names)
+    and every plea: Plea {
+      case.pleas.has(plea)
+        == any stated in proposal.exceptions { stated.states(plea, @region, @rules, names) }
+    }
 }
 
 pub fn Commission.assess(self, proposal: Proposal) -> Assessment {

@@ -1,7 +1,8 @@
+import json
+import ./plan { DrawnDistrict }
 import ./rulebook { Criterion }
 import ./samples {
-  advisory, allowing, assess, compact, connected, drawn, equal_population, grid, undivided,
-  with_community,
+  advisory, allowing, assess, compact, connected, equal_population, grid, undivided, with_community,
 }
 
 fn reasons_of(findings: [Finding]) -> List<Text> { findings.map(finding => finding.reason) }

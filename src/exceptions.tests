@@ -1,4 +1,4 @@
-import ./commission { Assessment }
+import ./assessment { Assessment }
 import ./samples {
   allowing, assess, compact, connected, equal_population, grid, undivided, with_community,
   with_ferry,

@@ -1,7 +1,8 @@
 // Ranks proposals. They're entered one at a time and only their scorecards are kept, so thousands
 // need little more memory than the largest does.
-import ./commission { Commission, Proposal }
+import ./commission { Commission }
 import ./order { Basis, Order, compliance_outranks, outranking_is_an_order, outranks }
+import ./proposal { Proposal }
 import ./rulebook { Criterion }
 import ./scorecard { Scorecard }
 

@@ -2,7 +2,7 @@
 import json { Json }
 import printf
 import unicode
-import ./commission { Verdict }
+import ./assessment { Verdict }
 import ./league { Row }
 import ./order { Basis }
 import ./report { route }

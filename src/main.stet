@@ -5,9 +5,11 @@ import format
 import io
 import json { Json }
 import system
-import ./commission { Assessment, Commission, Proposal }
+import ./assessment { Assessment }
+import ./commission { Commission }
 import ./league { League }
 import ./league_table
+import ./proposal { Proposal }
 import ./region { Region }
 import ./report
 import ./rulebook { Charter }

@@ -1,4 +1,4 @@
-import ./commission { Assessment }
+import ./assessment { Assessment }
 import ./region { Listing }
 import ./samples { assess, convened, grid, proposed, with_ferry }
 

@@ -1,7 +1,7 @@
 // Lays an assessment out for people to read.
 import printf
 import unicode
-import ./commission { Assessment, Finding, Measures, Mention, Suggestion, Violation }
+import ./assessment { Assessment, Finding, Measures, Mention, Suggestion, Violation }
 import ./exceptions { Ruling }
 import ./plan { Placement }
 import ./rulings { Judgment }

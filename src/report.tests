@@ -1,6 +1,7 @@
 import json
-import ./commission { Commission, Proposal }
+import ./commission { Commission }
 import ./exceptions { StatedException }
+import ./proposal { Proposal }
 import ./region { Region }
 import ./rulebook { Charter }
 import ./samples { advisory, assess, drawn, equal_population, grid, undivided, with_community }

@@ -1,10 +1,12 @@
 // Small regions and plans for the tests, drawn as pictures.
-import ./commission { Assessment, Commission, Proposal }
+import ./assessment { Assessment }
+import ./commission { Commission }
 import ./criteria {
   CommunitiesTest, CompactTest, ConnectedTest, DistrictCount, Percent, PopulationTest,
 }
 import ./exceptions { StatedException }
 import ./plan { DrawnDistrict, Plan, list_defects }
+import ./proposal { Proposal }
 import ./region { ListedArea, ListedBorder, ListedFerry, Listing, Population, Region }
 import ./rulebook { Allowance, Charter, Criterion, Ground }
 import ./survey { DistrictFacts, Shape }

@@ -1,5 +1,5 @@
 // Boils an assessment down to what plans are ranked by, which is small enough to keep for each one.
-import ./commission { Assessment, Finding, Verdict, Violation }
+import ./assessment { Assessment, Finding, Verdict, Violation }
 import ./criteria { Hundredths, Test }
 import ./rulebook { Criterion }
 

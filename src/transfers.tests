@@ -1,4 +1,4 @@
-import ./commission { Assessment, Mention }
+import ./assessment { Assessment, Mention }
 import ./samples {
   advisory, allowing, assess, compact, connected, equal_population, grid, undivided, with_community,
   with_ferry,

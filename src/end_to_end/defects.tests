@@ -1,7 +1,7 @@
 // What the command says of an invalid plan.
 import json
 import server/scenarios { CommandResult, run_command }
-import ../commission { Assessment }
+import ../assessment { Assessment }
 import ../main { with_tool }
 import ./inputs { row_of_four, whole_towns, write_criteria, write_plan, write_region }
 

@@ -2,10 +2,10 @@
 // and the criteria's "criteria".
 import json
 import server/scenarios { write_file }
-import ../commission { Proposal }
 import ../criteria { DistrictCount, Percent }
 import ../exceptions { StatedException }
 import ../plan { DrawnDistrict }
+import ../proposal { Proposal }
 import ../region { ListedArea, ListedBorder, Listing, Name }
 import ../rulebook { Charter, Criterion }
 import ../samples {

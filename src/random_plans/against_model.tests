@@ -1,7 +1,9 @@
 // Compares the library with the slow model, on random plans.
 import random
-import ../commission { Assessment, Commission, Finding, Mention, Proposal }
+import ../assessment { Assessment, Finding, Mention }
+import ../commission { Commission }
 import ../model { Model, listed_defects, placements, standings }
+import ../proposal { Proposal }
 import ../region { Region }
 import ../rulebook { Charter }
 import ../samples { grid }

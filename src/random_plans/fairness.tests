@@ -1,7 +1,8 @@
 // Checks that plans are treated alike, whatever their names, their order or the plans beside them.
 import random
-import ../commission { Assessment, Proposal }
+import ../assessment { Assessment }
 import ../league { Row }
+import ../proposal { Proposal }
 import ./generators { Damage, commission_of, damage, pick, proposal_of, random_model, rivals }
 
 // 1 if the first plan is ahead, -1 if it's behind and 0 if they tie.

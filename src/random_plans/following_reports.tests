@@ -1,8 +1,10 @@
 // Reads the printed reports of random plans as a submitter would, and does what they say.
 import json
-import ../commission { Assessment, Commission, Proposal }
+import ../assessment { Assessment }
+import ../commission { Commission }
 import ../league_table
 import ../model { placements }
+import ../proposal { Proposal }
 import ../report as printed
 import ./against_model { keys }
 import ./generators { Trial, forgetful_trial }

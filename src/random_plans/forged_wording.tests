@@ -1,7 +1,7 @@
 // Checks that nothing a submitter writes in a plan can mislead the reader of its report.
 import random { Rng }
-import ../commission { Proposal }
 import ../exceptions { StatedException }
+import ../proposal { Proposal }
 import ../report as printed
 import ../samples { convened, equal_population, grid, proposed }
 import ./generators { Trial, district_names, forgetful_trial, pick }

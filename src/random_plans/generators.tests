@@ -1,10 +1,11 @@
 // Makes up small regions, criteria and plans at random, for the other tests in this folder.
 import random { Rng }
-import ../commission { Commission, Proposal }
+import ../commission { Commission }
 import ../criteria { CommunitiesTest, Percent }
 import ../exceptions { StatedException }
 import ../model { Model }
 import ../plan { DistrictName, DrawnDistrict }
+import ../proposal { Proposal }
 import ../region { Listing, Region }
 import ../rulebook { Charter, Criterion }
 import ../samples {

@@ -1,6 +1,6 @@
 // Checks that another spelling of the same name changes nothing that's found in a random plan.
 import random { Rng }
-import ../commission { Assessment }
+import ../assessment { Assessment }
 import ./against_model { expect_agreement }
 import ./generators { commission_of, community_names, pick, proposal_of, random_model }
 
