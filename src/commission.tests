@@ -1,4 +1,5 @@
 import json
+import ./assessment { Finding, Measures }
 import ./plan { DrawnDistrict }
 import ./rulebook { Criterion }
 import ./samples {
