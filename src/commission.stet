@@ -1,6 +1,6 @@
 // The library's entry point. Make one Commission, and have it assess or rank the proposals.
 import ./assessment { Assessment }
-import ./exceptions { Reading, interpret }
+import ./exceptions { interpret }
 import ./league { League, Row, are_true_places, has_one_row_each, puts_compliance_first }
 import ./merits { Case }
 import ./plan {
@@ -84,7 +84,13 @@ pub fn Commission.assess(self, proposal: Proposal) -> Assessment {
       and are_empty_and_unlisted(placed, @region, proposal.districts)
   }
 
-  @examine(proposal).assessment
+  defects =
+    list_defects(@region, proposal.districts, @rules.quota.districts, @rules.place_empty_areas)
+  if not defects.is_empty() {
+    return Assessment { plan: proposal.name, verdict: :invalid, defects }
+  }
+
+  write_up(@review(proposal), proposal)
 }
 
 // A row for each proposal, best first. If they're too many to hold at once, use a League.
@@ -115,20 +121,21 @@ pub fn Commission.rank(self, proposals: [Proposal]) -> List<Row> {
 internal fn Commission.score(self, proposal: Proposal) -> Scorecard {
   claim result.agrees_with(@assess(proposal), @rules.criteria) and result.suits(@rules.criteria)
 
-  examined = @examine(proposal)
-  prove examined.assessment.is_graded_by(@rules.criteria)
-  Scorecard.new(@rules.criteria, examined.assessment, examined.splits)
-}
-
-// `splits` is each community's number of districts less one, summed.
-data Examined { assessment: Assessment, splits: Int = 0 }
-
-fn Commission.examine(self, proposal: Proposal) -> Examined {
   defects =
     list_defects(@region, proposal.districts, @rules.quota.districts, @rules.place_empty_areas)
-  if not defects.is_empty() {
-    return Examined { assessment: Assessment { plan: proposal.name, verdict: :invalid, defects } }
-  }
+  if not defects.is_empty() { return Scorecard.invalid() }
+
+  review = @review(proposal)
+  assessment = write_up(review, proposal)
+  prove assessment.is_graded_by(@rules.criteria)
+  Scorecard.new(@rules.criteria, assessment, review.survey)
+}
+
+// Builds and measures a valid plan. Its assessment and its scorecard are both drawn from this.
+fn Commission.review(self, proposal: Proposal) -> Review {
+  proved require is_valid(
+    @region, proposal.districts, @rules.quota.districts, @rules.place_empty_areas,
+  )
 
   // Sorting keeps the order that the author chose out of the assessment. It copies every list, so
   // it waits until they're known to be no longer than the region's.
@@ -142,16 +149,7 @@ fn Commission.examine(self, proposal: Proposal) -> Examined {
   }
 
   readings = proposal.exceptions.map(stated => interpret(@region, @rules, plan, stated))
-  review = Review.new(@region, @rules, plan, pleas_in(readings))
+  review = Review.new(@region, @rules, plan, readings)
   prove @hears(proposal, review.plan.placed, review.case(), review.plan.names)
-  Examined {
-    assessment: write_up(review, proposal, readings),
-    splits: review.survey.communities.sum(facts => facts.district_count - 1),
-  }
-}
-
-fn pleas_in(readings: [Reading]) -> Set<Plea> {
-  claim every plea: Plea { result.has(plea) == readings.has(:understood(plea)) }
-
-  Set.of(readings.filter_map(reading => if reading is :understood(plea) { plea } else { none }))
+  review
 }

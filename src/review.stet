@@ -1,4 +1,5 @@
 // A valid plan, with its measures and the exceptions that it states, set against the criteria.
+import ./exceptions { Reading }
 import ./layout { Layout }
 import ./merits { Case }
 import ./plan { Plan }
@@ -12,7 +13,8 @@ pub type Review {
   pub readonly rules: read Rulebook,
   pub readonly plan: Plan,
   pub readonly survey: Survey,
-  pub readonly pleas: Set<Plea>,
+  pub readonly readings: List<Reading>,  // one for each stated exception, in the plan's order
+  pub readonly pleas: Set<Plea>,         // those that were understood
 }
   claim @survey.describes(Layout.of_plan(@region, @plan))
 
@@ -24,10 +26,17 @@ pub fn Review.new(
   region: Region,
   rules: Rulebook,
   take plan: Plan,
-  take pleas: Set<Plea>,
+  take readings: List<Reading>,
 ) -> Review {
   survey = Survey.new(region, plan)
-  Review { region, rules, plan, survey, pleas }
+  pleas = pleas_in(readings)
+  Review { region, rules, plan, survey, readings, pleas }
+}
+
+fn pleas_in(readings: [Reading]) -> Set<Plea> {
+  claim every plea: Plea { result.has(plea) == readings.has(:understood(plea)) }
+
+  Set.of(readings.filter_map(reading => if reading is :understood(plea) { plea } else { none }))
 }
 
 // One criterion, as it applies to one district or community.

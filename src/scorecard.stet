@@ -2,6 +2,7 @@
 import ./assessment { Assessment, Finding, Verdict, Violation }
 import ./criteria { Hundredths, Test }
 import ./rulebook { Criterion }
+import ./survey { Survey }
 
 // A valid plan has a score for each criterion, in order of rank. An invalid one has none.
 pub data Scorecard { verdict: Verdict, scores: List<Score>, cure: Cure? }
@@ -49,21 +50,29 @@ pub spec fn Scorecard.suits(self, criteria: [Criterion]) -> Bool {
         == every at, score in @scores { score.misses == 0 or not criteria[at].mandatory }
 }
 
-// `splits` is the figure for communities, which an assessment doesn't show.
-internal fn Scorecard.new(criteria: [Criterion], assessment: Assessment, splits: Int) -> Scorecard {
+internal fn Scorecard.invalid() -> Scorecard {
+  Scorecard { verdict: :invalid, scores: [], cure: none }
+}
+
+// The scorecard of a valid plan. An assessment names only the communities that miss a criterion, so
+// the figure for them all comes from the plan's survey.
+internal fn Scorecard.new(
+  criteria: [Criterion],
+  assessment: Assessment,
+  survey: Survey,
+) -> Scorecard {
+  proved require assessment.verdict is not :invalid
+
   claim result.agrees_with(assessment, criteria)
   claim if assessment.is_graded_by(criteria) { result.suits(criteria) }
-
-  verdict = assessment.verdict
-  if verdict is :invalid { return Scorecard { verdict, scores: [], cure: none } }
 
   misses = count_misses(assessment, criteria.size)
   scores = List.filled_by(criteria.size, rank => Score {
     misses: misses[rank],
-    figure: figure(criteria[rank].test, assessment, splits),
+    figure: figure(criteria[rank].test, assessment, survey),
   })
 
-  Scorecard { verdict, scores, cure: full_cure(assessment) }
+  Scorecard { verdict: assessment.verdict, scores, cure: full_cure(assessment) }
 }
 
 fn count_misses(report: Assessment, criteria_count: Size) -> List<Int> {
@@ -85,7 +94,7 @@ fn count_misses(report: Assessment, criteria_count: Size) -> List<Int> {
   misses
 }
 
-fn figure(test: Test, assessment: Assessment, splits: Int) -> Figure {
+fn figure(test: Test, assessment: Assessment, survey: Survey) -> Figure {
   districts = assessment.districts
   match test {
     :population(_) => :largest_deviation(
@@ -97,7 +106,7 @@ fn figure(test: Test, assessment: Assessment, splits: Int) -> Figure {
     :connected(rule) if rule.ferries_connect =>
       :extra_pieces(districts.sum(each => each.pieces_with_ferries - 1))
     :connected(_) => :extra_pieces(districts.sum(each => each.pieces_by_land - 1))
-    :communities(_) => :splits(splits)
+    :communities(_) => :splits(survey.communities.sum(each => each.district_count - 1))
   }
 }
 

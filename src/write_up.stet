@@ -3,7 +3,7 @@ import ./assessment {
   Assessment, Finding, Measures, Mention, Suggestion, Violation, are_true_measures,
   are_true_rulings, lists_excused, lists_violations, lists_weaknesses,
 }
-import ./exceptions { Reading, rule_on }
+import ./exceptions { rule_on }
 import ./forecast { Forecast }
 import ./merits { Case }
 import ./proposal { Proposal }
@@ -12,18 +12,18 @@ import ./review { Requirement, Review }
 import ./rulings { Plea }
 import ./transfers { Remedy, find_remedies }
 
-pub fn write_up(review: Review, proposal: Proposal, readings: [Reading]) -> Assessment {
+pub fn write_up(review: Review, proposal: Proposal) -> Assessment {
   spec case = review.case()
   spec names = review.plan.names
-  proved require readings.size == proposal.exceptions.size
+  proved require review.readings.size == proposal.exceptions.size
     and every at, stated in proposal.exceptions {
       every plea: Plea {
-        (readings[at] == :understood(plea))
+        (review.readings[at] == :understood(plea))
           == stated.states(plea, review.region, review.rules, names)
       }
     }
 
-  proved require every reading in readings { reading is not :rejected(:supported, _) }
+  proved require every reading in review.readings { reading is not :rejected(:supported, _) }
 
   claim result.verdict is not :invalid and result.defects.is_empty()
   claim result.districts.sum(district => district.population)
@@ -46,8 +46,8 @@ pub fn write_up(review: Review, proposal: Proposal, readings: [Reading]) -> Asse
     weaknesses: misses.weak.map(requirement => finding(review, requirement)),
     excused: misses.excused.map(requirement => finding(review, requirement)),
     rulings: List.filled_by(
-      readings.size,
-      at => rule_on(review, proposal.exceptions[at], readings[at]),
+      review.readings.size,
+      at => rule_on(review, proposal.exceptions[at], review.readings[at]),
     ),
     placed: if review.plan.placed.is_empty() { none } else { review.plan.placed },
   }
