@@ -47,15 +47,11 @@ internal spec fn Commission.hears(
 
 pub fn Commission.assess(self, proposal: Proposal) -> Assessment {
   // A good plan is never called invalid, and any other always is, with a reason.
-  claim (result.verdict is :invalid)
-    == not is_valid(@region, proposal.districts, @rules.quota.districts, @rules.place_empty_areas)
+  claim (result.verdict is :invalid) == not is_valid(@region, proposal.districts, @rules.plan_rules)
   claim (result.verdict is :invalid) == (result.defects.size > 0)
 
   // The list of defects is short, and those listed and counted add up to all that the plan has.
-  claim accounts_for(
-    result.defects,
-    defect_count(@region, proposal.districts, @rules.quota.districts, @rules.place_empty_areas),
-  )
+  claim accounts_for(result.defects, defect_count(@region, proposal.districts, @rules.plan_rules))
 
   // The populations that are reported sum to the exact total.
   claim if result.verdict is not :invalid {
@@ -78,14 +74,13 @@ pub fn Commission.assess(self, proposal: Proposal) -> Assessment {
 
   // Nothing is placed unasked or for an invalid plan, and no placed area has people or is listed.
   claim if result.placed is some(placed) {
-    @rules.place_empty_areas
+    @rules.plan_rules.place_empty_areas
       and result.verdict is not :invalid
       and placed.size > 0
       and are_empty_and_unlisted(placed, @region, proposal.districts)
   }
 
-  defects =
-    list_defects(@region, proposal.districts, @rules.quota.districts, @rules.place_empty_areas)
+  defects = list_defects(@region, proposal.districts, @rules.plan_rules)
   if not defects.is_empty() {
     return Assessment { plan: proposal.name, verdict: :invalid, defects }
   }
@@ -121,8 +116,7 @@ pub fn Commission.rank(self, proposals: [Proposal]) -> List<Row> {
 internal fn Commission.score(self, proposal: Proposal) -> Scorecard {
   claim result.agrees_with(@assess(proposal), @rules.criteria) and result.suits(@rules.criteria)
 
-  defects =
-    list_defects(@region, proposal.districts, @rules.quota.districts, @rules.place_empty_areas)
+  defects = list_defects(@region, proposal.districts, @rules.plan_rules)
   if not defects.is_empty() { return Scorecard.invalid() }
 
   review = @review(proposal)
@@ -133,9 +127,7 @@ internal fn Commission.score(self, proposal: Proposal) -> Scorecard {
 
 // Builds and measures a valid plan. Its assessment and its scorecard are both drawn from this.
 fn Commission.review(self, proposal: Proposal) -> Review {
-  proved require is_valid(
-    @region, proposal.districts, @rules.quota.districts, @rules.place_empty_areas,
-  )
+  proved require is_valid(@region, proposal.districts, @rules.plan_rules)
 
   // Sorting keeps the order that the author chose out of the assessment. It copies every list, so
   // it waits until they're known to be no longer than the region's.
@@ -143,9 +135,7 @@ fn Commission.review(self, proposal: Proposal) -> Review {
   plan = Plan.build(@region, districts)
   proof {
     order_sways_no_placement(plan.placed, @region, districts, proposal.districts)
-    only_the_empty_are_placed(
-      plan.placed, @region, proposal.districts, @rules.quota.districts, @rules.place_empty_areas,
-    )
+    only_the_empty_are_placed(plan.placed, @region, proposal.districts, @rules.plan_rules)
   }
 
   readings = proposal.exceptions.map(stated => interpret(@region, @rules, plan, stated))

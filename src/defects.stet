@@ -34,16 +34,11 @@ Defect is Shown {
 // A plan has a defect for the wrong number of districts, for each district that has an earlier
 // one's name or no areas, for each listing of an unknown id, and for each area that doesn't have
 // one place.
-pub spec fn defect_count(
-  region: Region,
-  districts: [DrawnDistrict],
-  required: Int,
-  place_empty_areas: Bool,
-) -> Int {
-  Int(districts.size != required)
+pub spec fn defect_count(region: Region, districts: [DrawnDistrict], rules: PlanRules) -> Int {
+  Int(districts.size != rules.districts)
     + range_list(0, districts.size).sum(at => defects_of_district(region, districts, at))
     + range_list(0, region.areas.size)
-      .count(area => not has_one_place(region, districts, area, place_empty_areas))
+      .count(area => not has_one_place(region, districts, area, rules))
 }
 
 spec fn defects_of_district(region: Region, districts: [DrawnDistrict], at: Int) -> Int {
@@ -63,23 +58,18 @@ pub spec fn accounts_for(entries: [Text], count: Int) -> Bool {
 
 // The number of districts comes first, then the districts' own defects, sorted, and then the
 // areas', in the region's order. So the order that the author chose makes no difference.
-pub fn list_defects(
-  region: Region,
-  districts: [DrawnDistrict],
-  required: Int,
-  place_empty_areas: Bool = false,
-) -> List<Text> {
+pub fn list_defects(region: Region, districts: [DrawnDistrict], rules: PlanRules) -> List<Text> {
   // Every good plan is accepted, and any other is told why not.
-  claim result.is_empty() == is_valid(region, districts, required, place_empty_areas)
-  claim accounts_for(result, defect_count(region, districts, required, place_empty_areas))
+  claim result.is_empty() == is_valid(region, districts, rules)
+  claim accounts_for(result, defect_count(region, districts, rules))
 
   var entries = List<Text>()
-  if districts.size != required {
-    entries.push("{Defect.wrong_district_count(districts.size, required)}")
+  if districts.size != rules.districts {
+    entries.push("{Defect.wrong_district_count(districts.size, rules.districts)}")
   }
 
   of_districts = district_defects(region, districts)
-  misplaced = misplaced_areas(region, districts, place_empty_areas)
+  misplaced = misplaced_areas(region, districts, rules)
   count = entries.size + of_districts.count + misplaced.size
   entries += of_districts.first
   entries += area_defects(region, districts, misplaced.first_items(defects_listed))
@@ -123,13 +113,9 @@ fn district_defects(region: Region, districts: [DrawnDistrict]) -> Shortlist {
 }
 
 // The areas that aren't listed exactly once, and can't be placed.
-fn misplaced_areas(
-  region: Region,
-  districts: [DrawnDistrict],
-  place_empty_areas: Bool,
-) -> List<Size> {
+fn misplaced_areas(region: Region, districts: [DrawnDistrict], rules: PlanRules) -> List<Size> {
   claim result.size == range_list(0, region.areas.size)
-    .count(area => not has_one_place(region, districts, area, place_empty_areas))
+    .count(area => not has_one_place(region, districts, area, rules))
 
   var counts = List.filled(region.areas.size, 0)
   for number, district in districts {
@@ -146,10 +132,10 @@ fn misplaced_areas(
 
   var misplaced = List<Size>()
   for area, count in counts {
-    invariant misplaced.size == range_list(0, area)
-      .count(each => not has_one_place(region, districts, each, place_empty_areas))
+    invariant misplaced.size
+      == range_list(0, area).count(each => not has_one_place(region, districts, each, rules))
 
-    can_be_placed = place_empty_areas
+    can_be_placed = rules.place_empty_areas
       and count == 0
       and region.areas[area].population == 0
       and region.borders[area].any(border => counts[border.neighbor] > 0)

@@ -1,11 +1,12 @@
-import ./plan { DrawnDistrict, list_defects }
+import ./plan { DrawnDistrict, PlanRules, list_defects }
 import ./region { Listing }
 import ./samples { grid, plan_of, with_community, with_ferry }
 
 fn plan_from(region: Region, district_of: [Size], count: Size) -> Plan? {
   var districts = List.filled_by(count, number => DrawnDistrict { name: "{number}", areas: [] })
   for area, district in district_of { districts[district].areas.push(region.areas[area].id) }
-  if not list_defects(region, districts, count).is_empty() { return none }
+  rules = PlanRules { districts: count, place_empty_areas: false }
+  if not list_defects(region, districts, rules).is_empty() { return none }
   Plan.build(region, districts)
 }
 

@@ -1,4 +1,5 @@
-// Turns the districts that someone drew into a valid plan, or says all that's wrong with them.
+// Says when the districts that someone drew are valid, and builds a plan from them if they are. Its
+// parts list the first defects of those that aren't, and place the empty areas that are left out.
 import json { Json }
 import ./layout { Layout }
 import ./region { Border, Name, Population, Region }
@@ -13,6 +14,9 @@ pub type DistrictName = Name where it.char_count() <= 200, "can't be longer than
 pub data DrawnDistrict { name: DistrictName, areas: List<Text> }
 
 pub DrawnDistrict is Json
+
+// What a commission asks of every plan, before any criterion is applied.
+pub data PlanRules { districts: Int, place_empty_areas: Bool }
 
 // Districts are numbered in the order that they were given.
 pub type Plan {
@@ -32,15 +36,9 @@ pub spec fn is_only_in(districts: [DrawnDistrict], id: Str, home: Int) -> Bool {
 
 // Whether there are the right number of districts, each with its own name and some areas, and they
 // list only areas of the region, and each of those has one place.
-pub spec fn is_valid(
-  region: Region,
-  districts: [DrawnDistrict],
-  required: Int,
-  place_empty_areas: Bool,
-) -> Bool {
-  are_well_formed(region, districts, required) and every area in 0..region.areas.size {
-    has_one_place(region, districts, area, place_empty_areas)
-  }
+pub spec fn is_valid(region: Region, districts: [DrawnDistrict], rules: PlanRules) -> Bool {
+  are_well_formed(region, districts, rules.districts)
+    and every area in 0..region.areas.size { has_one_place(region, districts, area, rules) }
 }
 
 // Whether the area is listed once, or may be placed. For that it has to be left out, be empty and
@@ -49,11 +47,11 @@ spec fn has_one_place(
   region: Region,
   districts: [DrawnDistrict],
   number: Int,
-  place_empty_areas: Bool,
+  rules: PlanRules,
 ) -> Bool {
   area = region.areas.get(number) else return false
   mentions(districts, area.id) == 1
-    or place_empty_areas
+    or rules.place_empty_areas
       and mentions(districts, area.id) == 0
       and area.population == 0
       and any border in region.borders[number] {
@@ -108,10 +106,10 @@ spec fn is_drawn_as(
   }
 }
 
-// The districts have to be ones in which `list_defects` finds nothing. Any area that they leave out
-// is placed.
+// The districts have to be ones in which `list_defects` finds nothing. Whether they could leave an
+// area out was settled there, so this serves any commission, and places whatever is left out.
 pub fn Plan.build(region: Region, districts: [DrawnDistrict]) -> Plan {
-  proved require is_valid(region, districts, districts.size, place_empty_areas: true)
+  proved require any rules: PlanRules { is_valid(region, districts, rules) }
 
   claim result.names == districts.map(district => district.name)
   claim draws(districts, result.placed, Layout.of_plan(region, result), result.names)

@@ -7,7 +7,10 @@ fn district(name: DistrictName, ids: Str) -> DrawnDistrict {
 }
 
 fn defects(districts: [DrawnDistrict], required: Int) -> List<Text> {
-  list_defects(four_squares(), districts, required)
+  list_defects(four_squares(), districts, PlanRules {
+    districts: required,
+    place_empty_areas: false,
+  })
 }
 
 test "a valid plan places each area and counts its people" {

@@ -1,6 +1,7 @@
 // The commission's ranked criteria, and the exceptions that each allows.
 import json { Json }
 import ./criteria { CompactTest, DistrictCount, Percent, PopulationTest, Quota, Test }
+import ./plan { PlanRules }
 import ./region { Name, Population, Region }
 import ./spelling
 
@@ -74,10 +75,11 @@ CharterError is Shown {
 pub type Rulebook {
   pub readonly criteria: List<Criterion>,
   pub readonly quota: Quota,
-  pub readonly place_empty_areas: Bool,
+  pub readonly plan_rules: PlanRules,
   // The most people that the mandatory criteria let a district have, if they set a limit.
   pub readonly capacity: i128?,
 }
+  claim @plan_rules.districts == @quota.districts
   claim @criteria.all_distinct(criterion => spelling.key(criterion.name))
   claim every criterion in @criteria {
     criterion.exceptions.all_distinct(allowance => allowance.ground)
@@ -88,7 +90,7 @@ pub fn Rulebook.new(charter: Charter, region: Region) -> Rulebook {
     result.criteria == charter.criteria
       and result.quota.people == region.population
       and result.quota.districts == charter.districts
-      and result.place_empty_areas == charter.place_empty_areas
+      and result.plan_rules.place_empty_areas == charter.place_empty_areas
   }
 
   // The capacity is the largest population that no mandatory criterion finds too large.
@@ -119,12 +121,12 @@ pub fn Rulebook.new(charter: Charter, region: Region) -> Rulebook {
     criterion.check_exceptions(has_capacity: capacity is not none)
   }
 
-  Rulebook {
-    criteria: charter.criteria,
-    quota,
+  plan_rules = PlanRules {
+    districts: charter.districts,
     place_empty_areas: charter.place_empty_areas,
-    capacity,
   }
+
+  Rulebook { criteria: charter.criteria, quota, plan_rules, capacity }
 }
 
 pub spec fn Rulebook.is_called(self, rank: Size, name: Str) -> Bool {

@@ -5,7 +5,7 @@ import ./criteria {
   CommunitiesTest, CompactTest, ConnectedTest, DistrictCount, Percent, PopulationTest,
 }
 import ./exceptions { StatedException }
-import ./plan { DrawnDistrict, Plan, list_defects }
+import ./plan { DrawnDistrict, Plan, PlanRules, list_defects }
 import ./proposal { Proposal }
 import ./region { ListedArea, ListedBorder, ListedFerry, Listing, Population, Region }
 import ./rulebook { Allowance, Charter, Criterion, Ground }
@@ -66,7 +66,8 @@ pub fn drawn(picture: Str) -> List<DrawnDistrict> {
 
 pub fn plan_of(region: Region, picture: Str) -> Plan {
   districts = drawn(picture)
-  expect list_defects(region, districts, districts.size).is_empty()
+  rules = PlanRules { districts: districts.size, place_empty_areas: false }
+  expect list_defects(region, districts, rules).is_empty()
   Plan.build(region, districts)
 }
 

@@ -65,13 +65,12 @@ pub proof fn only_the_empty_are_placed(
   placed: [Placement],
   region: Region,
   districts: [DrawnDistrict],
-  required: Int,
-  place_empty_areas: Bool,
+  rules: PlanRules,
 ) {
-  require is_valid(region, districts, required, place_empty_areas)
+  require is_valid(region, districts, rules)
   require are_true_placements(placed, region, districts)
 
-  claim place_empty_areas or placed.is_empty()
+  claim rules.place_empty_areas or placed.is_empty()
   claim are_empty_and_unlisted(placed, region, districts)
 
   spec left_out = region.areas.filter(area => mentions(districts, area.id) == 0)
