@@ -135,11 +135,8 @@ fn misplaced_areas(region: Region, districts: [DrawnDistrict], rules: PlanRules)
     invariant misplaced.size
       == range_list(0, area).count(each => not has_one_place(region, districts, each, rules))
 
-    can_be_placed = rules.place_empty_areas
-      and count == 0
-      and region.areas[area].population == 0
-      and region.borders[area].any(border => counts[border.neighbor] > 0)
-    if count != 1 and not can_be_placed { misplaced.push(area) }
+    is_placed = rules.place_empty_areas and can_be_placed(region, area, counts)
+    if count != 1 and not is_placed { misplaced.push(area) }
   }
 
   misplaced

@@ -1,4 +1,4 @@
-// Finds a district for an empty area that a plan leaves out.
+// Says which areas a plan may leave out, and finds a district for each.
 part of plan
 
 pub data Placement { area: Text, district: Text }
@@ -66,8 +66,57 @@ pub spec fn are_empty_and_unlisted(
   }
 }
 
-// `listed_in` has the district that the plan itself gives each area, so one placement never sways
-// another. The result is none if no neighbor is listed.
+// Whether the area is left out, is empty and borders one that's listed. `counts` has the number of
+// times that the plan lists each area.
+fn can_be_placed(region: Region, area: Size, counts: [Int]) -> Bool {
+  proved require area < counts.size == region.areas.size
+
+  counts[area] == 0
+    and region.areas[area].population == 0
+    and region.borders[area].any(border => counts[border.neighbor] > 0)
+}
+
+// Returns every area's district, and the placements of those that were left out. `listed_in` has
+// only the districts that the plan itself gives, so one placement never sways another.
+fn place_left_out(
+  region: Region,
+  districts: [DrawnDistrict],
+  listed_in: [Size?],
+) -> (List<Size>, List<Placement>) {
+  proved require are_listings(listed_in, region, districts)
+
+  claim result.0.size == listed_in.size and every area, home in result.0 {
+    home < districts.size and (listed_in[area] is none or listed_in[area] == home)
+  }
+
+  claim are_true_placements(result.1, region, districts)
+  claim are_placed_as(result.1, result.0, listed_in, region, districts)
+
+  var district_of = List<Size>(), placed = List<Placement>()
+  for area, listed in listed_in {
+    invariant district_of.size == area and every done, home in district_of {
+      home < districts.size and (listed_in[done] is none or listed_in[done] == home)
+    }
+
+    invariant placed.map(each => each.area)
+      == region.areas[..area].filter(each => mentions(districts, each.id) == 0).map(each => each.id)
+    invariant every each in placed { each.is_right(region, districts) }
+    invariant are_placed_as(placed, district_of, listed_in, region, districts)
+
+    home = listed
+      else district_with_most_border(region.borders[area], listed_in)
+      else panic("a valid plan leaves out only areas that border one that it lists")
+    district_of.push(home)
+    if listed is none {
+      proof winner_has_most_border(region, districts, listed_in, area, home)
+      placed.push(Placement { area: region.areas[area].id, district: districts[home].name })
+    }
+  }
+
+  (district_of, placed)
+}
+
+// The result is none if no neighbor is listed.
 fn district_with_most_border(borders: [Border], listed_in: [Size?]) -> Size? {
   proved require every border in borders { border.neighbor < listed_in.size }
 

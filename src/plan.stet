@@ -122,41 +122,7 @@ pub fn Plan.build(region: Region, districts: [DrawnDistrict]) -> Plan {
   }
 
   listed_in = listed_districts(region, districts)
-  var district_of = List<Size>(), placed = List<Placement>()
-  for area, listed in listed_in {
-    invariant district_of.size == area and every done, home in district_of {
-      home < districts.size and (listed_in[done] is none or listed_in[done] == home)
-    }
-
-    invariant placed.map(each => each.area)
-      == region.areas[..area].filter(each => mentions(districts, each.id) == 0).map(each => each.id)
-    invariant every each in placed { each.is_right(region, districts) }
-    invariant every each in placed {
-      any done in 0..area {
-        listed_in[done] is none
-          and each.area == region.areas[done].id
-          and each.district == districts[district_of[done]].name
-      }
-    }
-
-    invariant every done in 0..area {
-      if listed_in[done] is none {
-        any each in placed {
-          each.area == region.areas[done].id and each.district == districts[district_of[done]].name
-        }
-      }
-    }
-
-    home = listed
-      else district_with_most_border(region.borders[area], listed_in)
-      else panic("a valid plan leaves out only areas that border one that it lists")
-    district_of.push(home)
-    if listed is none {
-      proof winner_has_most_border(region, districts, listed_in, area, home)
-      placed.push(Placement { area: region.areas[area].id, district: districts[home].name })
-    }
-  }
-
+  (district_of, placed) = place_left_out(region, districts, listed_in)
   Plan { names: districts.map(district => district.name), district_of, placed }
 }
 

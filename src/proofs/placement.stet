@@ -12,6 +12,33 @@ spec fn are_listings(listed_in: [Size?], region: Region, districts: [DrawnDistri
   }
 }
 
+// Whether the placements are just those that `district_of` gives the areas that were left out. It
+// may cover only the region's first areas.
+spec fn are_placed_as(
+  placed: [Placement],
+  district_of: [Size],
+  listed_in: [Size?],
+  region: Region,
+  districts: [DrawnDistrict],
+) -> Bool {
+  district_of.size <= listed_in.size == region.areas.size
+    and (every home in district_of { home < districts.size })
+    and (every each in placed {
+      any area in 0..district_of.size {
+        listed_in[area] is none
+          and each.area == region.areas[area].id
+          and each.district == districts[district_of[area]].name
+      }
+    })
+    and every area in 0..district_of.size {
+      if listed_in[area] is none {
+        any each in placed {
+          each.area == region.areas[area].id and each.district == districts[district_of[area]].name
+        }
+      }
+    }
+}
+
 spec fn length_to(district: Int, borders: [Border], listed_in: [Size?]) -> Int {
   borders.sum(border => if listed_in.get(border.neighbor) is some(some(home)) and home == district {
     border.length
