@@ -7,7 +7,7 @@ import ./rulings { Standing, standing }
 
 // How a transfer would change one requirement's standing. Stated exceptions are judged afresh, so
 // taking away an exception's support counts as the violation that it uncovers.
-pub data Shift { requirement: Requirement, before: Standing, after: Standing }
+data Shift { requirement: Requirement, before: Standing, after: Standing }
 
 fn shift(review: Review, rank: Size, change: Change) -> Shift {
   requirement = Requirement { rank, subject: change.subject }
@@ -19,30 +19,35 @@ fn Shift.is_cure(self) -> Bool { @before is :violation(_) and @after is not :vio
 
 fn Shift.is_new_weakness(self) -> Bool { @before is not :weakness(_) and @after is :weakness(_) }
 
-// Unlike a violation, a weakness is the same one on either side of the ideal population.
 fn Shift.is_deeper_weakness(self, quota: Quota) -> Bool {
-  (:weakness(before), :weakness(after)) = (@before, @after) else return false
-  match (before, after) {
-    (:too_many(was) | :too_few(was), :too_many(now) | :too_few(now)) =>
-      quota.distance(now) > quota.distance(was)
-    else => not is_no_worse(after, before)
-  }
+  @before is :weakness(before) and @after is :weakness(after) and is_worse(after, before, quota)
 }
 
-fn Shift.is_harmless(self) -> Bool {
+// Whether there's no violation afterwards, or just the same one, and no worse.
+fn Shift.is_harmless(self, quota: Quota) -> Bool {
   :violation(after) = @after else return true
-  @before is :violation(before) and is_no_worse(after, before)
+  @before is :violation(before)
+    and not swaps_sides(after, before)
+    and not is_worse(after, before, quota)
 }
 
-// Going from too many people to too few is a different violation, however small.
-fn is_no_worse(after: Shortfall, before: Shortfall) -> Bool {
-  match after {
-    :too_many(population) => before is :too_many(was) and population <= was
-    :too_few(population) => before is :too_few(was) and population >= was
-    :in_pieces(count) => before is :in_pieces(was) and count <= was
-    :divided(count) => before is :divided(was) and count <= was
-    :sprawling(shape) => before is :sprawling(was)
-      and i128(shape.inner) * i128(was.outer) >= i128(was.inner) * i128(shape.outer)
+// Going from too many people to too few, or back, is a different violation, however small. A
+// weakness is the same one on either side.
+fn swaps_sides(after: Shortfall, before: Shortfall) -> Bool {
+  (after, before) is (:too_many(_), :too_few(_)) | (:too_few(_), :too_many(_))
+}
+
+// Whether `after` misses a test by more than `before` misses the same one.
+fn is_worse(after: Shortfall, before: Shortfall, quota: Quota) -> Bool {
+  match (after, before) {
+    (:too_many(now) | :too_few(now), :too_many(was) | :too_few(was)) =>
+      quota.distance(now) > quota.distance(was)
+    (:in_pieces(now), :in_pieces(was)) | (:divided(now), :divided(was)) => now > was
+    // The score, inner / (inner + outer), falls just when inner / outer does. Cross-multiplying
+    // compares those ratios with no rounding, so even a fall that's too small to be shown counts.
+    (:sprawling(now), :sprawling(was)) =>
+      i128(now.inner) * i128(was.outer) < i128(was.inner) * i128(now.outer)
+    else => panic("two shortfalls under one test are of the same kind")
   }
 }
 
@@ -82,7 +87,7 @@ fn try_transfer(review: Review, transfer: Transfer, changes: [Change]) -> Remedy
       invariant every cure in remedy.cures { case.is_cured(cure, transfer) }
 
       effect = shift(review, rank, change)
-      if not effect.is_harmless() { return none }
+      if not effect.is_harmless(review.rules.quota) { return none }
       if effect.is_cure() { remedy.cures.push(effect.requirement) }
       if effect.is_new_weakness() { remedy.weakens.push(effect.requirement) }
       if effect.is_deeper_weakness(review.rules.quota) { remedy.deepens.push(effect.requirement) }
