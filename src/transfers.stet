@@ -2,6 +2,7 @@
 import ./criteria { Quota, Shortfall }
 import ./forecast { Change, Forecast, Transfer, foretell }
 import ./merits { Case, others_are_unaffected }
+import ./region { Population }
 import ./review { Requirement, Review }
 import ./rulings { Standing, standing }
 
@@ -125,19 +126,32 @@ pub fn find_remedies(review: Review, forecast: Forecast) -> List<Remedy> {
   remedies
 }
 
-// Best is what cures the most, then what adds the fewest weaknesses, then what deepens the fewest,
-// each in order of rank, and then what moves the fewest people.
-fn preference(
-  review: Review,
-  remedy: Remedy,
-) -> (List<Int>, List<Int>, List<Int>, Int, Size, Size) {
+// The lesser of two is the better remedy, and the first field that differs decides. Each list has a
+// number for each criterion, in order of rank.
+data Preference {
+  cures: List<Int>,  // negated, so that curing more comes first
+  weakens: List<Int>,
+  deepens: List<Int>,
+  people_moved: Population,
+  // These two only break ties.
+  area: Size,
+  to: Size,
+}
+
+Preference is Ordered
+
+fn preference(review: Review, remedy: Remedy) -> Preference {
   ranks = review.rules.criteria.size
-  (
-    List.filled_by(ranks, rank => -remedy.cures.count(cure => cure.rank == rank)),
-    List.filled_by(ranks, rank => remedy.weakens.count(weakness => weakness.rank == rank)),
-    List.filled_by(ranks, rank => remedy.deepens.count(weakness => weakness.rank == rank)),
-    review.region.areas[remedy.transfer.area].population,
-    remedy.transfer.area,
-    remedy.transfer.to,
-  )
+  Preference {
+    cures: tally_by_rank(remedy.cures, ranks, weight: -1),
+    weakens: tally_by_rank(remedy.weakens, ranks),
+    deepens: tally_by_rank(remedy.deepens, ranks),
+    people_moved: review.region.areas[remedy.transfer.area].population,
+    area: remedy.transfer.area,
+    to: remedy.transfer.to,
+  }
+}
+
+fn tally_by_rank(requirements: [Requirement], ranks: Size, weight: Int = 1) -> List<Int> {
+  List.filled_by(ranks, rank => weight * requirements.count(each => each.rank == rank))
 }
