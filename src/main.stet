@@ -1,11 +1,10 @@
-// The command that drives the library. It exits with 0 if every plan complies, 1 if one doesn't,
-// 2 if a file can't be read or understood, and 3 if output was lost.
+// The command that drives the library.
 import cli
 import format
 import io
 import json { Json }
 import system
-import ./assessment { Assessment }
+import ./assessment { Assessment, Verdict }
 import ./commission { Commission }
 import ./league { League }
 import ./league_table
@@ -32,11 +31,24 @@ Options is cli.Cli {
 // What --json prints for a plan: its file, and then the fields of its assessment.
 data JsonLine is Json { file: Text, assessment: format.Flat<Assessment> }
 
-data BadFile { message: Text }
+table Outcome | exit_code: u8 {
+  all_comply  | 0
+  some_fail   | 1
+  bad_file    | 2  // A file can't be read or understood.
+  lost_output | 3
+}
 
-fn load<T: Owned, E: Shown>(file: cli.File, parse: fn([u8]) -> T fails E) -> T {
-  source = io.read(file.path()) catch e { fail BadFile { message: "{e}" } }
-  parse(source) catch e { fail BadFile { message: "{file}: {e}" } }
+data Trouble { outcome: Outcome, message: Text }
+
+fn Trouble.report(self) -> u8 {
+  io.report(@outcome.exit_code, "districts: {system.unquoted_line(@message)}")
+}
+
+fn main() -> u8 {
+  options = cli.read<Options>("districts") catch e { return cli.report(e) }
+  commission = convene(options) catch trouble { return trouble.report() }
+  outcome = judge_plans(commission, options) catch trouble { return trouble.report() }
+  outcome.exit_code
 }
 
 fn convene(options: Options) -> Commission {
@@ -44,58 +56,37 @@ fn convene(options: Options) -> Commission {
   load(options.criteria, source => Commission.new(region, Charter.read(source)))
 }
 
-fn complain(exit_code: u8, message: Str) -> u8 {
-  io.report(exit_code, "districts: {system.unquoted_line(message)}")
-}
-
-fn main() -> u8 {
-  options = cli.read<Options>("districts") catch e { return cli.report(e) }
-  commission = convene(options) catch e { return complain(2, e.message) }
+fn judge_plans(commission: Commission, options: Options) -> Outcome {
   if options.rank { rank_plans(commission, options) } else { report_on_plans(commission, options) }
 }
 
-fn report_on_plans(commission: Commission, options: Options) -> u8 {
-  var exit_code: u8 = 0, separator = ""
-  for file in options.plans {
-    // One unreadable submission doesn't hold up the others.
-    proposal = load(file, source => Proposal.read(source)) catch e {
-      exit_code = complain(2, e.message)
-      continue
-    }
-
+fn report_on_plans(commission: Commission, options: Options) -> Outcome {
+  var verdicts = List<Verdict>(), separator = ""
+  unreadable = for_each_plan(options.plans, (file, proposal) => {
     assessment = commission.assess(proposal)
-    if assessment.verdict is not :complies { exit_code = max(exit_code, 1) }
+    verdicts.push(assessment.verdict)
     output = if options.as_json {
-      line = JsonLine { file: file.text(), assessment: format.Flat(assessment) }
+      line = JsonLine { file, assessment: format.Flat(assessment) }
       "{json.encode(line)}\n"
     } else {
-      separator + report.render(file.text(), assessment)
+      separator + report.render(file, assessment)
     }
 
-    io.write_stdout(output) catch e { return complain(3, "the output is incomplete: {e}") }
-
+    print(output)
     separator = "\n"
-  }
+  })
 
-  exit_code
+  outcome_of(verdicts, unreadable)
 }
 
-fn rank_plans(commission: Commission, options: Options) -> u8 {
-  var league = League.new(commission), entered = List<Str>(), unreadable = List<Str>()
-  var exit_code: u8 = 0
-  for file in options.plans {
-    proposal = load(file, source => Proposal.read(source)) catch e {
-      exit_code = complain(2, e.message)
-      unreadable.push(file.text())
-      continue
-    }
-
+fn rank_plans(commission: Commission, options: Options) -> Outcome {
+  var league = League.new(commission), entered = List<Text>()
+  unreadable = for_each_plan(options.plans, (file, proposal) => {
     league.enter(proposal)
-    entered.push(file.text())
-  }
+    entered.push(file)
+  })
 
   rows = league.rows()
-  if rows.any(row => row.card.verdict is not :complies) { exit_code = max(exit_code, 1) }
   lines = league_table.list_lines(rows, entered, unreadable)
   criteria = commission.rules.criteria
   output = if options.as_json {
@@ -104,7 +95,39 @@ fn rank_plans(commission: Commission, options: Options) -> u8 {
     league_table.render(criteria, lines)
   }
 
-  io.write_stdout(output) catch e { return complain(3, "the output is incomplete: {e}") }
+  print(output)
+  outcome_of(rows.map(row => row.card.verdict), unreadable)
+}
 
-  exit_code
+fn outcome_of(verdicts: [Verdict], unreadable: [Str]) -> Outcome {
+  if not unreadable.is_empty() { return :bad_file }
+  if verdicts.all(verdict => verdict is :complies) { :all_comply } else { :some_fail }
+}
+
+// Reads the plans one at a time, and passes each to `handle` with its file's name. One that's
+// unreadable doesn't hold up the others. It's reported at once, and its name is returned.
+fn for_each_plan<E>(files: [cli.File], handle: fn(Str, Proposal) fails E) -> List<Str> {
+  var unreadable = List<Str>()
+  for file in files {
+    proposal = load(file, source => Proposal.read(source)) catch trouble {
+      _ = trouble.report()
+      unreadable.push(file.text())
+      continue
+    }
+
+    handle(file.text(), proposal)
+  }
+
+  unreadable
+}
+
+fn load<T: Owned, E: Shown>(file: cli.File, parse: fn([u8]) -> T fails E) -> T {
+  source = io.read(file.path()) catch e { fail Trouble { outcome: :bad_file, message: "{e}" } }
+  parse(source) catch e { fail Trouble { outcome: :bad_file, message: "{file}: {e}" } }
+}
+
+fn print(output: Str) {
+  io.write_stdout(output) catch e {
+    fail Trouble { outcome: :lost_output, message: "the output is incomplete: {e}" }
+  }
 }
