@@ -1,8 +1,7 @@
 // Lays a ranking out with its files' names, as a table or as lines of JSON.
 import json { Json }
-import printf
-import unicode
 import ./assessment { Verdict }
+import ./columns { line_up }
 import ./league { Row }
 import ./order { Basis }
 import ./report { route }
@@ -30,13 +29,12 @@ const nothing = "-"
 
 pub fn render(criteria: [Criterion], lines: [Line]) -> Text {
   var heading: List<Text> = ["Place", "File", "Verdict"]
-  for criterion in criteria { heading.push(printf.replace_control_chars(criterion.name)) }
+  for criterion in criteria { heading.push(criterion.name) }
   heading += ["Behind on", "Cure"]
 
   var rows: List<List<Text>> = [heading]
   for line in lines { rows.push(cells(line, criteria.size)) }
-  "{summary(lines)}\nEach criterion shows its misses (and its figure).\n\n"
-    + unicode.format_table(rows, [])
+  "{summary(lines)}\nEach criterion shows its misses (and its figure).\n\n" + line_up(rows)
 }
 
 fn summary(lines: [Line]) -> Text {
@@ -49,20 +47,17 @@ fn tally(lines: [Line], verdict: Verdict?) -> Text {
   lines.count(line => line.row?.card.verdict == verdict).with_commas()
 }
 
-// Names are cleaned here because format_table drops direction marks, where a report replaces them.
 fn cells(line: Line, criteria_count: Size) -> List<Text> {
-  (file, verdict) = (printf.replace_control_chars(line.file), line.verdict())
   if line.row is some(row) and row.place is some(place) {
     behind = row.behind.map(each => "{each.criterion} ({each.on.name})") else nothing
     cure = row.card.cure.map(each => "{each.area} {route(each.from, each.to, each.after_listing)}")
       else nothing
-    return [place.with_commas(), file, verdict]
+    return [place.with_commas(), line.file, line.verdict()]
       + row.card.scores.map(score => describe(score))
-      // A district's name may end with a space, and a line mustn't.
-      + [printf.replace_control_chars(behind), printf.replace_control_chars(cure).trim_end()]
+      + [behind, cure]
   }
 
-  [nothing, file, verdict] + List<Text>.filled(criteria_count + 2, nothing)
+  [nothing, line.file, line.verdict()] + List<Text>.filled(criteria_count + 2, nothing)
 }
 
 fn describe(score: Score) -> Text {

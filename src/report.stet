@@ -1,7 +1,7 @@
 // Lays an assessment out for people to read.
 import printf
-import unicode
 import ./assessment { Assessment, Finding, Measures, Mention, Suggestion, Violation }
+import ./columns { line_up }
 import ./exceptions { Ruling }
 import ./plan { Placement }
 import ./rulings { Judgment }
@@ -42,7 +42,6 @@ fn summary(assessment: Assessment) -> Text {
   }
 }
 
-// Names are cleaned first, as format_table drops the direction marks that a finding replaces.
 fn add_measures(edit out: Text, districts: [Measures]) {
   if districts.is_empty() { return }
 
@@ -56,7 +55,7 @@ fn add_measures(edit out: Text, districts: [Measures]) {
     }
 
     rows.push([
-      printf.replace_control_chars(district.name),
+      district.name,
       district.areas.with_commas(),
       district.population.with_commas(),
       "{if district.deviation > 0 { "+" } else { "" }}{district.deviation}%",
@@ -66,8 +65,8 @@ fn add_measures(edit out: Text, districts: [Measures]) {
   }
 
   out.add("\n")
-  for line in unicode.format_table(rows, [:left, :right, :right, :right, :right]).lines() {
-    add_line(edit out, "  {line}")
+  for line in line_up(rows, [:left, :right, :right, :right, :right]).lines() {
+    out.add("  {line}\n")
   }
 }
 
