@@ -120,9 +120,7 @@ internal fn Commission.score(self, proposal: Proposal) -> Scorecard {
   if not defects.is_empty() { return Scorecard.invalid() }
 
   review = @review(proposal)
-  assessment = write_up(review, proposal)
-  prove assessment.is_graded_by(@rules.criteria)
-  Scorecard.new(@rules.criteria, assessment, review.survey)
+  Scorecard.new(@rules.criteria, write_up(review, proposal), review.survey)
 }
 
 // Builds and measures a valid plan. Its assessment and its scorecard are both drawn from this.

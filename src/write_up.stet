@@ -31,6 +31,7 @@ pub fn write_up(review: Review, proposal: Proposal) -> Assessment {
   claim (result.placed else []) == review.plan.placed
   claim (result.placed is none) == review.plan.placed.is_empty()
   claim result.has_true_verdict(case)
+  claim result.is_graded_by(review.rules.criteria)
   claim are_true_measures(result.districts, case.layout, names)
   claim lists_violations(result.violations, case, names)
   claim lists_weaknesses(result.weaknesses, case, names)
