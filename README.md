@@ -6,13 +6,36 @@ communities, rules on the exceptions that the plan states, and suggests single-a
 would cure a violation. It can also rank the plans in one league table.
 
     stet build -o tmp/districts
-    tmp/districts sample/region.json sample/criteria.json sample/plan.json
 
-That prints [sample/report.txt](sample/report.txt), which includes:
+Then assess the sample plan. [sample/report.txt](sample/report.txt) has the same report.
 
-    Violations
-      [1] Equal population: District East has 3,550 people, 11.25% below the ideal. The limit of 5% means at least 3,800.
-          Move b2 (400 people) from North to East. Also cures Equal population (North).
+```console
+$ tmp/districts sample/region.json sample/criteria.json sample/plan.json
+sample/plan.json: doesn't comply (2 violations, 1 weakness)
+Plan name: Ratepayers' map
+
+  District  Areas  People  Deviation  Compactness  Pieces
+  East          4   3,550    -11.25%       29.54%  2 (1 with ferries)
+  North         5   4,400    +10.00%       44.61%  1
+  West          4   4,050     +1.25%       40.38%  1
+
+Violations
+  [1] Equal population: District East has 3,550 people, 11.25% below the ideal. The limit of 5% means at least 3,800.
+      Move b2 (400 people) from North to East. Also cures Equal population (North).
+  [1] Equal population: District North has 4,400 people, 10% above the ideal. The limit of 5% means at most 4,200.
+      Move b2 (400 people) from North to East. Also cures Equal population (East).
+
+Weaknesses
+  [3] Whole communities: Community Harbor is in 2 districts, and should be in at most 1: East and West.
+
+Excused
+  [2] Connected: District East is in 2 pieces that no border joins: those with c2 and isle.
+
+Stated exceptions
+  Connected, East, ferry: supported. District East is joined into one piece by ferries between its own areas.
+  Equal population, East, island: not supported. District East has a border with another district.
+  Whole communities, Harbor, too_large: not supported. Community Harbor has 2,400 people, few enough for 1 district of at most 4,200.
+```
 
 Name as many plans as you like. Each report begins with the plan's file, as you gave it, and the
 verdict. The name that its submitter chose is on the next line. `--json` prints each assessment on
@@ -20,8 +43,17 @@ one line, with `"file"` as its first field, and with every transfer and not just
 exit code is 0 if every plan complies, 1 if one doesn't, 2 if a file can't be read or understood, and
 3 if output was lost. A plan of 250,000 areas takes about a second.
 
-To use the library from another Stet project, run `stet add DIR commission/districts` there, where
-DIR is this folder. [districts.stet](districts.stet) lists what it offers.
+To use the library, add it to another Stet project. [districts.stet](districts.stet) lists what it
+offers. From this folder, these commands make such a project beside it, with a copy of the sample
+files:
+
+    library=$PWD
+    stet new ../user tool empty
+    cd ../user
+    stet add "$library" commission/districts
+    cp -R "$library/sample" .
+
+Replace its src/main.stet with this program:
 
 ```stet
 import io
@@ -42,6 +74,13 @@ fn main() {
   }
 }
 ```
+
+A Stet program may read only the files that its package.stet lists. Run `stet needs --fix` to list
+these three, and then `stet run`, which prints:
+
+    District East has 3,550 people, 11.25% below the ideal. The limit of 5% means at least 3,800.
+    District North has 4,400 people, 10% above the ideal. The limit of 5% means at most 4,200.
+    Proposal 0 has place 1.
 
 ## The three files
 Each is JSON, and sample/ has one of each.
@@ -98,14 +137,30 @@ An empty area that borders no listed area has no district to go to, so leaving i
 defect. That includes an island, and a pond inside a park that was left out too.
 
 A placed area can decide a verdict, by joining a district or dividing a town. So the report has a
-line such as `Empty areas placed: 3` after the plan's name, and ends by naming them all, with
+line such as `Empty areas placed: 1` after the plan's name, and ends by naming them all, with
 districts in the table's order and areas in the region's:
 
-    Placed areas
-      In A: pond, lake
-      In C: yard
+```console
+$ tmp/districts sample/park/region.json sample/park/criteria.json sample/park/plan.json
+sample/park/plan.json: doesn't comply (2 violations, 0 weaknesses)
+Plan name: No park
+Empty areas placed: 1
 
-The JSON ends with `"placed":[{"area":"lake","district":"A"},…]`, in the region's order, and the
+  District  Areas  People  Deviation  Compactness  Pieces
+  A             4     120    +20.00%       83.33%  1
+  B             1      80    -20.00%      100.00%  1
+
+Violations
+  [1] Equal: District A has 120 people, 20% above the ideal. The limit of 5% means at most 105.
+      Move x (20 people) from A to B, after listing placed areas. Also cures Equal (B).
+  [1] Equal: District B has 80 people, 20% below the ideal. The limit of 5% means at least 95.
+      Move x (20 people) from A to B, after listing placed areas. Also cures Equal (A).
+
+Placed areas
+  In A: park
+```
+
+The JSON ends with `"placed":[{"area":"park","district":"A"}]`, in the region's order, and the
 library has that list in `assessment.placed`. If nothing was placed, as for any invalid plan, the
 line, the section and the field are left out, and `assessment.placed` is none.
 
@@ -126,9 +181,7 @@ Transfers are alternatives. After making one, assess the plan again before makin
 
 A transfer leaves the other placed areas where they are. So list them all in the plan before making
 it, or they're placed afresh, and perhaps elsewhere. If a plan has any, each transfer in its report
-says so, as does its cure in the league:
-
-    Move x (20 people) from A to B, after listing placed areas. Also cures Equal (B).
+says so, as in the example above, and so does its cure in the league.
 
 In the library and an assessment's JSON, transfers have no field for that. If the assessment has
 `placed`, list those areas first.
@@ -136,14 +189,17 @@ In the library and an assessment's JSON, transfers have no field for that. If th
 ## Ranking
 `--rank` prints one league table in place of the reports, with the same exit codes.
 
-    4 plans: 2 complying, 1 violating, 1 invalid, 0 unreadable
-    Each criterion shows its misses (and its figure).
+```console
+$ tmp/districts --rank sample/region.json sample/criteria.json sample/plan.json sample/amended.json sample/harbor.json sample/draft.json
+4 plans: 2 complying, 1 violating, 1 invalid, 0 unreadable
+Each criterion shows its misses (and its figure).
 
-    Place  File    Verdict   Equal       Towns  Behind on       Cure
-    1      d.json  complies  0 (0.00%)   0 (0)  -               -
-    2      c.json  complies  0 (0.00%)   1 (1)  Towns (misses)  -
-    3      b.json  violates  2 (25.00%)  0 (0)  Equal (misses)  c from A to B
-    -      a.json  invalid   -           -      -               -
+Place  File                 Verdict   Equal population  Connected  Whole communities  Compact     Behind on                  Cure
+1      sample/amended.json  complies  0 (1.25%)         0 (1)      1 (1)              0 (33.87%)  -                          -
+2      sample/harbor.json   complies  0 (3.75%)         0 (1)      1 (1)              0 (32.30%)  Equal population (figure)  -
+3      sample/plan.json     violates  2 (11.25%)        0 (1)      1 (1)              0 (29.54%)  Equal population (misses)  b2 from North to East
+-      sample/draft.json    invalid   -                 -          -                  -           -                          -
+```
 
 A plan's *misses* are the violations or weaknesses that its report lists under a criterion, so
 excused ones don't count. Its *figure* covers every district or community, excused or not.

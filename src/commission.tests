@@ -1,5 +1,6 @@
 import json
 import ./assessment { Finding, Measures }
+import ./criteria { Hundredths }
 import ./plan { DrawnDistrict }
 import ./rulebook { Criterion }
 import ./samples {
@@ -47,6 +48,17 @@ test "violations come in order of rank, each with its reason" {
   expect reasons_given[3]
     == "District A scores 16.66% for compactness, and needs 20%. "
       + "Its inner borders measure 10, and those with other districts 50."
+}
+
+test "a tail costs a square little compactness, as README.md says" {
+  (tail, compactness) = each<(Size, Hundredths)>((0, 90.47), (19, 86.84))
+  rows = List.filled_by(22, row => {
+    own = if row == 0 or row == 21 { 0 } else if row == 10 { 20 + tail } else { 20 }
+    "B{"A".repeat(own)}{"B".repeat(40 - own)}"
+  })
+
+  listing = grid(List<Text>.filled(22, "1 ".repeat(41)).join("/"))
+  expect assess(listing, [], rows.join("/")).districts[0].compactness == compactness
 }
 
 test "an island with no ferry connects to nothing, even if ferries count" {
