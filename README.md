@@ -1,13 +1,19 @@
 # District Plan Criteria
 
-A library, with a small command, that assesses proposed electoral districts for a boundary
-commission. It tests each plan for equal population, connectedness, compact shape and divided
-communities, rules on the exceptions that the plan states, and suggests single-area transfers that
-would cure a violation. It can also rank the plans in one league table.
+A boundary commission receives many proposed maps of electoral districts from the public, and has to
+assess them all alike. This library, and the small command that drives it, do that job.
+
+The commission supplies its region, as small areas, and its criteria, most important first. Each
+plan is then tested for equal population, connectedness, compact shape and divided communities. Its
+report separates outright violations from weaker performance, rules on the exceptions that the plan
+states, and suggests transfers of a single area that would cure a violation.
+
+## Assessing a plan
+Build the command, from this folder:
 
     stet build -o tmp/districts
 
-Then assess the sample plan. [sample/report.txt](sample/report.txt) has the same report.
+Give it a region, the criteria and one or more plans. The folder sample/ has some to try.
 
 ```console
 $ tmp/districts sample/region.json sample/criteria.json sample/plan.json
@@ -37,12 +43,77 @@ Stated exceptions
   Whole communities, Harbor, too_large: not supported. Community Harbor has 2,400 people, few enough for 1 district of at most 4,200.
 ```
 
-Name as many plans as you like. Each report begins with the plan's file, as you gave it, and the
-verdict. The name that its submitter chose is on the next line. `--json` prints each assessment on
-one line, with `"file"` as its first field, and with every transfer and not just the best three. The
-exit code is 0 if every plan complies, 1 if one doesn't, 2 if a file can't be read or understood, and
-3 if output was lost. A plan of 250,000 areas takes about a second.
+The first line has the plan's file and the verdict. A *violation* is a miss of a mandatory
+criterion, and a plan that has one doesn't comply. A *weakness* is a miss of an advisory criterion.
+A miss is *excused* if the plan states an exception that the commission allows and the facts
+support. The number in brackets is the criterion's rank.
 
+Add `--json` to get each assessment as one line of JSON. A plan of 250,000 areas takes about a
+second.
+
+| Exit code | Meaning |
+|-|-|
+| 0 | Every plan complies. |
+| 1 | A plan doesn't comply, or isn't valid. |
+| 2 | A file can't be read or understood. If it's a plan, the others are still assessed. |
+| 3 | Some of the output was lost. |
+
+## Ranking plans
+Add `--rank` to get one league table in place of the reports. The exit codes are the same.
+
+```console
+$ tmp/districts --rank sample/region.json sample/criteria.json sample/plan.json sample/amended.json sample/harbor.json sample/draft.json
+4 plans: 2 complying, 1 violating, 1 invalid, 0 unreadable
+Each criterion shows its misses (and its figure).
+
+Place  File                 Verdict   Equal population  Connected  Whole communities  Compact     Behind on                  Cure
+1      sample/amended.json  complies  0 (1.25%)         0 (1)      1 (1)              0 (33.87%)  -                          -
+2      sample/harbor.json   complies  0 (3.75%)         0 (1)      1 (1)              0 (32.30%)  Equal population (figure)  -
+3      sample/plan.json     violates  2 (11.25%)        0 (1)      1 (1)              0 (29.54%)  Equal population (misses)  b2 from North to East
+-      sample/draft.json    invalid   -                 -          -                  -           -                          -
+```
+
+A plan that complies is always ahead of one that doesn't. "Behind on" is the difference that put a
+plan behind the nearest better place. "Cure" is the best suggested transfer that cures all of its
+violations at once. [How plans are ranked](#how-plans-are-ranked) gives the whole order.
+
+## Writing the three files
+Each file is JSON, and the easiest way to start is from those in sample/.
+
+**The region** lists `areas` (`id`, `population`, optional `communities`), `borders` (`from`, `to`,
+`length`) and optional `ferries` (`from`, `to`). Lengths are whole numbers in any one unit, and 0
+means that two areas touch only at a corner.
+
+**The criteria** give the number of `districts`, and the `criteria`, most important first. Each has
+a `name`, is `mandatory` or not, and applies a `test`. A test can be used twice, as for a firm limit
+of 5% and an aim of 2%. Beside `districts`, the optional setting `place_empty_areas` lets plans
+leave out [empty areas](#empty-areas).
+
+| Test's `type` | Setting | Passes if |
+|-|-|-|
+| `population` | `max_deviation` | the district is within that percentage of the total divided by the number of districts |
+| `connected` | `ferries_connect` | borders, and ferries if they count, join all the district's areas without leaving it |
+| `compact` | `min_score` | borders between the district's own areas are at least that percentage of those plus its borders with other districts |
+| `communities` | `max_districts`, 1 by default | the community's areas are in no more districts than that |
+
+A criterion may allow `exceptions`, each with a `ground`. On `population` and `compact`, one can also
+have a `limit`, which is a looser percentage that the excepted district still has to meet.
+
+| `ground` | Excuses | Supported if |
+|-|-|-|
+| `ferry` | `connected` | ferries between the district's own areas join all its pieces |
+| `island` | `population` | the district has no border with another |
+| `whole_community` | `population`, `compact` | the district is all of one community, and nothing else |
+| `too_large` | `communities` | the community has more people than one district fewer could hold under the mandatory population limits. It counts heads, and doesn't ask whether whole areas could be shared out that way |
+
+**A plan** has a `name`, `districts` (`name`, `areas`) and optional `exceptions` (`criterion`,
+`subject`, `ground`). The subject is a district, or a community for a `communities` test.
+
+A plan is *valid* if it has the right number of districts, each with its own name and some areas,
+and lists every area of the region once and no others, apart from any empty areas that are placed
+for it. An invalid plan gets only a list of its *defects*.
+
+## Using the library
 To use the library, add it to another Stet project. [districts.stet](districts.stet) lists what it
 offers. From this folder, these commands make such a project beside it, with a copy of the sample
 files:
@@ -82,63 +153,101 @@ these three, and then `stet run`, which prints:
     District North has 4,400 people, 10% above the ideal. The limit of 5% means at most 4,200.
     Proposal 0 has place 1.
 
-## The three files
-Each is JSON, and sample/ has one of each.
+## What is proved
+The compiler proves these statements for every input. They cover the work between reading the JSON
+and printing the answer, and they take as given which spellings count as the same name.
 
-**The region** lists `areas` (`id`, `population`, optional `communities`), `borders` (`from`, `to`,
-`length`) and optional `ferries` (`from`, `to`). Lengths are whole numbers in any one unit, and 0
-means that two areas touch only at a corner. Names of communities and of criteria are compared
-without regard to capitals, stray spaces and four invisible characters, which NOTES.md lists. The
-letters i, I, ı and İ count as one, so "Aydın" and "AYDIN" are the same town.
+- A region has just the areas, populations, borders, lengths, ferries and communities that were
+  listed for it.
+- A plan is called invalid exactly if it isn't valid as described above. So every other plan has
+  each area in exactly one district, and a good plan is never turned away.
+- The list of defects has as many entries as the plan has defects, up to 100, and then one that
+  gives the exact number of any others.
+- Every area that a valid plan leaves out is placed by the rule under "Empty areas", and they're
+  listed in the region's order. An area that has people, or that the plan lists, is never placed.
+  Nothing is placed for an invalid plan, or with the setting off.
+- Each district has just the areas that the plan lists in it and those that were placed in it. It's
+  shown with the people of those areas, and the districts sum to the exact total.
+- A plan complies exactly if it's valid and meets, or is excused from, every mandatory criterion.
+  Every violation, weakness and excused miss is listed as what it is, and nothing else is listed.
+  That covers all four tests, with no rounding.
+- Rounding a deviation or a score never takes it across a limit.
+- A corner never connects. A district is in one piece exactly if borders that have a length hold it
+  together. Ferries between its own areas help only if the criterion counts them, or if it allows a
+  `ferry` exception and the plan states one.
+- An exception is supported exactly if it's needed, allowed, true by the table of grounds above and
+  within its limit. It excuses only the criterion and the subject that it names.
+- Each suggested transfer goes to a neighboring district and empties none. With every other area
+  staying where it is, it cures the violation that it's listed under, and no district or community
+  violates a criterion that it didn't before.
+- In a ranking, every proposal has exactly one row, whose verdict and misses are those of its own
+  assessment. Its cure is marked `after_listing` exactly if the plan has placed areas.
+- A plan that complies is ahead of every one that doesn't, and just the valid plans have places. A
+  plan's place is one more than the number of plans ahead of it.
+- Which of two plans is ahead follows the three steps under "How plans are ranked", applied to the
+  misses and figures in their rows, and never depends on the other plans.
 
-**The criteria** give the number of `districts`, and the `criteria`, most important first. Each has
-a `name`, is `mandatory` or not, and applies a `test`. Missing a mandatory criterion is a
-*violation*, and missing any other is a *weakness*. A test can be used twice, as for a firm limit of
-5% and an aim of 2%. Beside `districts`, `place_empty_areas` may be true or false, and is false
-by default.
+## What is only tested
+- Tests check which spellings count as the same name, and that swapping one for another changes no
+  finding. Every rule about a community depends on this. If two spellings of a town are taken for
+  two towns, a plan can divide it and still comply.
+- A separate slow model is compared with the program on hundreds of random plans. It checks that
+  no transfer is overlooked, and that none deepens a violation or swaps too many people for too few.
+  It checks what else each transfer is said to cure, weaken or deepen, the order of transfers and of
+  findings, and the number of pieces when there's more than one.
+- The model also checks what the first 100 defects say and their order, and which listings of a
+  repeated area are named or counted.
+- In a ranking, the model checks the figures, the cures, what each plan is behind on and the order
+  of the rows.
+- Tests follow each transfer as it's printed, and check that it creates no violation and leaves the
+  plan valid.
+- Tests check that a plan's name, its file's name and the order of its lists change nothing else in
+  an assessment or a ranking's figures, and that no finding is listed twice.
+- Tests check that a plan with placed areas gets the assessment and the row of one that lists them,
+  apart from saying what was placed and to list it first, and that its report names them all.
+- Tests check that a long text in a plan isn't repeated throughout its assessment, and that nothing
+  a plan says can begin a line of its report.
+- Tests cover reading the files, which regions and criteria are refused, and the exit codes. They
+  also cover what's printed, in text and in JSON: the wording and figures of reasons, why an
+  exception isn't supported, the deviations and scores, which file each row is for, and the rows of
+  unreadable plans.
 
-| Test's `type` | Setting | Passes if |
-|-|-|-|
-| `population` | `max_deviation` | the district is within that percentage of the total divided by the number of districts |
-| `connected` | `ferries_connect` | borders, and ferries if they count, join all the district's areas without leaving it |
-| `compact` | `min_score` | borders between the district's own areas are at least that percentage of those plus its borders with other districts |
-| `communities` | `max_districts`, 1 by default | the community's areas are in no more districts than that |
+The proofs don't rule out a panic or an endless loop. The ranges of numbers are checked as they're
+read, and any index or sum that isn't proved is checked as the program runs.
 
-A criterion may allow `exceptions`, each with a `ground`. On `population` and `compact`, one can also
-have a `limit`, which is a looser percentage that the excepted district still has to meet.
+Memory is only measured by hand. A 3 MB plan of a million empty ids takes 29 MB, as reading it does.
+Ranking takes as long as assessing, and about 1 KB more memory for each row of four criteria.
 
-| `ground` | Excuses | Supported if |
-|-|-|-|
-| `ferry` | `connected` | ferries between the district's own areas join all its pieces |
-| `island` | `population` | the district has no border with another |
-| `whole_community` | `population`, `compact` | the district is all of one community, and nothing else |
-| `too_large` | `communities` | the community has more people than one district fewer could hold under the mandatory population limits. It counts heads, and doesn't ask whether whole areas could be shared out that way |
+## The rules in detail
+NOTES.md has the finer points that aren't here, such as which files are refused.
 
-**A plan** has a `name`, `districts` (`name`, `areas`) and optional `exceptions` (`criterion`,
-`subject`, `ground`). The subject is a district, or a community for a `communities` test. A plan is
-invalid, and gets only a list of its defects, unless it has the right number of districts, each with
-its own name and some areas, and lists every area of the region once and no others, apart from any
-empty areas that are placed for it. A district's name can have up to 200 characters, and a plan with
-a longer one counts as unreadable. An unreadable plan is reported, and the others are still assessed.
+### Names
+Names of communities and of criteria are compared without regard to capitals, stray spaces and four
+invisible characters. The letters i, I, ı and İ count as one, so "Aydın" and "AYDIN" are the same
+town. NOTES.md has the exact rule, and any other difference makes another name.
 
+A district's name can have up to 200 characters, and a plan with a longer one counts as unreadable.
+
+### Defects
 The text, the JSON and the library list the first 100 defects. If there are others, the list ends
 with an entry such as "And 999,900 more defects." A repeated area's defect names its first five
 listings, and counts the rest. So a plan that is full of defects gets a short report, and needs
 little more memory than reading its file does.
 
-## Empty areas
-If the criteria say `"place_empty_areas": true`, a plan may leave out an area whose population is 0.
-It's put in the district with which it shares the most border, counting only the areas that the plan
-itself lists, and no corners or ferries. On a tie, look at the areas that it borders in the tied
-districts. The one that the region lists first decides. The plan is then assessed and ranked just as
-if it had listed the area there.
+### Empty areas
+A plan has to list even the areas where nobody lives, unless the criteria say
+`"place_empty_areas": true`. It may then leave out an area whose population is 0. That area is put
+in the district with which it shares the most border, counting only the areas that the plan itself
+lists, and no corners or ferries. On a tie, look at the areas that it borders in the tied districts.
+The one that the region lists first decides. The plan is then assessed and ranked just as if it had
+listed the area there.
 
 An empty area that borders no listed area has no district to go to, so leaving it out is still a
 defect. That includes an island, and a pond inside a park that was left out too.
 
-A placed area can decide a verdict, by joining a district or dividing a town. So the report has a
-line such as `Empty areas placed: 1` after the plan's name, and ends by naming them all, with
-districts in the table's order and areas in the region's:
+A placed area can decide a verdict, by joining a district or dividing a town. So the report counts
+the placed areas after the plan's name, and ends by naming them all, with districts in the table's
+order and areas in the region's. Nothing is placed for an invalid plan.
 
 ```console
 $ tmp/districts sample/park/region.json sample/park/criteria.json sample/park/plan.json
@@ -160,11 +269,7 @@ Placed areas
   In A: park
 ```
 
-The JSON ends with `"placed":[{"area":"park","district":"A"}]`, in the region's order, and the
-library has that list in `assessment.placed`. If nothing was placed, as for any invalid plan, the
-line, the section and the field are left out, and `assessment.placed` is none.
-
-## Transfers
+### Transfers
 A transfer moves one area to a district that it has a border or a ferry with, and never empties a
 district. It's suggested if it cures a violation, and leaves no violation that is new or worse. The
 plan's exceptions are judged again for each one. The best is the one that cures the most, then adds
@@ -174,33 +279,16 @@ people.
 A transfer *deepens* a weakness that the plan has both before and after it, if that's worse after:
 further from the ideal on either side, in more pieces, lower in score, or in more districts, with no
 rounding. It's still suggested. Its line names the weaknesses that it adds after "Weakens", and ends
-with those that it deepens, as in "Deepens Towns (Ash)." In the JSON and the library, those are
-`weakens` and `deepens`.
+with those that it deepens, after "Deepens".
 
-Transfers are alternatives. After making one, assess the plan again before making another.
+Transfers are alternatives, and a report shows the best three for each violation. After making one,
+assess the plan again before making another.
 
 A transfer leaves the other placed areas where they are. So list them all in the plan before making
 it, or they're placed afresh, and perhaps elsewhere. If a plan has any, each transfer in its report
 says so, as in the example above, and so does its cure in the league.
 
-In the library and an assessment's JSON, transfers have no field for that. If the assessment has
-`placed`, list those areas first.
-
-## Ranking
-`--rank` prints one league table in place of the reports, with the same exit codes.
-
-```console
-$ tmp/districts --rank sample/region.json sample/criteria.json sample/plan.json sample/amended.json sample/harbor.json sample/draft.json
-4 plans: 2 complying, 1 violating, 1 invalid, 0 unreadable
-Each criterion shows its misses (and its figure).
-
-Place  File                 Verdict   Equal population  Connected  Whole communities  Compact     Behind on                  Cure
-1      sample/amended.json  complies  0 (1.25%)         0 (1)      1 (1)              0 (33.87%)  -                          -
-2      sample/harbor.json   complies  0 (3.75%)         0 (1)      1 (1)              0 (32.30%)  Equal population (figure)  -
-3      sample/plan.json     violates  2 (11.25%)        0 (1)      1 (1)              0 (29.54%)  Equal population (misses)  b2 from North to East
--      sample/draft.json    invalid   -                 -          -                  -           -                          -
-```
-
+### How plans are ranked
 A plan's *misses* are the violations or weaknesses that its report lists under a criterion, so
 excused ones don't count. Its *figure* covers every district or community, excused or not.
 Percentages are rounded as in reports, and compared as shown.
@@ -220,10 +308,16 @@ Between two valid plans, the first difference decides:
 A plan's place is one more than the number of plans ahead of it, so a tie gives 1, 1, 3. Invalid and
 unreadable plans have no place, and come last. Tied plans, and those with no place, are listed by
 file name, in code point order. A file named twice gets two rows, and an unreadable one is also
-reported on standard error.
+reported on standard error. A plan's cure doesn't affect the order.
 
-**Behind on** is the difference that put the plan behind the nearest better place. **Cure** is the
-best suggested transfer that cures all the plan's violations at once, and doesn't affect the order.
+### The JSON and the library's values
+`--json` prints each assessment on one line, with `"file"` as its first field. It has every
+transfer, each with what it `weakens` and `deepens`, and it gives names exactly as they're written.
+
+If areas were placed, the line ends with a field such as
+`"placed":[{"area":"park","district":"A"}]`, in the region's order, and the library has that list in
+`assessment.placed`. Otherwise the field is left out, and `assessment.placed` is none. A transfer
+has no field that says to list those areas first, so look at `placed` before making one.
 
 `--rank --json` prints only the rows, one on each line, with the fields `file`, `place`, `verdict`,
 `criteria` (`criterion`, `misses`, `figure`), `behind` (`criterion`, `on`) and `cure` (`area`,
@@ -262,78 +356,26 @@ In the library, a row's `proposal` is its position among those given, counting f
   gigabytes of memory and of output.
 - **Files** have no size limit, and each is read whole, so a large enough one can use up the memory.
 
-## What's proved, and what's tested
-These are proved of the assessment that `Commission.assess` returns:
-- A plan is called invalid exactly if it breaks the rules for a plan above, so any other places
-  every area in exactly one district, and a good plan is never turned away.
-- The list of defects has as many entries as the plan has defects, up to 100, and then one that
-  gives the exact number of any others. What the first 100 say is only tested.
-- Every area that a valid plan leaves out is placed by the rule under "Empty areas", and they're
-  listed in the region's order. An area that has people, or that the plan lists, is never placed.
-  Nothing is placed for an invalid plan, or with the setting off.
-- Each district has just the areas that the plan lists in it and those that were placed in it. The
-  rules below count both.
-- Each district is shown with the people of its own areas, and they sum to the exact total.
-- A plan complies exactly if it's valid and meets, or is excused from, every mandatory criterion.
-  Every violation, weakness and excused miss is listed as what it is, and nothing else is listed.
-  That covers all four tests, with no rounding.
-- A corner never connects. A district is in one piece exactly if borders that have a length hold it
-  together. Ferries between its own areas help only if the criterion counts them, or if it allows a
-  `ferry` exception and the plan states one.
-- An exception is supported exactly if it's needed, allowed, true by the table of grounds above and
-  within its limit. It excuses only the criterion and the subject that it names.
-- Each suggested transfer goes to a neighboring district and empties none. It cures the violation
-  that it's listed under, and no district or community violates a criterion that it didn't before.
-  That's proved with every other area staying where it is, which is why placed areas have to be
-  listed first. Following a transfer as it's printed is only tested.
+## Working on the code
+Run `stet test` after an edit. A change has to pass `stet prove --thorough` and
+`stet test --thorough --scripts`.
 
-It's also proved that a region has just the areas, populations, borders, lengths, ferries and
-communities of its listing, and that rounding a deviation or a score never takes it across a limit.
+src/main.stet is the command, and src/commission.stet is the entry to the library. The statements
+under "What is proved" are mostly the claims on `Commission.assess` and `Commission.rank`, and the
+command ranks with the same `League` that the second uses. Some claims call `Commission.assess`,
+`Commission.score`, `judge`, `Region.find_community` or `spelling.key`, and assume that those calls
+finish. They rest on short definitions that the program never runs, and src/proofs/ has only lemmas
+and their terms.
 
-These are proved of the rows that `Commission.rank` returns. The command uses the same League.
-- Every proposal has exactly one row, whose verdict and misses are those of its own assessment.
-- A row's cure has `after_listing` exactly if the plan has placed areas.
-- A plan that complies is ahead of every one that doesn't, and just the valid plans have places.
-- Which of two plans is ahead follows the three steps under "Ranking", and never depends on the
-  other plans. That the figures being compared are right is only tested.
-- A plan's place is one more than the number of plans ahead of it.
+| The definition of | Is in |
+|-|-|
+| each measure, and a connected district | src/layout.stet and src/pieces.stet |
+| a violation and a safe transfer | src/merits.stet |
+| a true assessment | src/accuracy.stet |
+| a valid plan, and its number of defects | src/plan.stet and src/defects.stet |
+| where an empty area belongs | src/placement.stet |
+| which plan is ahead, and its place | src/order.stet and src/league.stet |
 
-Which spellings count as the same name is only tested, and every rule about a community depends on
-it. If two spellings of a town are taken for two towns, a plan can divide it and still comply.
-
-The claims rest on short definitions that the program never runs. src/layout.stet defines each
-measure, src/merits.stet a violation and a safe transfer, and src/accuracy.stet a true assessment.
-`is_connected` is in src/pieces.stet, `is_valid` in src/plan.stet, and `defect_count` in
-src/defects.stet. `are_true_placements` is in src/placement.stet, `outranks` in src/order.stet, and
-`are_true_places` in src/league.stet. src/proofs/ has only lemmas and their terms.
-
-The proofs start once the JSON has been read, and stop before anything is printed. They don't rule
-out a panic or an endless loop. Some claims call `Commission.assess`, `Commission.score`, `judge`,
-`Region.find_community` or `spelling.key`, and assume that those calls finish.
-
-Only tested:
-- That no transfer is overlooked, that none deepens a violation or swaps too many people for too
-  few, what else each is said to cure, weaken or deepen, their order, the order of findings, and the
-  number of pieces when it's more than one. A separate slow model checks all of these on hundreds of
-  random plans.
-- That a plan's name, its file's name and the order of its lists change nothing else in an
-  assessment or a ranking's figures, and that no finding is listed twice.
-- Which defects are listed, in what order, and which listings of a repeated area are named or
-  counted. The slow model checks these too.
-- That a plan with placed areas gets the assessment and the row of one that lists them, down to the
-  wording and the order of transfers, apart from saying what was placed and to list it first. Its
-  report names every placed area.
-- That swapping a name for a spelling that counts as the same changes no finding.
-- The reason given when an exception isn't supported, such as "not needed".
-- That a long text in a plan isn't repeated throughout its assessment, and that nothing a plan says
-  can begin a line of its report.
-- A ranking's figures and cures, what each plan is behind on, and the order of the rows. The slow
-  model checks these too.
-- Matching rows to files, the rows of unreadable plans, and the league table's text and JSON.
-- Reading the files, which regions and criteria are refused, the wording and figures of reasons, the
-  deviations and scores that are shown, the report and the exit codes.
-
-Memory is only measured by hand. A 3 MB plan of a million empty ids takes 29 MB, as reading it does.
-Ranking takes as long as assessing, and about 1 KB more memory for each row of four criteria.
-
-Checked at run time: the ranges of numbers as they're read, and any index or sum that isn't proved.
+Each module's own tests are beside it. Those in src/end_to_end/ run the command on a simulated
+machine, and those in src/random_plans/ use made-up plans and the slow model in src/model.tests. The
+scripts in test/ run the built command, on the largest inputs and on this page's examples.
