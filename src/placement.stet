@@ -94,13 +94,6 @@ fn place_left_out(
 
   var district_of = List<Size>(), placed = List<Placement>()
   for area, listed in listed_in {
-    invariant district_of.size == area and every done, home in district_of {
-      home < districts.size and (listed_in[done] is none or listed_in[done] == home)
-    }
-
-    invariant placed.map(each => each.area)
-      == region.areas[..area].filter(each => mentions(districts, each.id) == 0).map(each => each.id)
-    invariant every each in placed { each.is_right(region, districts) }
     invariant are_placed_as(placed, district_of, listed_in, region, districts)
 
     home = listed
